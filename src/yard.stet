@@ -67,3 +67,11 @@ pub fn Yard.spare_count(self, goal: Goal, kind: KindId) -> Int {
 
   spare
 }
+
+// Every move has this form: `count` vehicles leave `source` by the end that `heading` points at,
+// and join the near end of `target`.
+pub data Move { source: TrackId, heading: Heading, target: TrackId, count: Size }
+
+pub fn Move.undone(self) -> Move {
+  Move { source: @target, heading: @heading.opposite(), target: @source, count: @count }
+}

@@ -1,0 +1,229 @@
+// The rules of shunting, on plain lists. The search only proposes moves. An answer can't be made,
+// and so can't be printed, unless this module has played it through.
+import ./yard { Goal, Heading, KindId, Layout, Move, Rake, TrackId, Yard }
+
+pub type Foul = not_a_move | no_engine | too_long | barred | no_route | misses_goal
+
+// What the engine does in a move. It stays on a new track after a run, and goes back to its own
+// after the other two.
+pub type Job = run | set_out | pick_up
+
+// `cut` has the vehicles that changed tracks, and `via` the empty tracks that they passed over.
+pub data Step { move: Move, job: Job, cut: Rake, via: List<TrackId>, after: Layout }
+
+pub type Answer {
+  pub readonly start: Layout,
+  pub readonly goal: Goal,
+  pub readonly steps: List<Step>,
+}
+
+pub fn Answer.par(self) -> Int { @steps.size }
+
+// Plays the moves from the start, and fails unless all are fair and they end at the goal.
+pub fn replay(plan: Yard, start: Layout, goal: Goal, moves: [Move]) -> Answer {
+  claim if succeeds {
+    result.start == start
+      and result.goal == goal
+      and result.steps.size == moves.size
+      and meets(layout_after(start, result.steps, moves.size), goal)
+  }
+
+  claim if succeeds {
+    every i in 0..moves.size {
+      is_fair(plan, layout_after(start, result.steps, i), result.steps[i])
+    }
+  }
+
+  // No track is ever overfull or has a barred vehicle on it, from the start to the end.
+  claim if succeeds {
+    every i in 0..=moves.size { all_fit(plan, layout_after(start, result.steps, i)) }
+  }
+
+  for track, rake in start { check_fit(plan, track, rake) }
+
+  var steps = List<Step>(), layout = start
+  for at, move in moves {
+    invariant steps.size == at and layout == layout_after(start, steps, at)
+    invariant every i in 0..at { is_fair(plan, layout_after(start, steps, i), steps[i]) }
+    invariant every i in 0..=at { all_fit(plan, layout_after(start, steps, i)) }
+
+    step = play(plan, layout, move)
+    layout = step.after
+    steps.push(step)
+  }
+
+  if layout.size != goal.size { fail Foul.misses_goal }
+  for track, wanted in goal {
+    if wanted is some(rake) and rake != layout[track] { fail Foul.misses_goal }
+  }
+
+  Answer { start, goal, steps }
+}
+
+// The two tracks' vehicles make one line from west to east, and a move only changes where that
+// line is divided.
+pub fn play(plan: Yard, before: Layout, move: Move) -> Step {
+  claim if succeeds { result.move == move and is_fair(plan, before, result) }
+
+  (west, east) = if move.heading is :east {
+    (move.source, move.target)
+  } else {
+    (move.target, move.source)
+  }
+
+  if west == east
+      or max(west, east) >= before.size
+      or not (1 <= move.count <= before[move.source].size) {
+    fail Foul.not_a_move
+  }
+
+  line = before[west] + before[east]
+  divide = before[west].size
+  new_divide = if move.heading is :east { divide - move.count } else { divide + move.count }
+  (first, end) = (min(divide, new_divide), max(divide, new_divide))
+  engine_at = line.find(yard.engine) else fail Foul.no_engine
+
+  var after = before
+  after[west] = copy line[..new_divide]
+  after[east] = copy line[new_divide..]
+  check_fit(plan, west, after[west])
+  check_fit(plan, east, after[east])
+
+  // The train is all that moves: the cut, the engine, and the wagons that couple one to the other.
+  // It can work a spur from outside, but may have to go into a through track to reach its wagons.
+  train = line[min(first, engine_at)..max(end, engine_at + 1)]
+  far = if engine_at < divide { east } else { west }
+  if plan.is_through(far) and not plan.admits(far, train) { fail Foul.barred }
+  via = find_route(plan, before, move, train) else fail Foul.no_route
+
+  job: Job = if first <= engine_at < end {
+    :run
+  } else if far == move.target {
+    :set_out
+  } else {
+    :pick_up
+  }
+
+  Step { move, job, cut: line[first..end], via, after }
+}
+
+fn check_fit(plan: Yard, track: TrackId, rake: [KindId]) {
+  claim if succeeds { fits(plan, track, rake) }
+
+  if not plan.has_room(track, rake) { fail Foul.too_long }
+  if not plan.admits(track, rake) { fail Foul.barred }
+}
+
+// Returns the fewest empty tracks by which the train can get from the source to the target.
+fn find_route(plan: Yard, layout: Layout, move: Move, train: [KindId]) -> List<TrackId>? {
+  claim if result is some(via) {
+    is_clear_path(plan, layout, move, train, via)
+      and are_joined(plan, via.last() else move.source, move.heading, move.target)
+  }
+
+  var paths: List<List<TrackId>> = [[]], seen: List<Int> = [move.source, move.target], next = 0
+  while next < paths.size {
+    invariant every path in paths { is_clear_path(plan, layout, move, train, path) }
+
+    via = paths[next]
+    from = via.last() else move.source
+    if plan.joins(from, move.heading, move.target) { return via }
+    for track, rake in layout {
+      invariant every path in paths { is_clear_path(plan, layout, move, train, path) }
+
+      if seen.has(track) or not rake.is_empty() { continue }
+      if plan.joins(from, move.heading, track) and plan.admits(track, train) {
+        seen.push(track)
+        paths.push(via + [track])
+      }
+    }
+
+    next += 1
+  }
+
+  none
+}
+
+// The rest of this file states the rules for the claims above.
+
+spec fn is_fair(plan: Yard, before: Layout, step: Step) -> Bool {
+  step.after.size == before.size
+    and step.move.source < before.size
+    and step.move.target < before.size
+    and moves_only_with_engine(before, step)
+    and keeps_order(before, step)
+    and has_clear_route(plan, before, step)
+    and fits(plan, step.move.source, step.after[step.move.source])
+    and fits(plan, step.move.target, step.after[step.move.target])
+}
+
+// Only two tracks change, and the engine is on one of them.
+spec fn moves_only_with_engine(before: Layout, step: Step) -> Bool {
+  (before[step.move.source].has(yard.engine) or before[step.move.target].has(yard.engine))
+    and every track in 0..before.size {
+      track == step.move.source or track == step.move.target or step.after[track] == before[track]
+    }
+}
+
+// The cut leaves the leading end of one track and joins the near end of the other, in its order.
+spec fn keeps_order(before: Layout, step: Step) -> Bool {
+  (source, target) = (step.move.source, step.move.target)
+  source != target and match step.move.heading {
+    :east => before[source] == step.after[source] + step.cut
+      and step.after[target] == step.cut + before[target]
+    :west => before[source] == step.cut + step.after[source]
+      and step.after[target] == before[target] + step.cut
+  }
+}
+
+spec fn has_clear_route(plan: Yard, before: Layout, step: Step) -> Bool {
+  is_clear_path(plan, before, step.move, step.cut, step.via)
+    and are_joined(plan, step.via.last() else step.move.source, step.move.heading, step.move.target)
+}
+
+// Each track follows from the one before it, is empty, and is open to all of the vehicles.
+spec fn is_clear_path(
+  plan: Yard,
+  layout: Layout,
+  move: Move,
+  vehicles: [KindId],
+  via: [TrackId],
+) -> Bool {
+  every i in 0..via.size {
+    are_joined(plan, if i == 0 { move.source } else { via[i - 1] }, move.heading, via[i])
+      and via[i] < layout.size
+      and layout[via[i]].size == 0
+      and is_open(plan, via[i], vehicles)
+  }
+}
+
+spec fn are_joined(plan: Yard, from: Int, heading: Heading, to: Int) -> Bool {
+  (west, east) = if heading is :east { (from, to) } else { (to, from) }
+  plan.tracks.get(west) is some(track) and track.leads_to.any(next => next == east)
+}
+
+spec fn all_fit(plan: Yard, layout: Layout) -> Bool {
+  every track in 0..layout.size { fits(plan, track, layout[track]) }
+}
+
+spec fn fits(plan: Yard, track: Int, rake: [KindId]) -> Bool {
+  0 <= track < plan.tracks.size
+    and is_open(plan, track, rake)
+    and rake.sum(kind => Int(plan.kinds[kind].length)) <= plan.tracks[track].length
+}
+
+spec fn is_open(plan: Yard, track: Int, vehicles: [KindId]) -> Bool {
+  every kind in vehicles {
+    kind < plan.kinds.size and every barred in plan.kinds[kind].barred_from { barred != track }
+  }
+}
+
+spec fn meets(layout: Layout, goal: Goal) -> Bool {
+  layout.size == goal.size and every track in 0..goal.size {
+    if goal[track] is some(rake) { layout[track] == rake }
+  }
+}
+
+spec fn layout_after(start: Layout, steps: [Step], count: Int) -> Layout {
+  if 1 <= count <= steps.size { steps[count - 1].after } else { start }
+}
