@@ -1,0 +1,115 @@
+// A whole yard in two words. Each track is a string of half-bytes, or nibbles, one for each
+// vehicle.
+import ./yard { Layout, Move, TrackId }
+
+// A position in a word, counted in nibbles from the low end, or a nibble's value.
+pub type Nibble = Int where 0 <= it <= 15
+
+// `vehicles` has every track's string, one after another, with a kind in each nibble. There are at
+// most 15 vehicles, so its top nibble is 0. Nibble t of `sizes` is how many of them are on track t.
+// The engine is always somewhere, so `sizes` isn't 0.
+pub data Arrangement { vehicles: u64, sizes: u64 }
+
+const ones: u64 = 0x1111_1111_1111_1111
+
+pub fn Arrangement.of(layout: Layout) -> Arrangement {
+  var vehicles: u64 = 0, sizes: u64 = 0, at = 0
+  for track, rake in layout {
+    sizes |= u64(rake.size) << (4 * track)
+    for kind in rake {
+      vehicles |= u64(kind) << (4 * at)
+      at += 1
+    }
+  }
+
+  Arrangement { vehicles, sizes }
+}
+
+pub fn Arrangement.layout(self, track_count: Int) -> Layout {
+  List.filled_by(track_count, track => {
+    List.filled_by(@size(track), i => yard.KindId(@kind_at(@start(track) + i)))
+  })
+}
+
+pub inline fn Arrangement.kind_at(self, at: Nibble) -> Nibble { nibble(@vehicles, at) }
+
+pub inline fn Arrangement.size(self, track: TrackId) -> Nibble { nibble(@sizes, track) }
+
+// Returns the position at which a track's string begins.
+pub inline fn Arrangement.start(self, track: TrackId) -> Nibble {
+  nibble(running_totals(@sizes), track)
+}
+
+// Returns a track's string, shifted to the low end of a word.
+pub inline fn Arrangement.string(self, track: TrackId) -> u64 {
+  (@vehicles >> (4 * @start(track))) & low_nibbles(@size(track))
+}
+
+// The engine's kind is 0, and it comes before the zeros that pad the word.
+pub inline fn Arrangement.engine_at(self) -> Nibble { first_zero(@vehicles) }
+
+// Uncouples the cut from one string and couples it to another. It doesn't ask whether that's fair.
+pub inline fn Arrangement.after(self, move: Move) -> Arrangement {
+  (source, target) = (@start(move.source), @start(move.target))
+  (first, gap) = match move.heading {
+    :east => (source + @size(move.source) - move.count, target)
+    :west => (source, target + @size(move.target))
+  }
+
+  // The cut changes places with whatever lies between it and the gap.
+  end = first + move.count
+  (low, middle, high) = if gap >= end { (first, end, gap) } else { (gap, first, end) }
+  count = u64(move.count)
+  Arrangement {
+    vehicles: swap_strings(@vehicles, low, middle, high),
+    sizes: @sizes - (count << (4 * move.source)) + (count << (4 * move.target)),
+  }
+}
+
+// Exchanges the neighboring strings `low..middle` and `middle..high`.
+inline fn swap_strings(word: u64, low: Nibble, middle: Nibble, high: Nibble) -> u64 {
+  require low <= middle <= high
+
+  // Both strings keep their order, and nothing else in the word changes.
+  claim every i in 0..16 {
+    nibble(result, i) == nibble(
+      word,
+      if i < low or i >= high {
+        i
+      } else if i < low + high - middle {
+        i + middle - low
+      } else {
+        i + middle - high
+      },
+    )
+  } by bits
+
+  lower = word & (low_nibbles(middle) ^ low_nibbles(low))
+  upper = word & (low_nibbles(high) ^ low_nibbles(middle))
+  (word ^ lower ^ upper) | (lower <<% (4 * (high - middle))) | (upper >> (4 * (middle - low)))
+}
+
+// Returns, in each nibble, the sum of the nibbles below it.
+inline fn running_totals(word: u64) -> u64 {
+  // That holds as long as no sum is too large for a nibble.
+  claim nibble(result, 0) == 0 by bits
+  tested claim if (every i in 0..15 { nibble(result, i) + nibble(word, i) <= 15 }) {
+    every i in 0..15 { nibble(result, i + 1) == nibble(result, i) + nibble(word, i) }
+  }
+
+  word *% (ones - 1)
+}
+
+// Returns the position of the lowest nibble that's 0. Subtracting 1 from every nibble borrows there
+// first.
+inline fn first_zero(word: u64) -> Nibble {
+  require word >> 60 == 0
+  claim nibble(word, result) == 0 by bits
+  claim every i in 0..16 { i >= result or nibble(word, i) != 0 } by bits
+
+  ((word -% ones) & ~word & (8 * ones)).trailing_zeros() / 4
+}
+
+pub inline fn nibble(word: u64, at: Nibble) -> Nibble { Int((word >> (4 * at)) & 15) }
+
+inline fn low_nibbles(count: Nibble) -> u64 { (u64(1) << (4 * count)) - 1 }
