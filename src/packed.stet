@@ -1,6 +1,6 @@
 // A whole yard in two words. Each track is a string of half-bytes, or nibbles, one for each
 // vehicle.
-import ./yard { Layout, Move, TrackId }
+import ./yard { Heading, Layout, Move, TrackId }
 
 // A position in a word, counted in nibbles from the low end, or a nibble's value.
 pub type Nibble = Int where 0 <= it <= 15
@@ -43,6 +43,16 @@ pub inline fn Arrangement.start(self, track: TrackId) -> Nibble {
 // Returns a track's string, shifted to the low end of a word.
 pub inline fn Arrangement.string(self, track: TrackId) -> u64 {
   (@vehicles >> (4 * @start(track))) & low_nibbles(@size(track))
+}
+
+// Returns the kind of the vehicle that has `skipped` others between it and one end of its track.
+pub inline fn Arrangement.kind_from_end(
+  self,
+  track: TrackId,
+  end: Heading,
+  skipped: Int,
+) -> Nibble {
+  @kind_at(@start(track) + if end is :west { skipped } else { @size(track) - 1 - skipped })
 }
 
 // The engine's kind is 0, and it comes before the zeros that pad the word.

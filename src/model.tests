@@ -1,0 +1,119 @@
+// A slow, plain model of shunting, written from the rules in README.md, and random yards to try it
+// on. It uses the program's data types and none of its functions.
+import random
+import ./yard { Goal, Kind, KindId, Layout, Track, Yard }
+
+// Returns every layout that's one move away.
+pub fn neighbors(plan: Yard, layout: Layout) -> Set<Layout> {
+  var found = Set.of(eastward(plan, layout))
+  for next in eastward(mirrored(plan), flipped(layout)) { found.add(flipped(next)) }
+  found
+}
+
+fn flipped(layout: Layout) -> Layout { layout.map(rake => rake.reversed()) }
+
+fn mirrored(plan: Yard) -> Yard {
+  var tracks = plan.tracks.map(track => Track { ..track, leads_to: [] })
+  for from, track in plan.tracks {
+    for to in track.leads_to { tracks[to].leads_to.push(from) }
+  }
+
+  Yard { tracks, kinds: plan.kinds }
+}
+
+// The moves in which the engine sets off to the east.
+fn eastward(plan: Yard, layout: Layout) -> List<Layout> {
+  own = layout.find_where(rake => rake.has(0)) else panic("there's an engine")
+  here = layout[own]
+  engine_at = here.find(0) else panic("there's an engine")
+  var found = List<Layout>()
+  for far, there in layout {
+    if far == own { continue }
+
+    // Each choice has the train, and then what's left on the two tracks.
+    var choices = List<(List<KindId>, List<KindId>, List<KindId>)>()
+    for left in 0..=engine_at {  // Run, and leave some wagons behind.
+      choices.push((here[left..], here[..left], here[left..] + there))
+    }
+
+    for kept in engine_at + 1..here.size {  // Set out.
+      choices.push((here[engine_at..], here[..kept], here[kept..] + there))
+    }
+
+    for taken in 1..=there.size {  // Pick up.
+      choices.push((here[engine_at..] + there[..taken], here + there[..taken], there[taken..]))
+    }
+
+    is_spur = plan.tracks[far].leads_to.is_empty()
+    for (train, on_own, on_far) in choices {
+      var next = layout
+      (next[own], next[far]) = (on_own, on_far)
+      if is_legal(plan, next)
+          and (is_spur or may_enter(plan, far, train))
+          and can_travel(plan, layout, train, [own], far) {
+        found.push(next)
+      }
+    }
+  }
+
+  found
+}
+
+fn can_travel(plan: Yard, layout: Layout, train: [KindId], path: List<Int>, to: Int) -> Bool {
+  plan.tracks[path[path.size - 1]].leads_to.any(next => {
+    next == to
+      or (layout[next].is_empty()
+        and not path.has(next)
+        and may_enter(plan, next, train)
+        and can_travel(plan, layout, train, path + [Int(next)], to))
+  })
+}
+
+fn may_enter(plan: Yard, track: Int, vehicles: [KindId]) -> Bool {
+  not vehicles.any(kind => plan.kinds[kind].barred_from.any(barred => barred == track))
+}
+
+pub fn is_legal(plan: Yard, layout: Layout) -> Bool {
+  for track, rake in layout {
+    var length = 0
+    for kind in rake { length += plan.kinds[kind].length }
+    if length > plan.tracks[track].length or not may_enter(plan, track, rake) { return false }
+  }
+
+  true
+}
+
+// Makes a yard with mixed lengths, bars, like wagons and any switches at all, even ones that make
+// an oval, and a legal layout in it.
+pub fn any_yard(edit rng: random.Rng, max_tracks: Int, max_wagons: Int) -> (Yard, Layout) {
+  var tracks = List.filled_by(rng.between(2, max_tracks), i => Track { name: "t{i}", length: 1 })
+  for id in 1..tracks.size {
+    other = rng.below(id)
+    if rng.chance(0.7) { tracks[other].leads_to.push(id) } else { tracks[id].leads_to.push(other) }
+    extra = rng.below(tracks.size)
+    if extra != id and rng.chance(0.3) { _ = tracks[id].leads_to.push_unique(extra) }
+  }
+
+  var kinds: List<Kind> = [Kind { name: "engine", length: rng.between(1, 2) }]
+  var layout: Layout = List.filled(tracks.size, [])
+  layout[rng.below(tracks.size)].push(0)
+  for _ in 0..rng.between(max_wagons / 2, max_wagons) {
+    if kinds.size > 1 and rng.chance(0.25) {
+      kinds[kinds.size - 1].count += 1
+    } else {
+      kinds.push(Kind { name: "w{kinds.size}", length: if rng.chance(0.25) { 2 } else { 1 } })
+    }
+
+    edit rake = layout[rng.below(tracks.size)]
+    rake.insert(rng.between(0, rake.size), kinds.size - 1)
+  }
+
+  for id, rake in layout {
+    tracks[id].length = max(1, rake.sum(kind => Int(kinds[kind].length)) + rng.below(4))
+    for kind in 0..kinds.size {
+      if not rake.has(kind) and rng.chance(0.1) { kinds[kind].barred_from.push(id) }
+    }
+  }
+
+  (Yard { tracks, kinds }, layout)
+}

@@ -1,0 +1,147 @@
+// Lists the fair moves from a packed arrangement. This is the search's inner loop.
+//
+// Every move can be undone by one move, so the same code serves to search back from the goal.
+import ./packed { Arrangement }
+import ./yard { Heading, Length, Move, TrackId, Yard }
+
+// Bit t stands for track t.
+type TrackSet = u16
+
+// A yard as small tables, which are indexed by a track or by a kind.
+pub type Rules {
+  track_count: Int where 0 <= it <= yard.max_tracks,
+  vehicle_count: packed.Nibble,
+  track_length: [Length; 16] = [1; 16],
+  kind_length: [Length; 16] = [1; 16],
+  barred_from: [TrackSet; 16] = [0; 16],
+  to_west: [TrackSet; 16] = [0; 16],
+  to_east: [TrackSet; 16] = [0; 16],
+  through: TrackSet = 0,
+}
+
+pub fn Rules.of(plan: Yard) -> Rules {
+  vehicle_count = plan.kinds.sum(kind => Int(kind.count))
+  var rules = Rules { track_count: plan.tracks.size, vehicle_count }
+  for id, track in plan.tracks {
+    rules.track_length[id] = track.length
+    if plan.is_through(id) { rules.through |= only(id) }
+    for next in track.leads_to {
+      rules.to_east[id] |= only(next)
+      rules.to_west[next] |= only(id)
+    }
+  }
+
+  for id, kind in plan.kinds {
+    rules.kind_length[id] = kind.length
+    for track in kind.barred_from { rules.barred_from[id] |= only(track) }
+  }
+
+  rules
+}
+
+// Calls `visit` once for each fair move. Two moves may lead to the same arrangement.
+pub inline fn Rules.each_move(self, from: Arrangement, visit: fn(Move)) {
+  engine_at = from.engine_at()
+  var own = 0
+  for track in 1..@track_count { own += Int(from.start(track) <= engine_at) }
+
+  var empty: TrackSet = 0
+  each_track(@through, track => { empty |= TrackSet(from.size(track) == 0) << track })
+
+  var length_before = [0; 16]
+  for at in 0..@vehicle_count {
+    length_before[at + 1] = length_before[at] + @kind_length[from.kind_at(at)]
+  }
+
+  scene = Scene { from, engine_at, own, empty, length_before }
+  @each_move_toward(scene, :west, visit)
+  @each_move_toward(scene, :east, visit)
+}
+
+// What's worked out once for an arrangement.
+type Scene {
+  from: Arrangement,
+  engine_at: packed.Nibble,
+  own: TrackId,              // the engine's track
+  empty: TrackSet,           // the through tracks that a train may pass over
+  length_before: [Int; 16],  // the total length of the vehicles before each position
+}
+
+inline fn Rules.each_move_toward(self, scene: Scene, heading: Heading, visit: fn(Move)) {
+  (from, own) = (scene.from, scene.own)
+  if @next_to(own, heading) == 0 { return }
+
+  // The engine pushes all that's ahead of it, whatever the move.
+  start = from.start(own)
+  (first, end) = match heading {
+    :west => (start, scene.engine_at + 1)
+    :east => (scene.engine_at, start + from.size(own))
+  }
+
+  var closed: TrackSet = 0
+  for at in first..end { closed |= @barred_from[from.kind_at(at)] }
+  closed &= @through
+
+  open = scene.empty & ~closed
+  each_track(@reach(own, heading, open) & ~closed & ~only(own), far => {
+    @each_cut(scene, own, heading, far, open, visit)             // runs, and trips to set out
+    @each_cut(scene, far, heading.opposite(), own, open, visit)  // trips to pick up
+  })
+}
+
+// Visits longer and longer cuts from the source, until one can't go to the target.
+inline fn Rules.each_cut(
+  self,
+  scene: Scene,
+  source: TrackId,
+  heading: Heading,
+  target: TrackId,
+  open: TrackSet,
+  visit: fn(Move),
+) {
+  from = scene.from
+  start = from.start(target)
+  load = scene.length_before[start + from.size(target)] - scene.length_before[start]
+  var room: Int = @track_length[target] - load, still_open = open
+  for skipped in 0..from.size(source) {
+    kind = from.kind_from_end(source, heading, skipped)
+    room -= @kind_length[kind]
+    barred = @barred_from[kind]
+    if room < 0 or has(barred, target) { return }
+    if still_open & barred != 0 {
+      still_open &= ~barred
+      if not has(@reach(source, heading, still_open), target) { return }
+    }
+
+    visit(Move { source, heading, target, count: skipped + 1 })
+  }
+}
+
+// Returns the tracks that a train can get to without reversing, if it may pass over those in
+// `open`.
+inline fn Rules.reach(self, from: TrackId, heading: Heading, open: TrackSet) -> TrackSet {
+  var found = @next_to(from, heading), untried = open
+  while found & untried != 0 {
+    track = (found & untried).trailing_zeros()
+    untried ^= only(track)
+    found |= @next_to(track, heading)
+  }
+
+  found
+}
+
+inline fn Rules.next_to(self, track: TrackId, heading: Heading) -> TrackSet {
+  if heading is :west { @to_west[track] } else { @to_east[track] }
+}
+
+inline fn only(track: TrackId) -> TrackSet { TrackSet(1) << track }
+
+inline fn has(tracks: TrackSet, track: TrackId) -> Bool { tracks & only(track) != 0 }
+
+inline fn each_track(tracks: TrackSet, visit: fn(TrackId)) {
+  var left = tracks
+  while left != 0 {
+    visit(left.trailing_zeros())
+    left &= left - 1
+  }
+}
