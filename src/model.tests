@@ -117,3 +117,21 @@ pub fn any_yard(edit rng: random.Rng, max_tracks: Int, max_wagons: Int) -> (Yard
 
   (Yard { tracks, kinds }, layout)
 }
+
+// Returns the fewest moves to each layout that can be reached from one of the origins.
+pub fn distances(plan: Yard, origins: [Layout]) -> Map<Layout, Int> {
+  var found = Map.of(origins, origin => (origin, 0)), queue = copy origins, at = 0
+  while at < queue.size {
+    distance = found.get(queue[at]) else panic("what's queued has been found")
+    for next in neighbors(plan, queue[at]) {
+      if not found.has(next) {
+        found[next] = distance + 1
+        queue.push(next)
+      }
+    }
+
+    at += 1
+  }
+
+  found
+}

@@ -1,0 +1,143 @@
+// A breadth-first search that spreads out from some arrangements, a move at a time, on all cores.
+//
+// The arrangements are divided into shards by their hash. Each batch has two phases: threads first
+// make moves and sort the results by shard, and then each shard takes in the results meant for it.
+// No two threads write to one place, so the outcome is the same on any number of cores.
+import ./moves { Rules }
+import ./packed { Arrangement, Nibble }
+import ./seen { Seen }
+import ./yard { Move }
+
+const shard_bits = 6
+const shard_count = 1 << shard_bits
+
+// Batches keep the outboxes small, since repeats aren't dropped until the second phase.
+const chunk_size = 4096
+const batch_size = 32 * chunk_size
+
+// The search would have to hold more arrangements than it's allowed to.
+pub data OverLimit {}
+
+type Shard { seen: Seen, fresh: List<Arrangement> = [] }
+type Outbox { by_shard: List<List<Arrangement>> }
+
+// It holds everything that's within `depth` moves of an origin. `frontier` has those that take
+// exactly that many.
+pub type Sweep {
+  shards: List<Shard>,
+  outboxes: List<Outbox> = [],
+  pub readonly frontier: List<Arrangement> = [],
+  pub readonly depth: Size = 0,
+  pub readonly size: Size = 0,
+}
+
+pub fn Sweep.new(origins: [Arrangement]) -> Sweep {
+  var sweep = Sweep { shards: List.filled_by(shard_count, _ => Shard { seen: Seen.new() }) }
+  sweep.outboxes.push(Outbox.new())
+  for batch in origins.chunks(batch_size) {
+    sweep.outboxes[0].clear()
+    for origin in batch { sweep.outboxes[0].post(origin) }
+    sweep.collect(1)
+  }
+
+  sweep
+}
+
+// Goes one move further. If that takes it past `limit` arrangements, it fails partway through and
+// can't be used again.
+pub fn Sweep.advance(edit self, rules: Rules, limit: Int) {
+  previous = replace(edit @frontier, [])
+  @depth += 1
+  for batch in previous.chunks(batch_size) {
+    chunk_count = batch.size.ceil_div(chunk_size)
+    while @outboxes.size < chunk_count { @outboxes.push(Outbox.new()) }
+    @outboxes[..chunk_count].parallel_each((i, edit outbox) => {
+      outbox.fill(rules, batch.chunk_up_to(i, chunk_size))
+    })
+
+    @collect(chunk_count)
+    if @size > limit { fail OverLimit {} }
+  }
+}
+
+pub inline fn Sweep.has(self, arrangement: Arrangement) -> Bool { @mark(arrangement) is not none }
+
+// Returns a shortest way to an origin, from an arrangement that the sweep has.
+pub fn Sweep.way_back(self, rules: Rules, from: Arrangement) -> List<Move> {
+  var way = List<Move>(), at = from
+  loop {
+    mark = @mark(at) else panic("the way back stays inside the sweep")
+    if mark == origin_mark { return way }
+
+    var nearer: Move? = none
+    rules.each_move(at, move => {
+      if @mark(at.after(move)) is some(other) and is_nearer(other, mark) {
+        // Of equally good moves, the shortest cut is the least work for whoever plays the card.
+        if nearer is not some(best) or move.count < best.count { nearer = move }
+      }
+    })
+
+    move = nearer else panic("every move can be undone")
+    way.push(move)
+    at = at.after(move)
+  }
+}
+
+// Moves the new arrangements from the first few outboxes into the shards and the frontier.
+fn Sweep.collect(edit self, outbox_count: Int) {
+  mark = mark_for(@depth)
+  @shards.parallel_each((i, edit shard) => {
+    shard.fresh.clear()
+    for outbox in @outboxes[..outbox_count] {
+      shard.seen.add_all(outbox.by_shard[i], mark, edit shard.fresh)
+    }
+  })
+
+  for shard in @shards {
+    @frontier.extend(shard.fresh)
+    @size += shard.fresh.size
+  }
+}
+
+inline fn Sweep.mark(self, arrangement: Arrangement) -> Nibble? {
+  @shards[shard_of(arrangement)].seen.mark(arrangement)
+}
+
+// The depths of neighbors differ by at most 1, so a mark that cycles through three values is enough
+// to find the way back, and nothing has to remember where it came from.
+const origin_mark = 0
+
+fn mark_for(depth: Size) -> Nibble {
+  if depth == 0 { origin_mark } else { 1 + depth % 3 }
+}
+
+fn is_nearer(neighbor: Nibble, own: Nibble) -> Bool {
+  neighbor == origin_mark or neighbor % 3 + 1 == own
+}
+
+// The marks pick out just the neighbors that are a move nearer to an origin.
+claim every depth: Size, other: Size {
+  if depth > 0 and depth - 1 <= other <= depth + 1 {
+    is_nearer(mark_for(other), mark_for(depth)) == (other < depth)
+  }
+}
+
+fn Outbox.new() -> Outbox { Outbox { by_shard: List.filled(shard_count, []) } }
+
+fn Outbox.clear(edit self) {
+  for edit results in @by_shard { results.clear() }
+}
+
+inline fn Outbox.post(edit self, arrangement: Arrangement) {
+  @by_shard[shard_of(arrangement)].push(arrangement)
+}
+
+fn Outbox.fill(edit self, rules: Rules, arrangements: [Arrangement]) {
+  @clear()
+  for from in arrangements { rules.each_move(from, move => @post(from.after(move))) }
+}
+
+// It takes the hash's top bits, because the tables use the bottom ones.
+inline fn shard_of(arrangement: Arrangement) -> Int {
+  Int(seen.hash(arrangement) >> (64 - shard_bits))
+}
