@@ -135,3 +135,39 @@ pub fn distances(plan: Yard, origins: [Layout]) -> Map<Layout, Int> {
 
   found
 }
+
+// Returns every legal way to place the yard's vehicles, whether or not the engine can get there.
+pub fn all_layouts(plan: Yard) -> List<Layout> {
+  var layouts: Set<Layout> = Set.of([List.filled(plan.tracks.size, List<KindId>())])
+  for id, kind in plan.kinds {
+    for _ in 0..kind.count {
+      var larger = Set<Layout>()
+      for layout in layouts {
+        for track, rake in layout {
+          for at in 0..=rake.size {
+            var next = copy layout
+            next[track].insert(at, id)
+            if is_legal(plan, next) { larger.add(next) }
+          }
+        }
+      }
+
+      layouts = larger
+    }
+  }
+
+  layouts.keys()
+}
+
+pub fn meets(layout: Layout, goal: Goal) -> Bool {
+  for track, wanted in goal {
+    if wanted is some(rake) and layout[track] != rake { return false }
+  }
+
+  true
+}
+
+// Makes a goal that the layout meets, and that leaves some of the tracks free.
+pub fn goal_like(edit rng: random.Rng, layout: Layout) -> Goal {
+  layout.map(rake => if rng.chance(0.6) { some(rake) } else { none })
+}

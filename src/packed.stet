@@ -1,6 +1,6 @@
 // A whole yard in two words. Each track is a string of half-bytes, or nibbles, one for each
 // vehicle.
-import ./yard { Heading, Layout, Move, TrackId }
+import ./yard { Heading, KindId, Layout, Move, TrackId }
 
 // A position in a word, counted in nibbles from the low end, or a nibble's value.
 pub type Nibble = Int where 0 <= it <= 15
@@ -13,21 +13,27 @@ pub data Arrangement { vehicles: u64, sizes: u64 }
 const ones: u64 = 0x1111_1111_1111_1111
 
 pub fn Arrangement.of(layout: Layout) -> Arrangement {
-  var vehicles: u64 = 0, sizes: u64 = 0, at = 0
+  var packed = Arrangement { vehicles: 0, sizes: 0 }
   for track, rake in layout {
-    sizes |= u64(rake.size) << (4 * track)
-    for kind in rake {
-      vehicles |= u64(kind) << (4 * at)
-      at += 1
-    }
+    for kind in rake { packed = packed.appended(track, kind) }
   }
 
-  Arrangement { vehicles, sizes }
+  packed
+}
+
+// Adds a vehicle at the east end of a track. All of the later tracks have to be empty.
+pub fn Arrangement.appended(self, track: TrackId, kind: KindId) -> Arrangement {
+  require (@sizes >> (4 * track)) < 15
+
+  Arrangement {
+    vehicles: @vehicles | (u64(kind) << (4 * (@start(track) + @size(track)))),
+    sizes: @sizes + (u64(1) << (4 * track)),
+  }
 }
 
 pub fn Arrangement.layout(self, track_count: Int) -> Layout {
   List.filled_by(track_count, track => {
-    List.filled_by(@size(track), i => yard.KindId(@kind_at(@start(track) + i)))
+    List.filled_by(@size(track), i => KindId(@kind_at(@start(track) + i)))
   })
 }
 

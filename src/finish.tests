@@ -1,0 +1,24 @@
+import random
+import ./description
+import ./model
+
+test "it lists and recognizes just the layouts that meet the goal" (seed: u64) {
+  var rng = random.new(seed)
+  (plan, layout) = model.any_yard(edit rng, 4, 4)
+  goal = model.goal_like(edit rng, layout)
+  layouts = model.all_layouts(plan)
+  expected = layouts.filter(each_one => model.meets(each_one, goal))
+
+  found = list(plan, goal, 1_000_000) else panic("the budget is ample")
+  expect found.map(end => end.layout(goal.size)).sorted() == expected.sorted()
+  expect list(plan, goal, expected.size - 1) is none
+  for other in layouts {
+    expect (first_in([Arrangement.of(other)], goal) is not none) == model.meets(other, goal)
+  }
+}
+
+test "it gives up on a goal that has billions of dead ends" {
+  wagons = List.filled_by(14, i => "wagon w{i}\n").join("")
+  parsed = description.parse("track a 20\ntrack b 20\n{wagons}bar w13 from a\ngoal b:")
+  expect list(parsed.yard, parsed.goal, 1000) is none
+}
