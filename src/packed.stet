@@ -105,16 +105,9 @@ inline fn swap_strings(word: u64, low: Nibble, middle: Nibble, high: Nibble) -> 
   (word ^ lower ^ upper) | (lower <<% (4 * (high - middle))) | (upper >> (4 * (middle - low)))
 }
 
-// Returns, in each nibble, the sum of the nibbles below it.
-inline fn running_totals(word: u64) -> u64 {
-  // That holds as long as no sum is too large for a nibble.
-  claim nibble(result, 0) == 0 by bits
-  tested claim if (every i in 0..15 { nibble(result, i) + nibble(word, i) <= 15 }) {
-    every i in 0..15 { nibble(result, i + 1) == nibble(result, i) + nibble(word, i) }
-  }
-
-  word *% (ones - 1)
-}
+// Returns, in each nibble, the sum of the nibbles below it. The total has to be at most 15, so that
+// no sum carries into the next.
+inline fn running_totals(word: u64) -> u64 { word *% (ones - 1) }
 
 // Returns the position of the lowest nibble that's 0. Subtracting 1 from every nibble borrows there
 // first.

@@ -54,3 +54,13 @@ test "fifteen vehicles move to the sixteenth track" {
   move = Move { source: 0, heading: each(yard.Heading.all), target: 15, count: 15 }
   expect Arrangement.of(before).after(move).layout(16) == after
 }
+
+test "one multiplication adds up the sizes before each track" (
+  places: [Nibble; 15],
+  count: Nibble,
+) {
+  word = places[..count].sum(place => i128(1) << (4 * place))
+  for i in 0..16 {
+    expect nibble(running_totals(u64(word)), i) == places[..count].count(place => place < i)
+  }
+}
