@@ -171,3 +171,8 @@ pub fn meets(layout: Layout, goal: Goal) -> Bool {
 pub fn goal_like(edit rng: random.Rng, layout: Layout) -> Goal {
   layout.map(rake => if rng.chance(0.6) { some(rake) } else { none })
 }
+
+// Returns the par of every layout from which the goal can be reached.
+pub fn pars(plan: Yard, goal: Goal) -> Map<Layout, Int> {
+  distances(plan, all_layouts(plan).filter(layout => meets(layout, goal)))
+}

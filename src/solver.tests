@@ -1,0 +1,63 @@
+import random
+import ./description
+import ./model
+
+const no_limit = Int.max_value()
+
+// The model searches forward only, so this doesn't rely on moves being reversible.
+test "the par is the model's, and there's an answer just when the model has one" (seed: u64) {
+  var rng = random.new(seed)
+  (plan, start) = model.any_yard(edit rng, 4, 4)
+  distances = model.distances(plan, [start])
+  for ends in [distances.keys(), model.all_layouts(plan)] {
+    goal = model.goal_like(edit rng, rng.choice(ends) else panic("the start is among them"))
+    fewest = distances.filter_map((end, n) => if model.meets(end, goal) { n } else { none }).min()
+    expect solve(plan, start, goal, no_limit).map(answer => answer.par()) == fewest
+  }
+}
+
+fn par_of(text: Str, limit: Int = no_limit) -> Int? {
+  parsed = description.parse(text)
+  start = parsed.start else panic("it has a start")
+  solve(parsed.yard, start, parsed.goal, limit).map(answer => answer.par())
+}
+
+const fork = "track lead 3\ntrack up 2\ntrack down 2\nswitch lead | up down\n"
+
+test "a start that meets the goal takes no moves" {
+  expect par_of("{fork}start lead: engine\ngoal up:") == 0
+}
+
+test "interchangeable wagons aren't sorted among themselves" {
+  start = "start lead: engine\nstart up:"
+  expect par_of("{fork}wagon a\nwagon b\n{start} a b\ngoal down: b a") == 4
+  expect par_of("{fork}wagon a count 2\n{start} a a\ngoal down: a a") == 2
+}
+
+test "the engine can only get to the other end of a wagon by running round it" {
+  line = """
+    track west 2
+    track main 1
+    track loop 1
+    track east 2
+    switch west | main loop
+    switch main | east
+    wagon van
+    start west: engine van
+    goal east: van engine
+    """
+  expect par_of(line) is none
+  expect par_of("{line}\nswitch loop | east") == 3
+}
+
+test "a goal that can be met in billions of ways is solved without listing them" {
+  wagons = List.filled_by(14, i => "wagon w{i} length {i + 1}\n").join("")
+  train = List.filled_by(14, i => "w{i}").join(" ")
+  tracks = "track a 200\ntrack b 200\ntrack c 200\nswitch a | b c\n"
+  expect par_of("{tracks}{wagons}start a: engine {train}\ngoal b: w3", limit: 100_000) == 2
+}
+
+test "reaching the limit isn't mistaken for there being no answer" {
+  puzzle = "{fork}wagon a\nwagon b\nstart lead: engine\nstart up: a b\ngoal down: b a"
+  expect par_of(puzzle, limit: 5) fails sweep.OverLimit {}
+}
