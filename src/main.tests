@@ -1,0 +1,85 @@
+// These tests run the real main on a simulated machine.
+import server/scenarios { CommandResult, run_command }
+
+const inglenook: [u8] = embed "../yards/inglenook.yard"
+const wharf: [u8] = embed "../yards/wharf.yard"
+
+const loop_yard = """
+  track lead 2
+  track main 1
+  track loop 1
+  track stub 2
+  track 倉庫 1
+  switch lead | main loop
+  switch main loop | stub
+  switch loop | 倉庫
+  wagon van
+  start lead: engine
+  start 倉庫: van
+  goal stub: van engine
+  """
+
+const stuck_yard = "track a 2\ntrack b 2\nwagon van\nstart a: engine van\ngoal b: van"
+
+fn with_tool(scene: fn()) {
+  files: List<(Str, [u8])> = [
+    ("inglenook", inglenook),
+    ("wharf", wharf),
+    ("loop", loop_yard.bytes),
+    ("stuck", stuck_yard.bytes),
+    ("done", "track a 1\nstart a: engine\ngoal a: engine".bytes),
+    ("startless", "track a 1\ngoal a: engine".bytes),
+    ("typo", "track a 1\ngoal b:".bytes),
+  ]
+
+  scenarios.run(main, autostart: false, files: files, scene)
+}
+
+fn refusal(exit_code: u8, message: Str) -> CommandResult {
+  CommandResult { exit_code, stderr: "shunt: {message}\n" }
+}
+
+test "solve prints a card and its answer" with scenarios {
+  expected = """
+    ┌─────────────────────────────────────────┐
+    │ Task                              Par 4 │
+    ├─────────────────────────────────────────┤
+    │ Track  Start (west to east)  Goal       │
+    │ lead   engine                (anything) │
+    │ main   (empty)               (anything) │
+    │ loop   (empty)               (anything) │
+    │ stub   (empty)               van engine │
+    │ 倉庫   van                   (anything) │
+    └─────────────────────────────────────────┘
+
+    Answer
+      1. Go east over loop to 倉庫, pick up van  lead: engine van
+      2. Go east to loop, set out van            lead: engine
+      3. Run east over main to stub alone        stub: engine
+      4. Go west to loop, pick up van            stub: van engine
+    """
+  with_tool(() => {
+    expect run_command("solve loop") == CommandResult { stdout: "{expected}\n" }
+    expect run_command("solve done").stdout.ends_with("Answer\nThe start already meets the goal.\n")
+  })
+}
+
+test "the sample yards can be solved" with scenarios {
+  with_tool(() => {
+    expect run_command("solve inglenook").stdout.contains(" Par 12 │")
+    expect run_command("solve wharf").stdout.contains(" Par 18 │")
+  })
+}
+
+test "solve says why it has no answer" with scenarios {
+  with_tool(() => {
+    expect run_command("solve stuck") == refusal(1, "no moves lead from the start to the goal")
+    expect run_command("solve startless") == refusal(2, "solve needs start lines")
+    expect run_command("solve typo") == refusal(2, "typo:2: no earlier line has a track named b")
+    expect run_command("solve missing") == refusal(2, "missing: no such file or folder")
+    expect run_command("solve inglenook --limit 1000") == refusal(
+      3,
+      "the search needs more than 1,000 arrangements. Raise --limit, or name more tracks in the goal",
+    )
+  })
+}
