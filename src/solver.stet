@@ -1,5 +1,6 @@
 // Finds the fewest moves from a start to a goal, by searching from both until the searches meet.
 import parallel
+import ./alike { Merged }
 import ./finish
 import ./moves { Rules }
 import ./packed { Arrangement }
@@ -9,7 +10,8 @@ import ./yard { Goal, Layout, Move, Yard }
 
 // Returns none if the goal can't be reached. It fails rather than hold over `limit` arrangements.
 pub fn solve(plan: Yard, start: Layout, goal: Goal, limit: Int) -> Answer? {
-  way = try search(plan, Arrangement.of(start), goal, limit)
+  merged = Merged.of(plan, goal)
+  way = try search(merged.plan, merged.pack(start), goal, limit)
   refereed(plan, start, goal, way)
 }
 

@@ -1,0 +1,35 @@
+// Wagons that have different names, but that the search needn't tell apart.
+import ./packed { Arrangement }
+import ./yard { Goal, Kind, KindId, Layout, Yard }
+
+// A yard in which the kinds that the goal never names are merged, if they shunt alike. The same
+// moves solve both yards, and merging n wagons makes the search up to n! times smaller.
+//
+// Kinds keep their ids. One that was merged into another is left with a count of 0.
+pub type Merged { pub readonly plan: Yard, stand_in: List<KindId> }
+
+pub fn Merged.of(plan: Yard, goal: Goal) -> Merged {
+  var merged = Merged { plan, stand_in: List.filled_by(plan.kinds.size, id => id) }
+  unnamed = wagon_kinds(plan).filter(id => plan.spare_count(goal, id) == plan.kinds[id].count)
+  for id in unnamed {
+    first = unnamed.first_where(other => shunt_alike(plan.kinds[other], plan.kinds[id]))
+      else panic("a kind is like itself")
+    merged.stand_in[id] = first
+    merged.plan.kinds[id].count -= plan.kinds[id].count
+    merged.plan.kinds[first].count += plan.kinds[id].count
+  }
+
+  merged
+}
+
+// Packs a layout of the original yard as an arrangement of the merged one.
+pub fn Merged.pack(self, layout: Layout) -> Arrangement {
+  Arrangement.of(layout.map(rake => rake.map(kind => @stand_in[kind])))
+}
+
+// No rule can tell two such wagons apart.
+fn shunt_alike(a: Kind, b: Kind) -> Bool {
+  a.length == b.length and Set.of(a.barred_from) == Set.of(b.barred_from)
+}
+
+fn wagon_kinds(plan: Yard) -> List<KindId> { List.filled_by(plan.kinds.size - 1, i => i + 1) }
