@@ -3,6 +3,7 @@ import cli
 import io
 import system
 import ./cards
+import ./dealer
 import ./description { Description }
 import ./solver
 import ./sweep
@@ -14,7 +15,8 @@ data Options {
 }
 
 type Command =
-  | solve(yard: cli.File)  // find the fewest moves from the yard's start to its goal
+  | solve(yard: cli.File)   // find the fewest moves from the yard's start to its goal
+  | survey(yard: cli.File)  // count the cards that there are at each par
 
 type Limit = Int where it >= 1, "has to be at least 1"
 
@@ -30,7 +32,7 @@ data Failure { trouble: Trouble, message: Text }
 
 fn main() -> u8 {
   options = cli.read<Options>("shunt") catch e { return cli.report(e) }
-  output = run(options) catch e {
+  run(options) catch e {
     return match e {
       Failure(failure) => report(failure.trouble, failure.message)
       sweep.OverLimit(_) => report(
@@ -40,7 +42,6 @@ fn main() -> u8 {
     }
   }
 
-  Console.print(output.trim_end())
   0
 }
 
@@ -48,9 +49,10 @@ fn report(trouble: Trouble, message: Str) -> u8 {
   io.report(trouble.exit_code, "shunt: {system.unquoted_line(message)}")
 }
 
-fn run(options: Options) -> Text {
+fn run(options: Options) {
   match options.command {
     :solve(file) => solve(load(file), options.limit)
+    :survey(file) => survey(load(file), options.limit)
   }
 }
 
@@ -65,9 +67,26 @@ fn load(file: cli.File) -> Description {
   }
 }
 
-fn solve(puzzle: Description, limit: Int) -> Text {
+fn solve(puzzle: Description, limit: Int) {
   start = puzzle.start else fail Failure { trouble: :bad_input, message: "solve needs start lines" }
   answer = solver.solve(puzzle.yard, start, puzzle.goal, limit)
     else fail Failure { trouble: :no_answer, message: "no moves lead from the start to the goal" }
-  "{cards.card(puzzle.yard, "Task", answer)}\n{cards.moves(puzzle.yard, "Answer", answer)}"
+  Console.print(cards.card(puzzle.yard, "Task", answer))
+  Console.print(cards.moves(puzzle.yard, "Answer", answer).trim_end())
+}
+
+fn survey(puzzle: Description, limit: Int) {
+  var arrangements = 0, starts = 0
+  print_row("Par", "Arrangements", "Cards")
+  dealer.survey(puzzle.yard, puzzle.goal, puzzle.home, limit, tally => {
+    print_row("{tally.par}", tally.arrangements.with_commas(), tally.starts.with_commas())
+    arrangements += tally.arrangements
+    starts += tally.starts
+  })
+
+  print_row("All", arrangements.with_commas(), starts.with_commas())
+}
+
+fn print_row(par: Str, arrangements: Str, starts: Str) {
+  Console.print("{par.pad_start(3)}{arrangements.pad_start(15)}{starts.pad_start(15)}")
 }

@@ -27,6 +27,7 @@ fn with_tool(scene: fn()) {
     ("wharf", wharf),
     ("loop", loop_yard.bytes),
     ("stuck", stuck_yard.bytes),
+    ("spur", "track a 2\ntrack b 1\nswitch a | b\nwagon van\nhome a\ngoal b: van".bytes),
     ("done", "track a 1\nstart a: engine\ngoal a: engine".bytes),
     ("startless", "track a 1\ngoal a: engine".bytes),
     ("typo", "track a 1\ngoal b:".bytes),
@@ -81,5 +82,17 @@ test "solve says why it has no answer" with scenarios {
       3,
       "the search needs more than 1,000 arrangements. Raise --limit, or name more tracks in the goal",
     )
+  })
+}
+
+test "survey counts the arrangements and the cards at each par" with scenarios {
+  expected = """
+    Par   Arrangements          Cards
+      0              1              1
+      1              1              0
+    All              2              1
+    """
+  with_tool(() => {
+    expect run_command("survey spur") == CommandResult { stdout: "{expected}\n" }
   })
 }

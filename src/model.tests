@@ -176,3 +176,13 @@ pub fn goal_like(edit rng: random.Rng, layout: Layout) -> Goal {
 pub fn pars(plan: Yard, goal: Goal) -> Map<Layout, Int> {
   distances(plan, all_layouts(plan).filter(layout => meets(layout, goal)))
 }
+
+// Returns what makes a start a different puzzle. A wagon that the goal names is known by its name,
+// and any other only by its length and its bars.
+pub fn puzzle_key(plan: Yard, goal: Goal, start: Layout) -> List<List<Text>> {
+  start.map(rake => rake.map(id => {
+    kind = plan.kinds[id]
+    is_named = id == 0 or goal.any(wanted => wanted is some(vehicles) and vehicles.has(id))
+    if is_named { kind.name } else { "{kind.length} {kind.barred_from.sorted()}" }
+  }))
+}
