@@ -1,4 +1,5 @@
 // Wagons that have different names, but that the search needn't tell apart.
+import random
 import ./packed { Arrangement }
 import ./yard { Goal, Kind, KindId, Layout, Yard }
 
@@ -25,6 +26,22 @@ pub fn Merged.of(plan: Yard, goal: Goal) -> Merged {
 // Packs a layout of the original yard as an arrangement of the merged one.
 pub fn Merged.pack(self, layout: Layout) -> Arrangement {
   Arrangement.of(layout.map(rake => rake.map(kind => @stand_in[kind])))
+}
+
+// Returns one of the original yard's layouts that pack to this arrangement, chosen at random.
+pub fn Merged.unpack(
+  self,
+  original: Yard,
+  arrangement: Arrangement,
+  edit rng: random.Rng,
+) -> Layout {
+  var pools = List.filled(original.kinds.size, List<KindId>())
+  for id, kind in original.kinds { pools[@stand_in[id]].grow_by(kind.count, id) }
+  for edit pool in pools { rng.shuffle(edit pool) }
+
+  arrangement.layout(original.tracks.size).map(rake => {
+    rake.map(kind => pools[kind].pop() else panic("moves neither add nor lose vehicles"))
+  })
 }
 
 // No rule can tell two such wagons apart.

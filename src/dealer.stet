@@ -1,10 +1,13 @@
 // Finds starts for a yard's goal, by their par.
+import random
 import ./alike { Merged }
 import ./finish
 import ./moves { Rules }
 import ./packed { Arrangement }
+import ./referee { Answer }
+import ./solver
 import ./sweep { OverLimit, Sweep }
-import ./yard { Goal, TrackId, Yard }
+import ./yard { Goal, Move, TrackId, Yard }
 
 // `inward` spreads out from the goal, so its frontier has everything whose par is its depth.
 type Dealer { merged: Merged, rules: Rules, home: TrackId?, limit: Int, inward: Sweep }
@@ -36,4 +39,38 @@ pub fn survey(plan: Yard, goal: Goal, home: TrackId?, limit: Int, report: fn(Tal
 
     dealer.inward.advance(dealer.rules, limit)
   }
+}
+
+pub data Order { par: Int, cards: Int } where par >= 1 and cards >= 1
+
+// The yard has only this many different cards at the par that was ordered.
+pub data TooFew { available: Size }
+
+// Deals cards that are all different puzzles, and that all have the par.
+pub fn deal(
+  plan: Yard,
+  goal: Goal,
+  home: TrackId?,
+  limit: Int,
+  order: Order,
+  edit rng: random.Rng,
+) -> List<Answer> {
+  var dealer = Dealer.new(plan, goal, home, limit), answers = List<Answer>()
+  for start, way in dealer.pick(order, edit rng) {
+    layout = dealer.merged.unpack(plan, start, edit rng)
+    answers.push(solver.refereed(plan, layout, goal, way))
+  }
+
+  answers
+}
+
+// Returns the starts, each with a shortest way to the goal.
+fn Dealer.pick(edit self, order: Order, edit rng: random.Rng) -> Map<Arrangement, List<Move>> {
+  while @inward.depth < order.par and not @inward.frontier.is_empty() {
+    @inward.advance(@rules, @limit)
+  }
+
+  starts = @inward.frontier.filter(found => @is_start(found))
+  if starts.size < order.cards { fail TooFew { available: starts.size } }
+  Map.of(rng.sample(starts, order.cards), start => (start, @inward.way_back(@rules, start)))
 }

@@ -36,3 +36,31 @@ test "a survey has the model's counts" (seed: u64) {
     starts: setting.puzzle_count(par, setting.home),
   })
 }
+
+test "cards are different puzzles at the model's par, unless there are too few" (seed: u64) {
+  var rng = random.new(seed)
+  setting = any_setting(edit rng)
+  (plan, goal, home) = (setting.plan, setting.goal, setting.home)
+  highest = setting.pars.values().max() else panic("a layout meets the goal")
+  for par in 1..=highest + 1 {
+    available = setting.puzzle_count(par, home)
+    expect deal(
+      plan,
+      goal,
+      home,
+      no_limit,
+      Order { par, cards: available + 1 },
+      edit rng,
+    ) fails TooFew { available }
+    if available == 0 { continue }
+
+    cards = if rng.chance(0.2) { available } else { rng.between(1, min(available, 3)) }
+    answers = deal(plan, goal, home, no_limit, Order { par, cards }, edit rng)
+    expect Set.of(answers.map(answer => model.puzzle_key(plan, goal, answer.start))).size == cards
+    expect answers.size == cards
+    for answer in answers {
+      expect answer.par() == par and setting.pars.get(answer.start) == par and answer.goal == goal
+      if home is some(track) { expect answer.start[track] == [0] }
+    }
+  }
+}

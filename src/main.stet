@@ -1,6 +1,7 @@
 // The shunt command. This is the only module that reads or prints.
 import cli
 import io
+import random
 import system
 import ./cards
 import ./dealer
@@ -10,17 +11,28 @@ import ./sweep
 
 // Solves and sets shunting puzzles for a model railroad yard.
 data Options {
-  limit: Limit = 100_000_000,  // hold at most N arrangements, at about 35 bytes each
+  limit: Positive = 100_000_000,  // hold at most N arrangements, at about 35 bytes each
   command: Command,
 }
 
 type Command =
-  | solve(yard: cli.File)   // find the fewest moves from the yard's start to its goal
-  | survey(yard: cli.File)  // count the cards that there are at each par
+  | solve(yard: cli.File)       // find the fewest moves from the yard's start to its goal
+  | deal(yard: cli.File, Deal)  // deal task cards at a par, followed by their answers
+  | survey(yard: cli.File)      // count the cards that there are at each par
 
-type Limit = Int where it >= 1, "has to be at least 1"
+data Deal {
+  par: Positive,        // the fewest moves that each card takes
+  cards: Positive = 1,  // how many to deal
+  seed: u64?,           // repeat the deal that printed this seed
+}
+
+type Positive = Int where it >= 1, "has to be at least 1"
 
 Options is cli.Cli { limit as "--limit N", command as "COMMAND" }
+
+Deal is cli.Cli {
+  par as "-p --par N", cards as "-n --cards N", seed as "--seed N"
+}
 
 table Trouble | exit_code: u8 {
   no_answer   | 1
@@ -52,6 +64,7 @@ fn report(trouble: Trouble, message: Str) -> u8 {
 fn run(options: Options) {
   match options.command {
     :solve(file) => solve(load(file), options.limit)
+    :deal(file, request) => deal(load(file), request, options.limit)
     :survey(file) => survey(load(file), options.limit)
   }
 }
@@ -73,6 +86,33 @@ fn solve(puzzle: Description, limit: Int) {
     else fail Failure { trouble: :no_answer, message: "no moves lead from the start to the goal" }
   Console.print(cards.card(puzzle.yard, "Task", answer))
   Console.print(cards.moves(puzzle.yard, "Answer", answer).trim_end())
+}
+
+fn deal(puzzle: Description, request: Deal, limit: Int) {
+  seed = request.seed else u64(Random.below(1_000_000_000))
+  var rng = random.new(seed)
+  order = dealer.Order { par: request.par, cards: request.cards }
+  answers = dealer.deal(
+    puzzle.yard,
+    puzzle.goal,
+    puzzle.home,
+    limit,
+    order,
+    edit rng,
+  ) catch dealer.TooFew { available } {
+    message = "this yard has {available.with_noun("card")} at par {order.par}. The survey command lists every par"
+    fail Failure { trouble: :no_answer, message }
+  }
+
+  for i, answer in answers {
+    Console.print(cards.card(puzzle.yard, "Card {i + 1}", answer))
+  }
+
+  for i, answer in answers {
+    Console.print(cards.moves(puzzle.yard, "Answer to card {i + 1}", answer))
+  }
+
+  Console.print("Dealt with --seed {seed}")
 }
 
 fn survey(puzzle: Description, limit: Int) {

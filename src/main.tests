@@ -19,6 +19,16 @@ const loop_yard = """
   goal stub: van engine
   """
 
+const fork_yard = """
+  track lead 2
+  track up 1
+  track down 1
+  switch lead | up down
+  wagon van
+  home lead
+  goal down: van
+  """
+
 const stuck_yard = "track a 2\ntrack b 2\nwagon van\nstart a: engine van\ngoal b: van"
 
 fn with_tool(scene: fn()) {
@@ -26,6 +36,7 @@ fn with_tool(scene: fn()) {
     ("inglenook", inglenook),
     ("wharf", wharf),
     ("loop", loop_yard.bytes),
+    ("fork", fork_yard.bytes),
     ("stuck", stuck_yard.bytes),
     ("spur", "track a 2\ntrack b 1\nswitch a | b\nwagon van\nhome a\ngoal b: van".bytes),
     ("done", "track a 1\nstart a: engine\ngoal a: engine".bytes),
@@ -94,5 +105,52 @@ test "survey counts the arrangements and the cards at each par" with scenarios {
     """
   with_tool(() => {
     expect run_command("survey spur") == CommandResult { stdout: "{expected}\n" }
+  })
+}
+
+test "deal prints the cards, then their answers, then the seed" with scenarios {
+  expected = """
+    ┌─────────────────────────────────────────┐
+    │ Card 1                            Par 2 │
+    ├─────────────────────────────────────────┤
+    │ Track  Start (west to east)  Goal       │
+    │ lead   engine                (anything) │
+    │ up     van                   (anything) │
+    │ down   (empty)               van        │
+    └─────────────────────────────────────────┘
+
+    Answer to card 1
+      1. Go east to up, pick up van    lead: engine van
+      2. Go east to down, set out van  lead: engine
+
+    Dealt with --seed 7
+    """
+  with_tool(() => {
+    expect run_command("deal fork --par 2 --seed 7") == CommandResult { stdout: "{expected}\n" }
+  })
+}
+
+test "the printed seed repeats a deal, and another seed doesn't" with scenarios {
+  with_tool(() => {
+    first = run_command("deal wharf -p 7 -n 3").stdout
+    (_, some(seed)) = first.trim_end().cut_last(' ') else panic("it ends with the seed")
+    expect first.count(" Par 7 │") == 3
+    expect run_command("deal wharf -p 7 -n 3 --seed {seed}").stdout == first
+
+    (one, _) = run_command("deal wharf -p 7 -n 3 --seed 1").stdout.cut_text("Dealt")
+    expect not run_command("deal wharf -p 7 -n 3 --seed 2").stdout.starts_with(one)
+  })
+}
+
+test "deal prints no cards unless it has them all" with scenarios {
+  hint = "The survey command lists every par"
+  with_tool(() => {
+    expect run_command("deal fork -p 2 -n 2") == refusal(1, "this yard has 1 card at par 2. {hint}")
+    expect run_command("deal fork -p 9223372036854775807")
+      == refusal(1, "this yard has 0 cards at par 9223372036854775807. {hint}")
+    expect run_command("deal wharf -p 20 --limit 100").exit_code == 3
+    for options in ["", "-p 0", "-p 2 -n 0", "-p 2 --limit 0"] {
+      expect run_command("deal fork {options}").exit_code == 2
+    }
   })
 }
