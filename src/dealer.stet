@@ -65,12 +65,59 @@ pub fn deal(
 }
 
 // Returns the starts, each with a shortest way to the goal.
+//
+// Sweeping all the way out to the par finds every start, but in a large yard that's billions of
+// arrangements. So at each depth it first tries to find them by wandering, and only goes further
+// once a start has cost about as much as going further would.
 fn Dealer.pick(edit self, order: Order, edit rng: random.Rng) -> Map<Arrangement, List<Move>> {
+  var picked = Map<Arrangement, List<Move>>()
   while @inward.depth < order.par and not @inward.frontier.is_empty() {
-    @inward.advance(@rules, @limit)
+    if @wander(order.par, edit rng) is some((start, way)) and not picked.has(start) {
+      picked[start] = way
+      if picked.size == order.cards { return picked }
+    } else if @inward.depth < order.par {
+      @inward.advance(@rules, @limit)
+    }
   }
 
-  starts = @inward.frontier.filter(found => @is_start(found))
-  if starts.size < order.cards { fail TooFew { available: starts.size } }
-  Map.of(rng.sample(starts, order.cards), start => (start, @inward.way_back(@rules, start)))
+  others = @inward.frontier.filter(found => @is_start(found) and not picked.has(found))
+  available = picked.size + others.size
+  if available < order.cards { fail TooFew { available } }
+  for start in rng.sample(others, order.cards - picked.size) {
+    picked[start] = @inward.way_back(@rules, start)
+  }
+
+  picked
+}
+
+// Makes random moves from the frontier, and solves each start that it comes to, until one has the
+// par. It only carries on from a start that's at least as hard as the last.
+fn Dealer.wander(edit self, par: Int, edit rng: random.Rng) -> (Arrangement, List<Move>)? {
+  var hardest = try rng.choice(@inward.frontier), hardest_par: Int = @inward.depth, effort = 0
+  while effort < @inward.frontier.size {
+    var start = hardest, moves_made = 0
+    while moves_made < par - hardest_par or not @is_start(start) {
+      start = try @after_any_move(start, edit rng)
+      moves_made += 1
+      effort += 1
+      if effort > @inward.frontier.size { return none }
+    }
+
+    var outward = Sweep.new([start])
+    if solver.meet(@rules, edit outward, edit @inward, par, @limit) is some(way) {
+      if way.size == par { return (start, way) }
+      if way.size >= hardest_par { (hardest, hardest_par) = (start, way.size) }
+    }
+
+    effort += outward.size
+  }
+
+  none
+}
+
+// Returns none if the engine is stuck.
+fn Dealer.after_any_move(self, from: Arrangement, edit rng: random.Rng) -> Arrangement? {
+  var choices = List<Move>()
+  @rules.each_move(from, move => choices.push(move))
+  from.after(try rng.choice(choices))
 }
