@@ -1,5 +1,6 @@
 // The shunt command. This is the only module that reads or prints.
 import cli
+import cores
 import io
 import random
 import system
@@ -11,7 +12,7 @@ import ./sweep
 
 // Solves and sets shunting puzzles for a model railroad yard.
 data Options {
-  limit: Positive = 100_000_000,  // hold at most N arrangements, at about 35 bytes each
+  limit: Positive = 100_000_000,  // hold at most N arrangements, which take up to 50 bytes each
   command: Command,
 }
 
@@ -43,6 +44,7 @@ table Trouble | exit_code: u8 {
 data Failure { trouble: Trouble, message: Text }
 
 fn main() -> u8 {
+  cores.use_huge_pages()  // The search reads its tables at random.
   options = cli.read<Options>("shunt") catch e { return cli.report(e) }
   run(options) catch e {
     return match e {

@@ -4,6 +4,7 @@ import ./packed { Arrangement, Nibble }
 
 const initial_slots = 8
 const prefetch_distance = 16
+const slots_per_line = 4
 const mark_shift = 60
 const unmarked: u64 = (1 << mark_shift) - 1
 
@@ -30,9 +31,9 @@ pub inline fn Seen.mark(self, key: Arrangement) -> Nibble? {
 
 // Adds the keys that are new, and pushes each of those onto `fresh`.
 pub fn Seen.add_all(edit self, keys: [Arrangement], mark: Nibble, edit fresh: List<Arrangement>) {
-  for key in keys.first_items(prefetch_distance) { @slots.prefetch(home_slot(@slots, key)) }
+  for key in keys.first_items(prefetch_distance) { prefetch(@slots, key) }
   for i, key in keys {
-    if keys.get(i + prefetch_distance) is some(later) { @slots.prefetch(home_slot(@slots, later)) }
+    if keys.get(i + prefetch_distance) is some(later) { prefetch(@slots, later) }
 
     slot = find_slot(@slots, key)
     if @slots[slot].sizes != 0 { continue }
@@ -50,6 +51,13 @@ fn Seen.grow(edit self) {
   }
 
   @slots = larger
+}
+
+// A search often runs on into the next cache line, so this fetches that too.
+inline fn prefetch(slots: [Arrangement], key: Arrangement) {
+  slot = home_slot(slots, key)
+  slots.prefetch(slot)
+  slots.prefetch((slot + slots_per_line) & (slots.size - 1))
 }
 
 // Returns the slot that holds the key, or else the vacant one where it belongs.
