@@ -44,6 +44,25 @@ pub fn Merged.unpack(
   })
 }
 
+// Returns the same puzzle with its wagons' parts recast at random. A kind only takes the place of
+// one that shunts alike and is as many, so the same moves solve it, and its par is the same.
+pub fn recast(plan: Yard, start: Layout, goal: Goal, edit rng: random.Rng) -> (Layout, Goal) {
+  var cast: List<KindId> = [yard.engine], unused = wagon_kinds(plan)
+  for kind in plan.kinds[1..] {
+    fitting =
+      unused.filter(id => plan.kinds[id].count == kind.count and shunt_alike(plan.kinds[id], kind))
+    chosen =
+      rng.choice(fitting) else panic("there are as many kinds like this one as there are parts")
+    unused.retain(id => id != chosen)
+    cast.push(chosen)
+  }
+
+  (
+    start.map(rake => rake.map(id => cast[id])),
+    goal.map(wanted => wanted.map(rake => rake.map(id => cast[id]))),
+  )
+}
+
 // No rule can tell two such wagons apart.
 fn shunt_alike(a: Kind, b: Kind) -> Bool {
   a.length == b.length and Set.of(a.barred_from) == Set.of(b.barred_from)

@@ -41,7 +41,8 @@ pub fn survey(plan: Yard, goal: Goal, home: TrackId?, limit: Int, report: fn(Tal
   }
 }
 
-pub data Order { par: Int, cards: Int } where par >= 1 and cards >= 1
+// With `shuffle`, each card has its own draw of wagons in the goal's places.
+pub data Order { par: Int, cards: Int, shuffle: Bool = false } where par >= 1 and cards >= 1
 
 // The yard has only this many different cards at the par that was ordered.
 pub data TooFew { available: Size }
@@ -57,8 +58,12 @@ pub fn deal(
 ) -> List<Answer> {
   var dealer = Dealer.new(plan, goal, home, limit), answers = List<Answer>()
   for start, way in dealer.pick(order, edit rng) {
-    layout = dealer.merged.unpack(plan, start, edit rng)
-    answers.push(solver.refereed(plan, layout, goal, way))
+    var layout = dealer.merged.unpack(plan, start, edit rng), wanted = copy goal
+    if order.shuffle {
+      (layout, wanted) = alike.recast(plan, layout, goal, edit rng)
+    }
+
+    answers.push(solver.refereed(plan, layout, wanted, way))
   }
 
   answers

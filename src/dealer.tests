@@ -64,3 +64,16 @@ test "cards are different puzzles at the model's par, unless there are too few" 
     }
   }
 }
+
+test "a shuffled card keeps its par, and has the yard's own wagons" (seed: u64) {
+  var rng = random.new(seed)
+  setting = any_setting(edit rng)
+  plan = setting.plan
+  par = setting.pars.values().max() else panic("a layout meets the goal")
+  if par == 0 { return }
+
+  order = Order { par, cards: 1, shuffle: true }
+  [answer] =
+    deal(plan, setting.goal, none, no_limit, order, edit rng) else panic("there's one card")
+  expect answer.par() == par and model.pars(plan, answer.goal).get(answer.start) == par
+}

@@ -12,7 +12,7 @@ import ./sweep
 
 // Solves and sets shunting puzzles for a model railroad yard.
 data Options {
-  limit: Positive = 100_000_000,  // hold at most N arrangements, which take up to 50 bytes each
+  limit: Positive = 100_000_000,  // hold at most N arrangements, at about 50 bytes each
   command: Command,
 }
 
@@ -24,6 +24,7 @@ type Command =
 data Deal {
   par: Positive,        // the fewest moves that each card takes
   cards: Positive = 1,  // how many to deal
+  shuffle: Bool,        // draw the goal's wagons afresh for each card
   seed: u64?,           // repeat the deal that printed this seed
 }
 
@@ -93,7 +94,7 @@ fn solve(puzzle: Description, limit: Int) {
 fn deal(puzzle: Description, request: Deal, limit: Int) {
   seed = request.seed else u64(Random.below(1_000_000_000))
   var rng = random.new(seed)
-  order = dealer.Order { par: request.par, cards: request.cards }
+  order = dealer.Order { par: request.par, cards: request.cards, shuffle: request.shuffle }
   answers = dealer.deal(
     puzzle.yard,
     puzzle.goal,

@@ -154,3 +154,12 @@ test "deal prints no cards unless it has them all" with scenarios {
     }
   })
 }
+
+test "cards have the file's goal, unless they're shuffled" with scenarios {
+  goal = "  box coal flat hopper van │"
+  with_tool(() => {
+    expect run_command("deal inglenook -p 4 -n 3 --seed 1").stdout.count(goal) == 3
+    shuffled = run_command("deal inglenook -p 4 -n 3 --seed 1 --shuffle").stdout
+    expect shuffled.count(goal) == 0 and shuffled.count(" Par 4 │") == 3
+  })
+}
