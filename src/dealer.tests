@@ -1,4 +1,5 @@
 import random
+import ./description
 import ./model
 import ./yard { Layout }
 
@@ -76,4 +77,21 @@ test "a shuffled card keeps its par, and has the yard's own wagons" (seed: u64) 
   [answer] =
     deal(plan, setting.goal, none, no_limit, order, edit rng) else panic("there's one card")
   expect answer.par() == par and model.pars(plan, answer.goal).get(answer.start) == par
+}
+
+const inglenook: [u8] = embed "../yards/inglenook.yard"
+
+// Sweeping out to par 12 takes 270,868 arrangements, so under this limit only wandering can work.
+test "cards that were found by wandering have the par that a full sweep gives them" {
+  parsed = description.parse(inglenook.utf8_lossy())
+  (plan, goal) = (parsed.yard, parsed.goal)
+  var rng = random.new(1)
+  answers = deal(plan, goal, parsed.home, 100_000, Order { par: 12, cards: 10 }, edit rng)
+
+  var full = Dealer.new(plan, goal, parsed.home, no_limit)
+  for _ in 0..12 { full.inward.advance(full.rules, no_limit) }
+  expect answers.size == 10
+  for answer in answers {
+    expect full.inward.frontier.has(full.merged.pack(answer.start))
+  }
 }
