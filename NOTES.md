@@ -16,3 +16,15 @@
 4. No wagon enters a track that it's barred from.
 5. A card's answer leads from its start to its goal, in exactly its par.
 6. Nobody can beat a card's par, even by swapping interchangeable wagons.
+
+## Other rules
+- A move always goes to another track, even on an oval.
+- A train may pass over an empty track that's shorter than it is, but never ends a move across a switch.
+- Wagons on a spur are taken to stand at its mouth, which is why it can be worked from outside.
+- Two starts are the same card if they differ only in wagons that the goal never names and that have
+  the same length and bars. A deal never repeats a card, and `survey` counts such starts once.
+- A deal prints all of the cards that were asked for, or none. Its par is at least 1.
+- A seed gives the same deal on any number of cores, but the cards at a par aren't equally likely.
+- Reaching `--limit` is never reported as there being no answer. The limit is tested after each batch,
+  so a search may go a little past it. `survey` keeps the rows that it has already printed.
+- Lengths are whole numbers from 1 to 1,000,000,000, and names are case-sensitive.
