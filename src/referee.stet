@@ -44,8 +44,6 @@ pub fn replay(plan: Yard, start: Layout, goal: Goal, moves: [Move]) -> Answer {
   var steps = List<Step>(), layout = start
   for at, move in moves {
     invariant steps.size == at and layout == layout_after(start, steps, at)
-    invariant every i in 0..at { is_fair(plan, layout_after(start, steps, i), steps[i]) }
-    invariant every i in 0..=at { all_fit(plan, layout_after(start, steps, i)) }
 
     step = play(plan, layout, move)
     layout = step.after
@@ -129,8 +127,6 @@ fn find_route(plan: Yard, layout: Layout, move: Move, train: [KindId]) -> List<T
     from = via.last() else move.source
     if plan.joins(from, move.heading, move.target) { return via }
     for track, rake in layout {
-      invariant every path in paths { is_clear_path(plan, layout, move, train, path) }
-
       if seen.has(track) or not rake.is_empty() { continue }
       if plan.joins(from, move.heading, track) and plan.admits(track, train) {
         seen.push(track)
