@@ -45,23 +45,54 @@ pub inline fn Rules.each_move(self, from: Arrangement, visit: fn(Move)) {
   var own = 0
   for track in 1..@track_count { own += Int(from.start(track) <= engine_at) }
 
-  var empty: TrackSet = 0
-  each_track(@through, track => { empty |= TrackSet(from.size(track) == 0) << track })
-
   var length_before = [0; 16]
   for at in 0..@vehicle_count {
     length_before[at + 1] = length_before[at] + @kind_length[from.kind_at(at)]
   }
 
-  scene = Scene { from, engine_at, own, empty, length_before }
+  scene = Scene { from, own, empty: @passable(from), length_before }
   @each_move_toward(scene, :west, visit)
   @each_move_toward(scene, :east, visit)
+}
+
+// Returns whether the bars on through tracks leave a route for the train that makes this move.
+pub fn Rules.has_route(self, from: Arrangement, move: Move) -> Bool {
+  (source, target, engine_at) = (move.source, move.target, from.engine_at())
+  is_pick_up = from.start(target) <= engine_at < from.start(target) + from.size(target)
+  (own, far) = if is_pick_up { (target, source) } else { (source, target) }
+  var closed =
+    @closed_ahead(from, own, if is_pick_up { move.heading.opposite() } else { move.heading })
+  for skipped in 0..move.count {
+    closed |= @barred_from[from.kind_from_end(source, move.heading, skipped)] & @through
+  }
+
+  has(@reach(source, move.heading, @passable(from) & ~closed), target) and not has(closed, far)
+}
+
+// Returns the through tracks that are empty.
+inline fn Rules.passable(self, from: Arrangement) -> TrackSet {
+  var empty: TrackSet = 0
+  each_track(@through, track => { empty |= TrackSet(from.size(track) == 0) << track })
+  empty
+}
+
+// The engine pushes all that's ahead of it, whatever the move. This returns the through tracks that
+// any of those vehicles is barred from.
+inline fn Rules.closed_ahead(self, from: Arrangement, own: TrackId, heading: Heading) -> TrackSet {
+  start = from.start(own)
+  (first, end) = match heading {
+    :west => (start, from.engine_at() + 1)
+    :east => (from.engine_at(), start + from.size(own))
+  }
+
+  var closed: TrackSet = 0
+  for at in first..end { closed |= @barred_from[from.kind_at(at)] }
+  closed & @through
 }
 
 // What's worked out once for an arrangement.
 type Scene {
   from: Arrangement,
-  engine_at: packed.Nibble,
   own: TrackId,              // the engine's track
   empty: TrackSet,           // the through tracks that a train may pass over
   length_before: [Int; 16],  // the total length of the vehicles before each position
@@ -71,17 +102,7 @@ inline fn Rules.each_move_toward(self, scene: Scene, heading: Heading, visit: fn
   (from, own) = (scene.from, scene.own)
   if @next_to(own, heading) == 0 { return }
 
-  // The engine pushes all that's ahead of it, whatever the move.
-  start = from.start(own)
-  (first, end) = match heading {
-    :west => (start, scene.engine_at + 1)
-    :east => (scene.engine_at, start + from.size(own))
-  }
-
-  var closed: TrackSet = 0
-  for at in first..end { closed |= @barred_from[from.kind_at(at)] }
-  closed &= @through
-
+  closed = @closed_ahead(from, own, heading)
   open = scene.empty & ~closed
   each_track(@reach(own, heading, open) & ~closed & ~only(own), far => {
     @each_cut(scene, own, heading, far, open, visit)             // runs, and trips to set out

@@ -66,6 +66,16 @@ pub inline fn Arrangement.engine_at(self) -> Nibble { first_zero(@vehicles) }
 
 // Uncouples the cut from one string and couples it to another. It doesn't ask whether that's fair.
 pub inline fn Arrangement.after(self, move: Move) -> Arrangement {
+  (low, middle, high) = @exchange(move)
+  count = u64(move.count)
+  Arrangement {
+    vehicles: swap_strings(@vehicles, low, middle, high),
+    sizes: @sizes - (count << (4 * move.source)) + (count << (4 * move.target)),
+  }
+}
+
+// Returns the two neighboring strings that a move exchanges, which depend only on the sizes.
+pub inline fn Arrangement.exchange(self, move: Move) -> (Nibble, Nibble, Nibble) {
   (source, target) = (@start(move.source), @start(move.target))
   (first, gap) = match move.heading {
     :east => (source + @size(move.source) - move.count, target)
@@ -74,16 +84,11 @@ pub inline fn Arrangement.after(self, move: Move) -> Arrangement {
 
   // The cut changes places with whatever lies between it and the gap.
   end = first + move.count
-  (low, middle, high) = if gap >= end { (first, end, gap) } else { (gap, first, end) }
-  count = u64(move.count)
-  Arrangement {
-    vehicles: swap_strings(@vehicles, low, middle, high),
-    sizes: @sizes - (count << (4 * move.source)) + (count << (4 * move.target)),
-  }
+  if gap >= end { (first, end, gap) } else { (gap, first, end) }
 }
 
 // Exchanges the neighboring strings `low..middle` and `middle..high`.
-inline fn swap_strings(word: u64, low: Nibble, middle: Nibble, high: Nibble) -> u64 {
+pub inline fn swap_strings(word: u64, low: Nibble, middle: Nibble, high: Nibble) -> u64 {
   require low <= middle <= high
 
   // Both strings keep their order, and nothing else in the word changes.
@@ -119,6 +124,14 @@ inline fn first_zero(word: u64) -> Nibble {
   ((word -% ones) & ~word & (8 * ones)).trailing_zeros() / 4
 }
 
+// Turns every nibble that isn't 0 into a 1.
+pub inline fn blanked(word: u64) -> u64 {
+  tested claim every i in 0..16 { nibble(result, i) == min(nibble(word, i), 1) }
+
+  pairs = word | (word >> 2)
+  (pairs | (pairs >> 1)) & ones
+}
+
 pub inline fn nibble(word: u64, at: Nibble) -> Nibble { Int((word >> (4 * at)) & 15) }
 
-inline fn low_nibbles(count: Nibble) -> u64 { (u64(1) << (4 * count)) - 1 }
+pub inline fn low_nibbles(count: Nibble) -> u64 { (u64(1) << (4 * count)) - 1 }

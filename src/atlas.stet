@@ -1,0 +1,232 @@
+// The shapes that a yard can take, and the moves between them.
+//
+// A shape is an arrangement with its wagons' kinds blanked out, so it says only how many vehicles
+// each track has and where the engine is. A move is the same shifts and masks for every arrangement
+// of a shape, so it's worked out once here, when a search first comes near.
+import ./moves { Rules }
+import ./packed { Arrangement, Nibble }
+import ./yard { Kind, KindId, Move, TrackId, Yard }
+
+// Shapes only pay where there are few of them, and each stands for many arrangements.
+const max_shapes = 1 << 17
+const min_orders = 100
+
+// An index into an atlas's shapes.
+pub type ShapeId = u32
+
+// Two tracks, as west and east. Their vehicles make one line, and a move between them only changes
+// where that line is divided.
+type Line = (TrackId, TrackId)
+
+pub type Shape {
+  pub readonly outline: Arrangement,      // every wagon in it is of kind 1
+  pub readonly lines: List<Line>,         // those that its moves work, with the busiest first
+  pub readonly inlets: List<Inlet> = [],  // in the order of their lines, once it's been charted
+}
+
+// A move that leads into a shape.
+pub data Inlet {
+  from: ShapeId,
+  line: u8,       // its place among the lines of the shape that it leads to
+  from_line: u8,  // and of the shape that it comes from
+  move: Move,
+  exchange: (Nibble, Nibble, Nibble),
+  may_not_fit: Bool,     // whether the target can take the cut depends on the wagons
+  may_be_blocked: Bool,  // and so does whether the train has a route
+}
+
+pub type Atlas {
+  pub readonly rules: Rules,
+  pub readonly shapes: List<Shape> = [],
+  pub readonly gauges: List<Gauge>,
+
+  // Whether a wagon is barred from a through track. If none is, then every way to divide a line is
+  // one move from every other.
+  pub readonly has_barred_routes: Bool,
+  plan: Yard,
+  ids: Map<Arrangement, ShapeId> = Map(),
+  outline_rules: Rules,
+}
+
+// Tells what fits on one track. A vehicle that's barred from it counts as too long.
+pub type Gauge {
+  length: Int,
+  engine_length: Int,
+  wagon_lengths: List<Int>,  // of every wagon in the yard, shortest first
+  pair_lengths: [u32; 256],  // of the two vehicles in a byte. No kind is 15, so that one is 0
+}
+
+// Returns whether it's worth searching this yard by shapes.
+pub fn suits(plan: Yard) -> Bool {
+  order_count(plan) >= min_orders and shape_bound(plan) <= max_shapes
+}
+
+pub fn Atlas.of(plan: Yard) -> Atlas {
+  Atlas {
+    rules: Rules.of(plan),
+    has_barred_routes: plan.kinds[1..].any(kind => kind.barred_from.any(id => plan.is_through(id))),
+    plan,
+    outline_rules: Rules.of(outline_yard(plan)),
+    gauges: List.filled_by(plan.tracks.size, track => Gauge.of(plan, track)),
+  }
+}
+
+// Returns the arrangement's shape, unless no search has come near it.
+pub fn Atlas.find(self, arrangement: Arrangement) -> ShapeId? { @ids.get(outline_of(arrangement)) }
+
+// Returns the arrangement's shape, which is added if it's new.
+pub fn Atlas.add(edit self, arrangement: Arrangement) -> ShapeId {
+  if @find(arrangement) is some(known) { return known }
+
+  outline = outline_of(arrangement)
+  var worked = List<Line>()
+  @each_move(outline, move => worked.push(line_of(move)))
+  lines = Set.of(worked).keys().sorted_by(line => -worked.count(other => other == line))
+
+  id = ShapeId(@shapes.size)
+  @ids[outline] = id
+  @shapes.push(Shape { outline, lines })
+  id
+}
+
+// Works out a shape's inlets, if that hasn't been done. They're its own moves, undone.
+pub fn Atlas.chart(edit self, id: ShapeId) {
+  if not @shapes[id].inlets.is_empty() { return }
+
+  outline = @shapes[id].outline
+  var undoings = List<Move>(), inlets = List<Inlet>()
+  @each_move(outline, move => undoings.push(move.undone()))
+  for move in undoings {
+    before = outline.after(move.undone())
+    from = @add(before)
+    inlets.push(Inlet {
+      from,
+      line: @shapes[id].place_of(line_of(move)),
+      from_line: @shapes[from].place_of(line_of(move)),
+      move,
+      exchange: before.exchange(move),
+      may_not_fit: @fit(outline, move.target) is :sometimes,
+      may_be_blocked: @has_barred_routes and not @is_straight_to_spur(before, move),
+    })
+  }
+
+  @shapes[id].inlets = inlets.sorted_by(inlet => inlet.line)
+}
+
+// Returns whether a string fits on a track and is allowed there. Its unused nibbles have to be 15.
+pub inline fn Gauge.takes(self, string: u64, byte_count: Int) -> Bool {
+  var total = 0
+  for at in 0..byte_count { total += @pair_lengths[u8.wrap(string >> (8 * at))] }
+  total <= @length
+}
+
+// Visits the moves from a shape, which include every fair move from each of its arrangements.
+fn Atlas.each_move(self, outline: Arrangement, visit: fn(Move)) {
+  @outline_rules.each_move(outline, move => {
+    if @fit(outline.after(move), move.target) is not :impossible { visit(move) }
+  })
+}
+
+// Whether a track can hold what a shape puts on it, whichever wagons those are.
+type Fit = impossible | sometimes | always
+
+fn Atlas.fit(self, outline: Arrangement, track: TrackId) -> Fit {
+  gauge = @gauges[track]
+  wagons = outline.string(track).count_ones()
+  room = gauge.length - (outline.size(track) - wagons) * gauge.engine_length
+  if gauge.wagon_lengths.first_items(wagons).sum() > room {
+    :impossible
+  } else if gauge.wagon_lengths.last_items(wagons).sum() > room {
+    :sometimes
+  } else {
+    :always
+  }
+}
+
+fn Atlas.is_straight_to_spur(self, outline: Arrangement, move: Move) -> Bool {
+  is_pick_up = outline.string(move.source).count_ones() == outline.size(move.source)
+  @plan.joins(move.source, move.heading, move.target)
+    and not @plan.is_through(if is_pick_up { move.source } else { move.target })
+}
+
+fn Gauge.of(plan: Yard, track: TrackId) -> Gauge {
+  length: Int = plan.tracks[track].length
+  var lengths = [0; 16], wagon_lengths = List<Int>(), pair_lengths = [u32(0); 256]
+  for id, kind in plan.kinds {
+    lengths[id] = if kind.barred_from.has(track) { length + 1 } else { kind.length }
+    if id != yard.engine { wagon_lengths.grow_by(kind.count, lengths[id]) }
+  }
+
+  for pair in 0..256 {
+    pair_lengths[pair] = u32(lengths[pair / 16] + lengths[pair % 16])
+  }
+
+  Gauge {
+    length,
+    engine_length: lengths[yard.engine],
+    wagon_lengths: wagon_lengths.sorted(),
+    pair_lengths,
+  }
+}
+
+// The yard that outlines move in. Its wagons are all as short as the shortest, and have no bars.
+fn outline_yard(plan: Yard) -> Yard {
+  wagon = Kind {
+    name: "wagon",
+    count: wagon_count(plan),
+    length: plan.kinds[1..].map(kind => kind.length).min() else 1,
+  }
+
+  Yard { tracks: plan.tracks, kinds: [plan.kinds[yard.engine], wagon] }
+}
+
+inline fn outline_of(arrangement: Arrangement) -> Arrangement {
+  Arrangement { ..arrangement, vehicles: packed.blanked(arrangement.vehicles) }
+}
+
+fn line_of(move: Move) -> Line {
+  if move.heading is :east { (move.source, move.target) } else { (move.target, move.source) }
+}
+
+fn Shape.place_of(self, line: Line) -> u8 {
+  u8(@lines.find(line) else panic("a move and its undoing work the same line"))
+}
+
+fn wagon_count(plan: Yard) -> Int { plan.kinds[1..].sum(kind => Int(kind.count)) }
+
+// Counts the different orders that the wagons can be put in.
+fn order_count(plan: Yard) -> Int {
+  var orders = 1, placed = 0
+  for kind in plan.kinds[1..] {
+    for alike in 1..=kind.count {
+      placed += 1
+      orders = orders * placed / alike
+    }
+  }
+
+  orders
+}
+
+// Counts the shapes that fit the tracks, whether or not the engine can bring them about.
+fn shape_bound(plan: Yard) -> Int {
+  // Item n is the number of ways to put n wagons on the tracks so far.
+  var without_engine = [0; 15], with_engine = [0; 15]
+  without_engine[0] = 1
+  total = wagon_count(plan)
+  for track in 0..plan.tracks.size {
+    gauge = Gauge.of(plan, track)
+    (earlier_without, earlier_with) =
+      (replace(edit without_engine, [0; 15]), replace(edit with_engine, [0; 15]))
+    for here in 0..=total {
+      room = gauge.length - gauge.wagon_lengths[..here].sum()
+      if room < 0 { break }
+      places = if room >= gauge.engine_length { here + 1 } else { 0 }
+      for before in 0..=total - here {
+        without_engine[before + here] += earlier_without[before]
+        with_engine[before + here] += earlier_with[before] + places * earlier_without[before]
+      }
+    }
+  }
+
+  with_engine[total]
+}
