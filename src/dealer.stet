@@ -1,7 +1,9 @@
 // Finds starts for a yard's goal, by their par.
 import random
 import ./alike { Merged }
+import ./atlas { Atlas }
 import ./finish
+import ./layer { Layer }
 import ./moves { Rules }
 import ./packed { Arrangement }
 import ./referee { Answer }
@@ -19,9 +21,9 @@ fn Dealer.new(plan: Yard, goal: Goal, home: TrackId?, limit: Int) -> Dealer {
 }
 
 // If the engine has a home, a card starts with it there alone.
-fn Dealer.is_start(self, arrangement: Arrangement) -> Bool {
-  home = @home else return true
-  arrangement.size(home) == 1 and arrangement.string(home) == yard.engine
+fn is_start(arrangement: Arrangement, home: TrackId?) -> Bool {
+  track = home else return true
+  arrangement.size(track) == 1 and arrangement.string(track) == yard.engine
 }
 
 // How many arrangements have a par, and how many of those can start a card.
@@ -29,12 +31,35 @@ pub data Tally { par: Size, arrangements: Size, starts: Size }
 
 // Reports each par as soon as it's counted, from 0 to the highest.
 pub fn survey(plan: Yard, goal: Goal, home: TrackId?, limit: Int, report: fn(Tally)) {
+  merged = Merged.of(plan, goal)
+  if atlas.suits(merged.plan) {
+    survey_by_shapes(merged.plan, goal, home, limit, report)
+  } else {
+    survey_by_sweep(plan, goal, home, limit, report)
+  }
+}
+
+// It keeps only the last two layers.
+fn survey_by_shapes(plan: Yard, goal: Goal, home: TrackId?, limit: Int, report: fn(Tally)) {
+  var atlas = Atlas.of(plan), previous = Layer.empty(), par = 0, total = 0
+  var frontier = Layer.of(edit atlas, finish.list(plan, goal, limit) else fail OverLimit {})
+  while frontier.size > 0 {
+    starts = frontier.count(shape => is_start(atlas.shapes[shape].outline, home))
+    report(Tally { par, arrangements: frontier.size, starts })
+    par += 1
+    total += frontier.size
+    next = frontier.next(edit atlas, previous, limit - total) else fail OverLimit {}
+    previous = replace(edit frontier, next)
+  }
+}
+
+fn survey_by_sweep(plan: Yard, goal: Goal, home: TrackId?, limit: Int, report: fn(Tally)) {
   var dealer = Dealer.new(plan, goal, home, limit)
   while not dealer.inward.frontier.is_empty() {
     report(Tally {
       par: dealer.inward.depth,
       arrangements: dealer.inward.frontier.size,
-      starts: dealer.inward.frontier.count(found => dealer.is_start(found)),
+      starts: dealer.inward.frontier.count(found => is_start(found, home)),
     })
 
     dealer.inward.advance(dealer.rules, limit)
@@ -85,7 +110,7 @@ fn Dealer.pick(edit self, order: Order, edit rng: random.Rng) -> Map<Arrangement
     }
   }
 
-  others = @inward.frontier.filter(found => @is_start(found) and not picked.has(found))
+  others = @inward.frontier.filter(found => is_start(found, @home) and not picked.has(found))
   available = picked.size + others.size
   if available < order.cards { fail TooFew { available } }
   for start in rng.sample(others, order.cards - picked.size) {
@@ -101,7 +126,7 @@ fn Dealer.wander(edit self, par: Int, edit rng: random.Rng) -> (Arrangement, Lis
   var hardest = try rng.choice(@inward.frontier), hardest_par: Int = @inward.depth, effort = 0
   while effort < @inward.frontier.size {
     var start = hardest, moves_made = 0
-    while moves_made < par - hardest_par or not @is_start(start) {
+    while moves_made < par - hardest_par or not is_start(start, @home) {
       start = try @after_any_move(start, edit rng)
       moves_made += 1
       effort += 1

@@ -27,7 +27,7 @@ fn Setting.puzzle_count(self, par: Int, home: TrackId?) -> Int {
 }
 
 test "a survey has the model's counts" (seed: u64) {
-  var rng = random.new(seed), tallies = List<Tally>()
+  var rng = random.new(seed), tallies = List<Tally>(), by_shapes = List<Tally>()
   setting = any_setting(edit rng)
   survey(setting.plan, setting.goal, setting.home, no_limit, tally => tallies.push(tally))
   highest = setting.pars.values().max() else panic("a layout meets the goal")
@@ -36,6 +36,10 @@ test "a survey has the model's counts" (seed: u64) {
     arrangements: setting.puzzle_count(par, none),
     starts: setting.puzzle_count(par, setting.home),
   })
+
+  plan = Merged.of(setting.plan, setting.goal).plan
+  survey_by_shapes(plan, setting.goal, setting.home, no_limit, tally => by_shapes.push(tally))
+  expect by_shapes == tallies
 }
 
 test "cards are different puzzles at the model's par, unless there are too few" (seed: u64) {

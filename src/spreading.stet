@@ -1,0 +1,122 @@
+// Makes a layer from the two before it. This is the search's inner loop.
+//
+// Every move can be undone, so a move from one layer lands in that layer or a neighboring one. And
+// two arrangements can only be equal if their shapes are. So there's no table of all that's been
+// seen. Each shape's repeats are dropped by themselves, in a table that fits in the cache.
+part of layer
+
+// A block has at least this much work, so that it's worth a thread, and at most the larger amount,
+// unless it's a single shape.
+const min_block_work = 4096
+const max_block_work = 1 << 20
+const blocks_wanted = 16
+
+// `work` is the most arrangements that could arrive in the shape.
+type Target { shape: ShapeId, work: Int }
+
+// Returns the layer after this one, or none if that has more than `room` arrangements.
+pub fn Layer.next(self, edit atlas: Atlas, previous: Layer, room: Int) -> Layer? {
+  targets = @targets(edit atlas)
+  jobs = share_out(targets)
+  var blocks = List<Block>(), left = room
+  while blocks.size < jobs.size and left >= 0 {
+    for block in take parallel.map(
+      wave(jobs[blocks.size..], left),
+      job => @next_block(atlas, previous, job),
+    ) {
+      left -= block.words.size
+      blocks.push(block)
+    }
+  }
+
+  if left < 0 { none } else { Layer.of_blocks(atlas, blocks) }
+}
+
+// Lists the shapes that are a move away, and charts them.
+fn Layer.targets(self, edit atlas: Atlas) -> List<Target> {
+  var work = List.filled(atlas.shapes.size, 0), shapes = List<ShapeId>()
+  for block in @blocks {
+    for group in block.groups {
+      for inlet in atlas.shapes[group.shape].inlets {
+        if work[inlet.from] == 0 { shapes.push(inlet.from) }
+        work[inlet.from] += group.size()
+      }
+    }
+  }
+
+  for shape in shapes { atlas.chart(shape) }
+  shapes.map(shape => Target { shape, work: work[shape] })
+}
+
+// Divides the targets into jobs, each of which makes a block.
+fn share_out(targets: [Target]) -> List<[Target]> {
+  share = (work_of(targets) / blocks_wanted).clamp(min_block_work, max_block_work)
+  var jobs = List<[Target]>(), first = 0, work = 0
+  for i, target in targets {
+    work += target.work
+    if work >= share or i + 1 == targets.size {
+      jobs.push(targets[first..=i])
+      (first, work) = (i + 1, 0)
+    }
+  }
+
+  jobs
+}
+
+// Returns as many of the jobs as can be run at once without going far past the room that's left.
+fn wave(jobs: [[Target]], room: Int) -> [[Target]] {
+  var work = 0
+  for i, job in jobs {
+    if work > room and i >= blocks_wanted { return jobs[..i] }
+    work += work_of(job)
+  }
+
+  jobs
+}
+
+fn work_of(targets: [Target]) -> Int { targets.sum(target => target.work) }
+
+simd fn Layer.next_block(self, atlas: Atlas, previous: Layer, targets: [Target]) -> Block {
+  var made = Block {}, sieve = Sieve.new(), line_ends = [0; 32]
+  for target in targets {
+    shape = atlas.shapes[target.shape]
+    sieve.clear()
+    previous.with_group(
+      target.shape,
+      (block, group) => sieve.add(block.words[group.start..group.end]),
+    )
+    @with_group(target.shape, (block, group) => sieve.add(block.words[group.start..group.end]))
+    known = sieve.size
+    for inlet in shape.inlets {
+      @arrivals(atlas, inlet, (block, start, end) => {
+        sieve.add_moved(atlas, shape.outline, inlet, block.words[start..end])
+      })
+
+      line_ends[inlet.line] = sieve.size
+    }
+
+    sieve.start_sifting(known)
+    for end in line_ends[..shape.lines.size] {
+      sieve.sift(end, edit made.words)
+      made.bounds.push(made.words.size)
+    }
+
+    made.close_group(target.shape, shape.lines.size)
+  }
+
+  made.words.shrink_to_fit()
+  made
+}
+
+// Visits the ranges of words that are worth moving through an inlet. Those that were reached along
+// the inlet's own line are left out, since all the rest of that line was reached with them.
+inline fn Layer.arrivals(self, atlas: Atlas, inlet: Inlet, visit: fn(Block, Size, Size)) {
+  @with_group(inlet.from, (block, group) => {
+    if @is_first or atlas.has_barred_routes {
+      visit(block, group.start, group.end)
+    } else {
+      visit(block, group.start, block.bounds[group.first_run + inlet.from_line])
+      visit(block, block.bounds[group.first_run + inlet.from_line + 1], group.end)
+    }
+  })
+}
