@@ -7,24 +7,10 @@ import ./layer { Layer }
 import ./moves { Rules }
 import ./packed { Arrangement }
 import ./referee { Answer }
+import ./search { OverLimit, Search }
 import ./solver
-import ./sweep { OverLimit, Sweep }
+import ./sweep { Sweep }
 import ./yard { Goal, Move, TrackId, Yard }
-
-// `inward` spreads out from the goal, so its frontier has everything whose par is its depth.
-type Dealer { merged: Merged, rules: Rules, home: TrackId?, limit: Int, inward: Sweep }
-
-fn Dealer.new(plan: Yard, goal: Goal, home: TrackId?, limit: Int) -> Dealer {
-  merged = Merged.of(plan, goal)
-  ends = finish.list(merged.plan, goal, limit) else fail OverLimit {}
-  Dealer { rules: Rules.of(merged.plan), merged, home, limit, inward: Sweep.new(ends) }
-}
-
-// If the engine has a home, a card starts with it there alone.
-fn is_start(arrangement: Arrangement, home: TrackId?) -> Bool {
-  track = home else return true
-  arrangement.size(track) == 1 and arrangement.string(track) == yard.engine
-}
 
 // How many arrangements have a par, and how many of those can start a card.
 pub data Tally { par: Size, arrangements: Size, starts: Size }
@@ -35,7 +21,7 @@ pub fn survey(plan: Yard, goal: Goal, home: TrackId?, limit: Int, report: fn(Tal
   if atlas.suits(merged.plan) {
     survey_by_shapes(merged.plan, goal, home, limit, report)
   } else {
-    survey_by_sweep(plan, goal, home, limit, report)
+    survey_by_sweep(merged.plan, goal, home, limit, report)
   }
 }
 
@@ -44,7 +30,7 @@ fn survey_by_shapes(plan: Yard, goal: Goal, home: TrackId?, limit: Int, report: 
   var atlas = Atlas.of(plan), previous = Layer.empty(), par = 0, total = 0
   var frontier = Layer.of(edit atlas, finish.list(plan, goal, limit) else fail OverLimit {})
   while frontier.size > 0 {
-    starts = frontier.count(shape => is_start(atlas.shapes[shape].outline, home))
+    starts = frontier.count(shape => atlas.shapes[shape].outline.is_start(home))
     report(Tally { par, arrangements: frontier.size, starts })
     par += 1
     total += frontier.size
@@ -54,15 +40,12 @@ fn survey_by_shapes(plan: Yard, goal: Goal, home: TrackId?, limit: Int, report: 
 }
 
 fn survey_by_sweep(plan: Yard, goal: Goal, home: TrackId?, limit: Int, report: fn(Tally)) {
-  var dealer = Dealer.new(plan, goal, home, limit)
-  while not dealer.inward.frontier.is_empty() {
-    report(Tally {
-      par: dealer.inward.depth,
-      arrangements: dealer.inward.frontier.size,
-      starts: dealer.inward.frontier.count(found => is_start(found, home)),
-    })
-
-    dealer.inward.advance(dealer.rules, limit)
+  rules = Rules.of(plan)
+  var inward = Sweep.new(finish.list(plan, goal, limit) else fail OverLimit {})
+  while not inward.frontier.is_empty() {
+    starts = inward.frontier.count(found => found.is_start(home))
+    report(Tally { par: inward.depth, arrangements: inward.frontier.size, starts })
+    inward.advance(rules, limit)
   }
 }
 
@@ -81,9 +64,10 @@ pub fn deal(
   order: Order,
   edit rng: random.Rng,
 ) -> List<Answer> {
-  var dealer = Dealer.new(plan, goal, home, limit), answers = List<Answer>()
+  merged = Merged.of(plan, goal)
+  var dealer = Dealer<Sweep>.new(merged.plan, goal, home, limit), answers = List<Answer>()
   for start, way in dealer.pick(order, edit rng) {
-    var layout = dealer.merged.unpack(plan, start, edit rng), wanted = copy goal
+    var layout = merged.unpack(plan, start, edit rng), wanted = copy goal
     if order.shuffle {
       (layout, wanted) = alike.recast(plan, layout, goal, edit rng)
     }
@@ -94,6 +78,21 @@ pub fn deal(
   answers
 }
 
+// `inward` spreads out from the goal, so its frontier has everything whose par is its depth.
+type Dealer<S: Search> {
+  atlas: Atlas,
+  home: TrackId?,
+  limit: Int,
+  inward: S,
+  choices: List<Move> = [],  // scratch space
+}
+
+fn Dealer.new<S: Search>(plan: Yard, goal: Goal, home: TrackId?, limit: Int) -> Dealer<S> {
+  var atlas = Atlas.of(plan)
+  inward = S.begin(edit atlas, finish.list(plan, goal, limit) else fail OverLimit {})
+  Dealer { atlas, home, limit, inward }
+}
+
 // Returns the starts, each with a shortest way to the goal.
 //
 // Sweeping all the way out to the par finds every start, but in a large yard that's billions of
@@ -101,53 +100,82 @@ pub fn deal(
 // once a start has cost about as much as going further would.
 fn Dealer.pick(edit self, order: Order, edit rng: random.Rng) -> Map<Arrangement, List<Move>> {
   var picked = Map<Arrangement, List<Move>>()
-  while @inward.depth < order.par and not @inward.frontier.is_empty() {
+  while @inward.depth() < order.par and @inward.frontier_size() > 0 {
     if @wander(order.par, edit rng) is some((start, way)) and not picked.has(start) {
       picked[start] = way
       if picked.size == order.cards { return picked }
-    } else if @inward.depth < order.par {
-      @inward.advance(@rules, @limit)
+    } else if @inward.depth() < order.par {
+      @inward.advance(edit @atlas, @limit)
     }
   }
 
-  others = @inward.frontier.filter(found => is_start(found, @home) and not picked.has(found))
+  others = @inward.draw_starts(
+    @atlas,
+    @home,
+    Set.of(picked.keys()),
+    min(order.cards - picked.size, @inward.frontier_size()),
+    edit rng,
+  )
   available = picked.size + others.size
   if available < order.cards { fail TooFew { available } }
-  for start in rng.sample(others, order.cards - picked.size) {
-    picked[start] = @inward.way_back(@rules, start)
-  }
-
+  for start in others { picked[start] = @inward.way_back(@atlas, start) }
   picked
 }
+
+// What came of solving a start. `par` is none if it's above the one that's wanted, and `effort` is
+// the number of arrangements that the search from the start reached.
+type Trial { par: Int?, effort: Int }
 
 // Makes random moves from the frontier, and solves each start that it comes to, until one has the
 // par. It only carries on from a start that's at least as hard as the last.
 fn Dealer.wander(edit self, par: Int, edit rng: random.Rng) -> (Arrangement, List<Move>)? {
-  var hardest = try rng.choice(@inward.frontier), hardest_par: Int = @inward.depth, effort = 0
-  while effort < @inward.frontier.size {
+  var hardest = @inward.frontier_at(@atlas, rng.below(@inward.frontier_size()))
+  var hardest_par: Int = @inward.depth(), effort = 0
+
+  // It comes to the same starts again and again. A trial goes the same way each time, as long as
+  // `inward` has the same depth when it begins.
+  var trials = Map<(Arrangement, Size), Trial>()
+  while effort < @inward.frontier_size() {
     var start = hardest, moves_made = 0
-    while moves_made < par - hardest_par or not is_start(start, @home) {
+    while moves_made < par - hardest_par or not start.is_start(@home) {
       start = try @after_any_move(start, edit rng)
       moves_made += 1
       effort += 1
-      if effort > @inward.frontier.size { return none }
+      if effort > @inward.frontier_size() { return none }
     }
 
-    var outward = Sweep.new([start])
-    if solver.meet(@rules, edit outward, edit @inward, par, @limit) is some(way) {
-      if way.size == par { return (start, way) }
-      if way.size >= hardest_par { (hardest, hardest_par) = (start, way.size) }
+    key = (start, @inward.depth())
+    if not trials.has(key) {
+      (trial, answer) = @try_start(start, par)
+      if answer is some(way) { return (start, way) }
+      trials[key] = trial
     }
 
-    effort += outward.size
+    trial = trials.get(key) else panic("the start has been tried")
+    if trial.par is some(found) and found >= hardest_par { (hardest, hardest_par) = (start, found) }
+    effort += trial.effort
   }
 
   none
 }
 
+// Also returns a shortest way to the goal, if the start has the par. That's deeper than `inward`.
+fn Dealer.try_start(edit self, start: Arrangement, par: Int) -> (Trial, List<Move>?) {
+  if @inward.depth_of(@atlas, start) is some(depth) {
+    return (Trial { par: depth, effort: 1 }, none)
+  }
+
+  var outward = S.begin(edit @atlas, [start])
+  last = solver.meet(edit @atlas, edit outward, edit @inward, par, @limit)
+    else return (Trial { par: none, effort: outward.size() }, none)
+  trial = Trial { par: outward.depth() + @inward.depth(), effort: outward.size() }
+  if trial.par != par { return (trial, none) }
+  (trial, solver.way_through(edit @atlas, edit outward, edit @inward, last))
+}
+
 // Returns none if the engine is stuck.
-fn Dealer.after_any_move(self, from: Arrangement, edit rng: random.Rng) -> Arrangement? {
-  var choices = List<Move>()
-  @rules.each_move(from, move => choices.push(move))
-  from.after(try rng.choice(choices))
+fn Dealer.after_any_move(edit self, from: Arrangement, edit rng: random.Rng) -> Arrangement? {
+  @choices.clear()
+  @atlas.rules.each_move(from, move => @choices.push(move))
+  from.after(try rng.choice(@choices))
 }

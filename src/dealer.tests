@@ -1,6 +1,7 @@
 import random
 import ./description
 import ./model
+import ./plain
 import ./yard { Layout }
 
 const no_limit = Int.max_value()
@@ -92,10 +93,41 @@ test "cards that were found by wandering have the par that a full sweep gives th
   var rng = random.new(1)
   answers = deal(plan, goal, parsed.home, 100_000, Order { par: 12, cards: 10 }, edit rng)
 
-  var full = Dealer.new(plan, goal, parsed.home, no_limit)
-  for _ in 0..12 { full.inward.advance(full.rules, no_limit) }
+  merged = Merged.of(plan, goal)
+  var full = Dealer<Sweep>.new(merged.plan, goal, parsed.home, no_limit)
+  for _ in 0..12 { full.inward.advance(full.atlas.rules, no_limit) }
   expect answers.size == 10
-  for answer in answers {
-    expect full.inward.frontier.has(full.merged.pack(answer.start))
+  for answer in answers { expect full.inward.frontier.has(merged.pack(answer.start)) }
+}
+
+type Outcome = dealt(List<(Arrangement, List<Move>)>, Int) | too_few(Int) | over_limit
+
+// It includes the next random number, since the cards' wagons are drawn afterward.
+fn outcome(
+  seed: u64,
+  pick: fn(edit random.Rng) -> Map<Arrangement, List<Move>> fails TooFew | OverLimit,
+) -> Outcome {
+  var rng = random.new(seed)
+  picked = pick(edit rng) catch e {
+    return match e {
+      TooFew(few) => :too_few(few.available)
+      OverLimit(_) => :over_limit
+    }
   }
+
+  :dealt(picked.map((start, way) => (start, way)), rng.below(1_000_000))
+}
+
+test "a seed deals what it did before the tuning" (seed: u64) {
+  var rng = random.new(seed)
+  (plan, layout) = model.any_yard(edit rng, 5, rng.between(2, 8))
+  goal = model.goal_like(edit rng, layout)
+  home: TrackId? = if rng.chance(0.3) { rng.below(layout.size) } else { none }
+  order = Order { par: rng.between(1, 9), cards: rng.between(1, 12) }
+  limit = rng.between(1, 3000)
+  expected = outcome(seed, (edit draws) => plain.pick(plan, goal, home, limit, order, edit draws))
+  expect expected == outcome(seed, (edit draws) => {
+    var dealer = Dealer<Sweep>.new(plan, goal, home, limit)
+    dealer.pick(order, edit draws)
+  })
 }

@@ -7,8 +7,8 @@ import system
 import ./cards
 import ./dealer
 import ./description { Description }
+import ./search
 import ./solver
-import ./sweep
 
 // Solves and sets shunting puzzles for a model railroad yard.
 data Options {
@@ -50,7 +50,7 @@ fn main() -> u8 {
   run(options) catch e {
     return match e {
       Failure(failure) => report(failure.trouble, failure.message)
-      sweep.OverLimit(_) => report(
+      search.OverLimit(_) => report(
         :over_limit,
         "the search needs more than {options.limit.with_commas()} arrangements. Raise --limit, or name more tracks in the goal",
       )

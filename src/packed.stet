@@ -61,6 +61,12 @@ pub inline fn Arrangement.kind_from_end(
   @kind_at(@start(track) + if end is :west { skipped } else { @size(track) - 1 - skipped })
 }
 
+// If the engine has a home, a card starts with it there alone.
+pub fn Arrangement.is_start(self, home: TrackId?) -> Bool {
+  track = home else return true
+  @size(track) == 1 and @string(track) == yard.engine
+}
+
 // The engine's kind is 0, and it comes before the zeros that pad the word.
 pub inline fn Arrangement.engine_at(self) -> Nibble { first_zero(@vehicles) }
 

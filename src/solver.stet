@@ -1,17 +1,17 @@
 // Finds the fewest moves from a start to a goal, by searching from both until the searches meet.
-import parallel
 import ./alike { Merged }
+import ./atlas { Atlas }
 import ./finish
-import ./moves { Rules }
 import ./packed { Arrangement }
 import ./referee { Answer }
+import ./search { Search }
 import ./sweep { Sweep }
 import ./yard { Goal, Layout, Move, Yard }
 
 // Returns none if the goal can't be reached. It fails rather than hold over `limit` arrangements.
 pub fn solve(plan: Yard, start: Layout, goal: Goal, limit: Int) -> Answer? {
   merged = Merged.of(plan, goal)
-  way = try search(merged.plan, merged.pack(start), goal, limit)
+  way = try shortest_way<Sweep>(merged.plan, merged.pack(start), goal, limit)
   refereed(plan, start, goal, way)
 }
 
@@ -21,58 +21,66 @@ pub fn refereed(plan: Yard, start: Layout, goal: Goal, way: [Move]) -> Answer {
   }
 }
 
-fn search(plan: Yard, start: Arrangement, goal: Goal, limit: Int) -> List<Move>? {
-  rules = Rules.of(plan)
-  var outward = Sweep.new([start])
+fn shortest_way<S: Search>(plan: Yard, start: Arrangement, goal: Goal, limit: Int) -> List<Move>? {
+  var atlas = Atlas.of(plan)
+  var outward = S.begin(edit atlas, [start])
 
   // A loose goal can be met in billions of ways. So search from the start alone, until that has
   // cost as much as listing them would.
-  while not outward.frontier.is_empty() {
-    if finish.first_in(outward.frontier, goal) is some(end) {
-      return undone(outward.way_back(rules, end))
+  while outward.frontier_size() > 0 {
+    if outward.first_finish(atlas, goal) is some(end) {
+      return undone(outward.way_back(atlas, end))
     }
 
-    if finish.list(plan, goal, min(outward.size, limit - outward.size)) is some(ends) {
-      var inward = Sweep.new(ends)
-      return meet(rules, edit outward, edit inward, Int.max_value(), limit)
+    if finish.list(plan, goal, min(outward.size(), limit - outward.size())) is some(ends) {
+      var inward = S.begin(edit atlas, ends)
+      last = try meet(edit atlas, edit outward, edit inward, Int.max_value(), limit)
+      return way_through(edit atlas, edit outward, edit inward, last)
     }
 
-    outward.advance(rules, limit)
+    outward.advance(edit atlas, limit)
   }
 
   none
 }
 
-// Returns a shortest way from outward's origin to one of inward's, if it takes at most `max_moves`.
-// On entry the sweeps may only overlap in outward's frontier. They then grow a move at a time, so
-// the first arrangement that's in both is on a shortest way.
-pub fn meet(
-  rules: Rules,
-  edit outward: Sweep,
-  edit inward: Sweep,
+pub type Side = outward | inward
+
+// Grows two searches that haven't met, a move at a time, and returns the one whose move made them
+// meet. Their depths then add up to the fewest moves between their origins. It returns none if that
+// would be over `max_moves`.
+pub fn meet<S: Search>(
+  edit atlas: Atlas,
+  edit outward: S,
+  edit inward: S,
   max_moves: Int,
   limit: Int,
-) -> List<Move>? {
-  var meeting = first_shared(outward, inward)
-  loop {
-    if meeting is some(middle) {
-      return undone(outward.way_back(rules, middle)) + inward.way_back(rules, middle)
-    }
-
-    if outward.frontier.is_empty() or inward.frontier.is_empty() { return none }
-    if outward.depth + inward.depth >= max_moves { return none }
-    if outward.frontier.size <= inward.frontier.size {
-      outward.advance(rules, limit - inward.size)
-      meeting = first_shared(outward, inward)
-    } else {
-      inward.advance(rules, limit - outward.size)
-      meeting = first_shared(inward, outward)
+) -> Side? {
+  while outward.depth() + inward.depth() < max_moves {
+    if outward.frontier_size() == 0 or inward.frontier_size() == 0 { break }
+    if outward.frontier_size() <= inward.frontier_size() {
+      if outward.advance_toward(edit atlas, edit inward, limit - inward.size()) { return :outward }
+    } else if inward.advance_toward(edit atlas, edit outward, limit - outward.size()) {
+      return :inward
     }
   }
+
+  none
 }
 
-fn first_shared(grown: Sweep, other: Sweep) -> Arrangement? {
-  grown.frontier[try parallel.find_where(grown.frontier, candidate => other.has(candidate))]
+// Returns a shortest way from outward's origin to one of inward's, once they've met.
+pub fn way_through<S: Search>(
+  edit atlas: Atlas,
+  edit outward: S,
+  edit inward: S,
+  last: Side,
+) -> List<Move> {
+  middle = match last {
+    :outward => outward.first_shared(edit atlas, edit inward)
+    :inward => inward.first_shared(edit atlas, edit outward)
+  }
+
+  undone(outward.way_back(atlas, middle)) + inward.way_back(atlas, middle)
 }
 
 fn undone(way: [Move]) -> List<Move> { way.reversed().map(move => move.undone()) }

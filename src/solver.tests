@@ -59,5 +59,5 @@ test "a goal that can be met in billions of ways is solved without listing them"
 
 test "reaching the limit isn't mistaken for there being no answer" {
   puzzle = "{fork}wagon a\nwagon b\nstart lead: engine\nstart up: a b\ngoal down: b a"
-  expect par_of(puzzle, limit: 5) fails sweep.OverLimit {}
+  expect par_of(puzzle, limit: 5) fails search.OverLimit {}
 }

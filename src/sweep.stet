@@ -3,10 +3,15 @@
 // The arrangements are divided into shards by their hash. Each batch has two phases: threads first
 // make moves and sort the results by shard, and then each shard takes in the results meant for it.
 // No two threads write to one place, so the outcome is the same on any number of cores.
+import parallel
+import random
+import ./atlas { Atlas }
+import ./finish
 import ./moves { Rules }
 import ./packed { Arrangement, Nibble }
+import ./search { OverLimit, Search }
 import ./seen { Seen }
-import ./yard { Move }
+import ./yard { Goal, Move, TrackId }
 
 const shard_bits = 6
 const shard_count = 1 << shard_bits
@@ -14,9 +19,6 @@ const shard_count = 1 << shard_bits
 // Batches keep the outboxes small, since repeats aren't dropped until the second phase.
 const chunk_size = 4096
 const batch_size = 32 * chunk_size
-
-// The search would have to hold more arrangements than it's allowed to.
-pub data OverLimit {}
 
 type Shard { seen: Seen, fresh: List<Arrangement> = [] }
 type Outbox { by_shard: List<List<Arrangement>> }
@@ -29,6 +31,7 @@ pub type Sweep {
   pub readonly frontier: List<Arrangement> = [],
   pub readonly depth: Size = 0,
   pub readonly size: Size = 0,
+  meeting: Int? = none,  // the first place in the frontier where it has met another sweep
 }
 
 pub fn Sweep.new(origins: [Arrangement]) -> Sweep {
@@ -81,6 +84,47 @@ pub fn Sweep.way_back(self, rules: Rules, from: Arrangement) -> List<Move> {
     way.push(move)
     at = at.after(move)
   }
+}
+
+pub Sweep is Search {
+  fn begin(edit _atlas: Atlas, origins: [Arrangement]) -> Sweep { Sweep.new(origins) }
+  fn depth(self) -> Size { @depth }
+  fn size(self) -> Size { @size }
+  fn frontier_size(self) -> Size { @frontier.size }
+  fn advance(edit self, edit atlas: Atlas, limit: Int) { @advance(atlas.rules, limit) }
+
+  fn advance_toward(edit self, edit atlas: Atlas, edit other: Sweep, limit: Int) -> Bool {
+    @advance(atlas.rules, limit)
+    @meeting = parallel.find_where(@frontier, candidate => other.has(candidate))
+    @meeting is not none
+  }
+
+  fn first_shared(self, edit _atlas: Atlas, edit _other: Sweep) -> Arrangement {
+    @frontier[@meeting else panic("the searches have met")]
+  }
+
+  fn first_finish(self, _atlas: Atlas, goal: Goal) -> Arrangement? {
+    finish.first_in(@frontier, goal)
+  }
+
+  fn frontier_at(edit self, _atlas: Atlas, position: Size) -> Arrangement { @frontier[position] }
+
+  fn draw_starts(
+    self,
+    _atlas: Atlas,
+    home: TrackId?,
+    taken: Set<Arrangement>,
+    count: Size,
+    edit rng: random.Rng,
+  ) -> List<Arrangement> {
+    rng.sample(@frontier.filter(found => found.is_start(home) and not taken.has(found)), count)
+  }
+
+  fn depth_of(edit self, atlas: Atlas, arrangement: Arrangement) -> Size? {
+    if @has(arrangement) { @way_back(atlas.rules, arrangement).size } else { none }
+  }
+
+  fn way_back(self, atlas: Atlas, from: Arrangement) -> List<Move> { @way_back(atlas.rules, from) }
 }
 
 // Moves the new arrangements from the first few outboxes into the shards and the frontier.

@@ -1,0 +1,50 @@
+// What the solver and the dealer need from a breadth-first search.
+//
+// A frontier's order decides which cards a seed deals, and which of the shortest answers is
+// printed. sweep.stet defines that order, and every other search has to keep to it.
+import random
+import ./atlas { Atlas }
+import ./packed { Arrangement }
+import ./yard { Goal, Move, TrackId }
+
+// The search would have to reach more arrangements than it's allowed to.
+pub data OverLimit {}
+
+// A search has reached all that's within `depth` moves of an origin. Its frontier has those that
+// take exactly that many.
+pub trait Search: Owned {
+  begin(edit atlas: Atlas, origins: [Arrangement]) -> Self
+  depth(self) -> Size
+  size(self) -> Size
+  frontier_size(self) -> Size
+
+  // Goes one move further. If that takes it past `limit` arrangements, it fails and can't be used
+  // again.
+  advance(edit self, edit atlas: Atlas, limit: Int) fails OverLimit
+
+  // Advances, and returns whether it has met another search, which it mustn't have done yet.
+  advance_toward(edit self, edit atlas: Atlas, edit other: Self, limit: Int) -> Bool fails OverLimit
+
+  // Returns the first arrangement in the frontier that's in the search which it has just met.
+  first_shared(self, edit atlas: Atlas, edit other: Self) -> Arrangement
+
+  // Returns the first arrangement in the frontier that meets the goal.
+  first_finish(self, atlas: Atlas, goal: Goal) -> Arrangement?
+  frontier_at(edit self, atlas: Atlas, position: Size) -> Arrangement
+
+  // Draws from the frontier's starts that aren't taken. If there are too few, it returns them all.
+  draw_starts(
+    self,
+    atlas: Atlas,
+    home: TrackId?,
+    taken: Set<Arrangement>,
+    count: Size,
+    edit rng: random.Rng,
+  ) -> List<Arrangement>
+
+  // Returns an arrangement's distance from the origins, if the search has reached it.
+  depth_of(edit self, atlas: Atlas, arrangement: Arrangement) -> Size?
+
+  // Returns a shortest way to an origin, from an arrangement in the frontier.
+  way_back(self, atlas: Atlas, from: Arrangement) -> List<Move>
+}
