@@ -3,6 +3,7 @@
 // A shape is an arrangement with its wagons' kinds blanked out, so it says only how many vehicles
 // each track has and where the engine is. A move is the same shifts and masks for every arrangement
 // of a shape, so it's worked out once here, when a search first comes near.
+import ./dials { Dials }
 import ./moves { Rules }
 import ./packed { Arrangement, Nibble }
 import ./yard { Kind, KindId, Move, TrackId, Yard }
@@ -37,6 +38,7 @@ pub data Inlet {
 
 pub type Atlas {
   pub readonly rules: Rules,
+  pub readonly dials: Dials,
   pub readonly shapes: List<Shape> = [],
   pub readonly gauges: List<Gauge>,
 
@@ -61,9 +63,10 @@ pub fn suits(plan: Yard) -> Bool {
   order_count(plan) >= min_orders and shape_bound(plan) <= max_shapes
 }
 
-pub fn Atlas.of(plan: Yard) -> Atlas {
+pub fn Atlas.of(plan: Yard, dials: Dials = Dials {}) -> Atlas {
   Atlas {
     rules: Rules.of(plan),
+    dials,
     has_barred_routes: plan.kinds[1..].any(kind => kind.barred_from.any(id => plan.is_through(id))),
     plan,
     outline_rules: Rules.of(outline_yard(plan)),

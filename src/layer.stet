@@ -2,6 +2,7 @@
 // shape. The shape gives the sizes, so an arrangement takes only its word of vehicles.
 part spreading
 
+import masks
 import parallel
 import ./atlas { Atlas, Inlet, ShapeId }
 import ./packed { Arrangement }
@@ -9,37 +10,67 @@ import ./sieve { Sieve }
 
 pub type Layer {
   pub readonly size: Size = 0,
-  pub readonly blocks: List<Block> = [],
+  pub blocks: List<Block> = [],
+  has_tags: Bool = false,
   is_first: Bool = false,
   places: List<Place?> = [],  // by shape
 }
 
-// The groups that one thread made, end to end.
-pub data Block { groups: List<Group> = [], words: List<u64> = [], bounds: List<Size> = [0] }
+// The groups that one thread made, end to end. If the layer has tags, there's one for each word.
+pub data Block {
+  groups: List<Group> = [],
+  words: List<u64> = [],
+  tags: List<u16> = [],
+  bounds: List<Size> = [0],
+}
 
 // The arrangements that have one shape. They're in runs, one for each line by which they were
 // reached. Run i begins at `bounds[first_run + i]` in the group's block.
 pub data Group { shape: ShapeId, start: Size, end: Size, first_run: Size, runs: Size }
 
+// ordering.stet says what a tag means. It's 0 if the layer has none.
+pub data Member { arrangement: Arrangement, tag: u16 }
+
 type Place { block: u32, group: u32 }
 
 pub fn Layer.empty() -> Layer { Layer {} }
 
-// The origins have to be all different.
-pub fn Layer.of(edit atlas: Atlas, origins: [Arrangement]) -> Layer {
-  var by_shape = Map<ShapeId, List<u64>>(), block = Block {}
-  for origin in origins {
-    by_shape.get_or_insert(atlas.add(origin), []).push(origin.vehicles)
-  }
-
-  for shape, words in by_shape {
+// The origins have to be all different. Their tags, if any, are their positions shifted down.
+pub fn Layer.of(edit atlas: Atlas, origins: [Arrangement], tag_shift: Int? = none) -> Layer {
+  var by_shape = Map<ShapeId, List<Int>>(), block = Block {}
+  for i, origin in origins { by_shape.get_or_insert(atlas.add(origin), []).push(i) }
+  for shape, positions in by_shape {
     atlas.chart(shape)
-    block.words.extend(words)
+    for i in positions {
+      block.words.push(origins[i].vehicles)
+      if tag_shift is some(shift) { block.tags.push(u16(i >> shift)) }
+    }
+
     block.bounds.push(block.words.size)
     block.close_group(shape, 1)
   }
 
-  Layer { ..Layer.of_blocks(atlas, [block]), is_first: true }
+  Layer { ..Layer.of_blocks(atlas, [block], tag_shift is not none), is_first: true }
+}
+
+// Looks through the arrangements that have the same shape.
+pub fn Layer.find(self, atlas: Atlas, arrangement: Arrangement) -> Member? {
+  var found: Member? = none
+  @with_group(try atlas.find(arrangement), (block, group) => {
+    if find_word(block.words[group.start..group.end], arrangement.vehicles) is some(i) {
+      found = Member { arrangement, tag: block.tag_at(group.start + i) }
+    }
+  })
+
+  found
+}
+
+simd fn find_word(words: [u64], wanted: u64) -> Int? {
+  for i, word in words {
+    if word == wanted { return i }
+  }
+
+  none
 }
 
 // Counts the arrangements whose shapes pass a test.
@@ -49,13 +80,13 @@ pub fn Layer.count(self, test: fn(ShapeId) -> Bool) -> Int {
 
 pub fn Group.size(self) -> Int { @end - @start }
 
-fn Layer.of_blocks(atlas: Atlas, take blocks: List<Block>) -> Layer {
+fn Layer.of_blocks(atlas: Atlas, take blocks: List<Block>, has_tags: Bool) -> Layer {
   var places: List<Place?> = List.filled(atlas.shapes.size, none)
   for i, block in blocks {
     for j, group in block.groups { places[group.shape] = Place { block: u32(i), group: u32(j) } }
   }
 
-  Layer { size: blocks.sum(block => block.words.size), places, blocks }
+  Layer { size: blocks.sum(block => block.words.size), places, blocks, has_tags }
 }
 
 // Calls `visit` if the layer has any arrangements of this shape.
@@ -64,6 +95,47 @@ pub inline fn Layer.with_group(self, shape: ShapeId, visit: fn(Block, Group)) {
     block = @blocks[place.block]
     visit(block, block.groups[place.group])
   }
+}
+
+pub inline fn Block.each_member(self, atlas: Atlas, group: Group, visit: fn(Member)) {
+  sizes = atlas.shapes[group.shape].outline.sizes
+  for at in group.start..group.end {
+    visit(Member { arrangement: Arrangement { vehicles: @words[at], sizes }, tag: @tag_at(at) })
+  }
+}
+
+pub fn Block.member_at(self, atlas: Atlas, at: Size) -> Member {
+  shape = @groups[@groups.partition_point(group => group.end <= at)].shape
+  Member {
+    arrangement: Arrangement { ..atlas.shapes[shape].outline, vehicles: @words[at] },
+    tag: @tag_at(at),
+  }
+}
+
+// Returns the members whose tags are from `first` to `last`.
+pub simd fn Block.tagged(self, atlas: Atlas, first: u16, last: u16) -> List<Member> {
+  var places = List<Size>(), at: Size = 0
+  tags = @tags[..]
+  while at + 64 <= tags.size {
+    var found = masks.bitmask_x64(k => tags[at + k] -% first <= last -% first)
+    while found != 0 {
+      places.push(at + masks.first_set_bit(found))
+      @words.prefetch(at + masks.first_set_bit(found))
+      found = masks.clear_first_set_bit(found)
+    }
+
+    at += 64
+  }
+
+  for i in at..tags.size {
+    if first <= tags[i] <= last { places.push(i) }
+  }
+
+  places.map(place => @member_at(atlas, place))
+}
+
+inline fn Block.tag_at(self, at: Size) -> u16 {
+  if @tags.is_empty() { 0 } else { @tags[at] }
 }
 
 // Makes a group of the last few runs, unless they're empty.

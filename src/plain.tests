@@ -2,6 +2,7 @@
 // give the same answers, deal the same cards from a seed, and reach the limit at the same point.
 import parallel
 import random
+import ./dials { Dials }
 import ./finish
 import ./moves { Rules }
 import ./packed { Arrangement }
@@ -9,6 +10,12 @@ import ./dealer { Order, TooFew }
 import ./search { OverLimit }
 import ./sweep { Sweep }
 import ./yard { Goal, Move, TrackId, Yard }
+
+// The tags are just enough for a frontier of 1,024, or are all 16 bits.
+pub fn any_dials(edit rng: random.Rng) -> Dials {
+  batch_bits = rng.between(2, 8)
+  Dials { batch_bits, tag_bits: if rng.chance(0.5) { 10 - batch_bits } else { 16 } }
+}
 
 pub fn shortest_way(plan: Yard, start: Arrangement, goal: Goal, limit: Int) -> List<Move>? {
   rules = Rules.of(plan)

@@ -10,13 +10,16 @@ const vacant = u32.max_value()
 pub type Sieve {
   pub readonly size: Size = 0,
   words: List<u64> = [],
+  has_tags: Bool,
+  tags: List<u16> = [],  // A word that comes several times ends up with the lowest of its tags.
   sifted: Size = 0,
   slots: List<u32> = [],  // a hash table of positions in `words`, with open addressing
   slot_bits: Int where 1 <= it <= 40 = 1,
-  kept: List<u32> = [],
+  kept: List<u32> = [],  // the positions of the new words
+  kept_count: Size = 0,
 }
 
-pub fn Sieve.new() -> Sieve { Sieve {} }
+pub fn Sieve.new(has_tags: Bool) -> Sieve { Sieve { has_tags } }
 
 pub inline fn Sieve.clear(edit self) { @size = 0 }
 
@@ -33,6 +36,7 @@ pub inline fn Sieve.add_moved(
   outline: Arrangement,
   inlet: Inlet,
   words: [u64],
+  tags: [u16],
 ) {
   if words.is_empty() { return }
 
@@ -40,6 +44,8 @@ pub inline fn Sieve.add_moved(
   (low, middle, high) = inlet.exchange
   edit moved = @words[@size..@size + words.size]
   for i, word in words { moved[i] = packed.swap_strings(word, low, middle, high) }
+
+  if @has_tags { @tags[@size..@size + words.size].copy_from(tags) }
 
   first = @size
   @size += words.size
@@ -69,14 +75,29 @@ pub inline fn Sieve.start_sifting(edit self, known: Size) {
   slots.fill(vacant)
   enter(@words[..known], edit slots, 64 - @slot_bits)
   @sifted = known
+  @kept_count = 0
 }
 
-// Carries on up to a position, and pushes the words that hadn't come before.
-pub inline fn Sieve.sift(edit self, end: Size, edit fresh: List<u64>) {
-  count =
-    find_firsts(@words[..end], @sifted, edit @slots[..1 << @slot_bits], 64 - @slot_bits, edit @kept)
-  for at in @kept[..count] { fresh.push(@words[at]) }
+// Carries on up to a position, and returns how many of the words so far are new.
+pub inline fn Sieve.sift(edit self, end: Size) -> Size {
+  @kept_count += find_firsts(
+    @words[..end],
+    edit @tags[..if @has_tags { end } else { 0 }],
+    @sifted,
+    edit @slots[..1 << @slot_bits],
+    64 - @slot_bits,
+    edit @kept[@kept_count..],
+  )
   @sifted = end
+  @kept_count
+}
+
+// Pushes the new words in the order that they came, and their tags.
+pub inline fn Sieve.pour(self, edit words: List<u64>, edit tags: List<u16>) {
+  for at in @kept[..@kept_count] { words.push(@words[at]) }
+  if @has_tags {
+    for at in @kept[..@kept_count] { tags.push(@tags[at]) }
+  }
 }
 
 type Shift = Int where 24 <= it < 64
@@ -94,6 +115,7 @@ simd fn enter(words: [u64], edit slots: [u32], shift: Shift) {
 // Whether a word is new can't be predicted, so the only branch here is for a collision.
 simd fn find_firsts(
   words: [u64],
+  edit tags: [u16],
   from: Size,
   edit slots: [u32],
   shift: Shift,
@@ -113,6 +135,7 @@ simd fn find_firsts(
     }
 
     slots[slot] = first
+    if tags.size == words.size { tags[first] = min(tags[first], tags[i]) }
     kept[count] = first
     count += Int(first == i)
   }
@@ -130,6 +153,7 @@ inline fn Sieve.retain(edit self, first: Size, keep: fn(u64) -> Bool) {
   for i in 0..words.size {
     word = words[i]
     words[count] = word
+    if @has_tags { @tags[first + count] = @tags[first + i] }
     count += Int(keep(word))
   }
 
@@ -137,5 +161,8 @@ inline fn Sieve.retain(edit self, first: Size, keep: fn(u64) -> Bool) {
 }
 
 inline fn Sieve.make_room(edit self, more: Size) {
-  if @size + more > @words.size { @words.grow_to(@size + more + 256, 0) }
+  if @size + more > @words.size {
+    @words.grow_to(@size + more + 256, 0)
+    if @has_tags { @tags.grow_to(@words.size, 0) }
+  }
 }

@@ -29,7 +29,7 @@ pub fn Layer.next(self, edit atlas: Atlas, previous: Layer, room: Int) -> Layer?
     }
   }
 
-  if left < 0 { none } else { Layer.of_blocks(atlas, blocks) }
+  if left < 0 { none } else { Layer.of_blocks(atlas, blocks, @has_tags) }
 }
 
 // Lists the shapes that are a move away, and charts them.
@@ -77,7 +77,7 @@ fn wave(jobs: [[Target]], room: Int) -> [[Target]] {
 fn work_of(targets: [Target]) -> Int { targets.sum(target => target.work) }
 
 simd fn Layer.next_block(self, atlas: Atlas, previous: Layer, targets: [Target]) -> Block {
-  var made = Block {}, sieve = Sieve.new(), line_ends = [0; 32]
+  var made = Block {}, sieve = Sieve.new(@has_tags), line_ends = [0; 32]
   for target in targets {
     shape = atlas.shapes[target.shape]
     sieve.clear()
@@ -89,22 +89,27 @@ simd fn Layer.next_block(self, atlas: Atlas, previous: Layer, targets: [Target])
     known = sieve.size
     for inlet in shape.inlets {
       @arrivals(atlas, inlet, (block, start, end) => {
-        sieve.add_moved(atlas, shape.outline, inlet, block.words[start..end])
+        sieve.add_moved(
+          atlas,
+          shape.outline,
+          inlet,
+          block.words[start..end],
+          if @has_tags { block.tags[start..end] } else { block.tags[..] },
+        )
       })
 
       line_ends[inlet.line] = sieve.size
     }
 
     sieve.start_sifting(known)
-    for end in line_ends[..shape.lines.size] {
-      sieve.sift(end, edit made.words)
-      made.bounds.push(made.words.size)
-    }
+    for end in line_ends[..shape.lines.size] { made.bounds.push(made.words.size + sieve.sift(end)) }
 
+    sieve.pour(edit made.words, edit made.tags)
     made.close_group(target.shape, shape.lines.size)
   }
 
   made.words.shrink_to_fit()
+  made.tags.shrink_to_fit()
   made
 }
 

@@ -6,6 +6,7 @@
 import parallel
 import random
 import ./atlas { Atlas }
+import ./dials { Dials }
 import ./finish
 import ./moves { Rules }
 import ./packed { Arrangement, Nibble }
@@ -14,11 +15,9 @@ import ./seen { Seen }
 import ./yard { Goal, Move, TrackId }
 
 const shard_bits = 6
-const shard_count = 1 << shard_bits
+pub const shard_count = 1 << shard_bits
 
-// Batches keep the outboxes small, since repeats aren't dropped until the second phase.
 const chunk_size = 4096
-const batch_size = 32 * chunk_size
 
 type Shard { seen: Seen, fresh: List<Arrangement> = [] }
 type Outbox { by_shard: List<List<Arrangement>> }
@@ -26,6 +25,7 @@ type Outbox { by_shard: List<List<Arrangement>> }
 // It holds everything that's within `depth` moves of an origin. `frontier` has those that take
 // exactly that many.
 pub type Sweep {
+  batch_size: Size,  // keeps the outboxes small, since repeats stay until the second phase
   shards: List<Shard>,
   outboxes: List<Outbox> = [],
   pub readonly frontier: List<Arrangement> = [],
@@ -34,8 +34,13 @@ pub type Sweep {
   meeting: Int? = none,  // the first place in the frontier where it has met another sweep
 }
 
-pub fn Sweep.new(origins: [Arrangement]) -> Sweep {
-  var sweep = Sweep { shards: List.filled_by(shard_count, _ => Shard { seen: Seen.new() }) }
+pub fn Sweep.new(origins: [Arrangement], dials: Dials = Dials {}) -> Sweep {
+  batch_size = 1 << dials.batch_bits
+  var sweep = Sweep {
+    batch_size,
+    shards: List.filled_by(shard_count, _ => Shard { seen: Seen.new() }),
+  }
+
   sweep.outboxes.push(Outbox.new())
   for batch in origins.chunks(batch_size) {
     sweep.outboxes[0].clear()
@@ -51,7 +56,7 @@ pub fn Sweep.new(origins: [Arrangement]) -> Sweep {
 pub fn Sweep.advance(edit self, rules: Rules, limit: Int) {
   previous = replace(edit @frontier, [])
   @depth += 1
-  for batch in previous.chunks(batch_size) {
+  for batch in previous.chunks(@batch_size) {
     chunk_count = batch.size.ceil_div(chunk_size)
     while @outboxes.size < chunk_count { @outboxes.push(Outbox.new()) }
     @outboxes[..chunk_count].parallel_each((i, edit outbox) => {
@@ -87,7 +92,7 @@ pub fn Sweep.way_back(self, rules: Rules, from: Arrangement) -> List<Move> {
 }
 
 pub Sweep is Search {
-  fn begin(edit _atlas: Atlas, origins: [Arrangement]) -> Sweep { Sweep.new(origins) }
+  fn begin(edit atlas: Atlas, origins: [Arrangement]) -> Sweep { Sweep.new(origins, atlas.dials) }
   fn depth(self) -> Size { @depth }
   fn size(self) -> Size { @size }
   fn frontier_size(self) -> Size { @frontier.size }
@@ -182,6 +187,6 @@ fn Outbox.fill(edit self, rules: Rules, arrangements: [Arrangement]) {
 }
 
 // It takes the hash's top bits, because the tables use the bottom ones.
-inline fn shard_of(arrangement: Arrangement) -> Int {
+pub inline fn shard_of(arrangement: Arrangement) -> Int {
   Int(seen.hash(arrangement) >> (64 - shard_bits))
 }

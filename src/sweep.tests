@@ -35,6 +35,7 @@ test "it fails once it's over its limit" {
 }
 
 test "it keeps one of each origin, when there's more than a batch of them" {
+  batch_size = 1 << Dials {}.batch_bits
   origins = List.filled_by(batch_size + 10, i => {
     Arrangement { vehicles: u64(i % (batch_size + 5)), sizes: 1 }
   })

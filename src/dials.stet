@@ -1,0 +1,9 @@
+// The sizes at which the searches change how they work. Tests turn them down, so that a small yard
+// takes the paths that a large one does.
+
+pub data Dials {
+  // A frontier is expanded in batches of 2^batch_bits. This is part of its order, so a change here
+  // changes the cards that a seed deals. No other dial changes any output.
+  batch_bits: Int where 0 <= it <= 17 = 17,
+  tag_bits: Int where 1 <= it <= 16 = 16,
+}

@@ -1,0 +1,247 @@
+// Finds where arrangements would stand in a Sweep's frontier, without putting them all in order.
+//
+// A Sweep orders a frontier by the batch that each arrangement's first parent is in, then by shard,
+// then by that parent's position, and then by the move. A batch and a shard together are a cell.
+//
+// Here each arrangement has a 16-bit tag, which is its rough position, shifted down. A later one
+// never has a lower tag, and the batch that a tag gives is exact. A new layer inherits the lowest
+// tag of its parents, and gets its own just before it's expanded. So tags settle nearly all of the
+// order. A tie is only broken where it matters, by going back through the parents.
+part of shape_sweep
+
+type Shift = Int where 0 <= it <= 17
+
+// Returns how far positions are shifted down in the tags of a layer of this size.
+fn tag_shift(dials: Dials, size: Size) -> Shift {
+  max(0, u64(max(size - 1, 0)).bit_width() - dials.tag_bits)
+}
+
+// What the tags that were inherited from a layer mean.
+type Parents { count: Size, shift: Shift, batch_bits: Shift }
+
+fn ShapeSweep.parents_of(self, atlas: Atlas, depth: Size) -> Parents {
+  count = @layers[depth - 1].size
+  Parents { count, shift: tag_shift(atlas.dials, count), batch_bits: atlas.dials.batch_bits }
+}
+
+inline fn Parents.position(self, tag: u16) -> Int { Int(tag) << @shift }
+
+inline fn Parents.cell(self, child: Member) -> Int {
+  (@position(child.tag) >> @batch_bits) * shard_count + shard_of(child.arrangement)
+}
+
+// Children are in the order of this key, as far as it tells them apart.
+inline fn Parents.key(self, child: Member) -> Int { (@cell(child) << 16) + child.tag }
+
+fn ShapeSweep.frontier_at(edit self, atlas: Atlas, position: Size) -> Arrangement {
+  if @depth() == 0 { return @origins[position] }
+
+  parents = @parents_of(atlas, @depth())
+  @count_cells(atlas, parents)
+  cell = @cell_at(position)
+  tags_per_batch = 1 << (parents.batch_bits - parents.shift)
+  first_tag = cell / shard_count * tags_per_batch
+  last_tag = min(first_tag + tags_per_batch - 1, u16.max_value())
+  var members = parallel
+    .map(@frontier().blocks, block => {
+      block.tagged(atlas, u16(first_tag), u16(last_tag))
+        .filter(child => parents.cell(child) == cell)
+    })
+    .flatten()
+
+  members.sort_by_int(child => child.tag)
+  @nth(atlas, @depth(), members, position - @cell_starts[cell])
+}
+
+// Returns the first of some arrangements at a depth, which have inherited tags.
+fn ShapeSweep.first_of(self, atlas: Atlas, depth: Size, members: [Member]) -> Arrangement? {
+  parents = @parents_of(atlas, depth)
+  lowest = try members.map(child => parents.key(child)).min()
+  @nth(atlas, depth, members.filter(child => parents.key(child) == lowest), 0)
+}
+
+// Returns the one that's truly at an index, of members that have been sorted by their keys.
+fn ShapeSweep.nth(self, atlas: Atlas, depth: Size, members: [Member], index: Size) -> Arrangement {
+  parents = @parents_of(atlas, depth)
+  (start, end) = tie_around(members, index, child => parents.key(child))
+  @break_tie(atlas, depth, members[start..end])[index - start]
+}
+
+// Returns the range of the sorted items whose key is that of the one at an index.
+fn tie_around<T>(items: [T], index: Size, key: fn(T) -> Int) -> (Int, Int) {
+  own = key(items[index])
+  (items.partition_point(item => key(item) < own), items.partition_point(item => key(item) <= own))
+}
+
+// Puts members that have the same tag in order, by doing what a Sweep does to just their parents.
+fn ShapeSweep.break_tie(self, atlas: Atlas, depth: Size, tied: [Member]) -> List<Arrangement> {
+  var waiting = Set.of(tied.map(member => member.arrangement))
+  if waiting.size == 1 { return waiting.keys() }
+  if depth == 0 {
+    alike = @origins.chunk_up_to(tied[0].tag, 1 << tag_shift(atlas.dials, @origins.size))
+    return alike.filter(origin => waiting.has(origin))
+  }
+
+  var earliest = Set<Member>(), children = List<Member>()
+  for child in waiting { earliest.extend(@earliest_parents(atlas, depth, child)) }
+  by_tag = earliest.keys().sorted_by(parent => parent.tag)
+  for alike in by_tag.chunks_by(parent => parent.tag) {
+    for parent in @break_tie(atlas, depth - 1, alike) {
+      atlas.rules.each_move(parent, move => {
+        arrangement = parent.after(move)
+        if waiting.swap_remove(arrangement) {
+          children.push(Member { arrangement, tag: alike[0].tag })
+        }
+      })
+    }
+  }
+
+  parents = @parents_of(atlas, depth)
+  children.sorted_by(child => parents.cell(child)).map(child => child.arrangement)
+}
+
+// Returns the parents that have the lowest tag.
+fn ShapeSweep.earliest_parents(
+  self,
+  atlas: Atlas,
+  depth: Size,
+  child: Arrangement,
+) -> List<Member> {
+  var found = List<Member>()
+  atlas.rules.each_move(child, move => {
+    if @layers[depth - 1].find(atlas, child.after(move)) is some(parent) { found.push(parent) }
+  })
+
+  lowest = found.map(parent => parent.tag).min()
+  found.filter(parent => parent.tag == lowest)
+}
+
+// Works out where each of the frontier's cells begins, unless that's been done.
+fn ShapeSweep.count_cells(edit self, atlas: Atlas, parents: Parents) {
+  if not @cell_starts.is_empty() { return }
+
+  blocks = @frontier().blocks
+  counts = parallel.fold(
+    blocks.size,
+    min(blocks.size, 16),
+    List.filled(parents.count.ceil_div(1 << parents.batch_bits) * shard_count, 0),
+    (edit part, i) => count_block(atlas, parents, blocks[i], edit part),
+    (edit total, take part) => {
+      for cell, count in part { total[cell] += count }
+    },
+  )
+
+  @cell_starts.push(0)
+  for cell, count in counts { @cell_starts.push(@cell_starts[cell] + count) }
+}
+
+simd fn count_block(atlas: Atlas, parents: Parents, block: Block, edit counts: [Int]) {
+  for group in block.groups {
+    block.each_member(atlas, group, child => { counts[parents.cell(child)] += 1 })
+  }
+}
+
+fn ShapeSweep.cell_at(self, position: Size) -> Int {
+  @cell_starts.partition_point(start => start <= position) - 1
+}
+
+// A cell's members are taken to be spread as evenly as their parents are over a batch, so `slope`
+// is its size over the batch's, in 65,536ths. That won't do for a cell in which a batch of the
+// frontier begins. `border` is then its number among such cells.
+type Cell { start: Size, slope: Size, border: u32? = none }
+
+// Where a member of a border cell is kept, and its old and new tags.
+type Borderer { block: u32, inherited: u16, tag: u16, at: Size }
+
+// Replaces the frontier's inherited tags with its own.
+fn ShapeSweep.retag_frontier(edit self, atlas: Atlas) {
+  if @has_own_tags { return }
+
+  parents = @parents_of(atlas, @depth())
+  @count_cells(atlas, parents)
+  batch_size = 1 << parents.batch_bits
+  var cells = List<Cell>(), borders = List<Int>()
+  for id, start in @cell_starts[..@cell_starts.size - 1] {
+    size = @cell_starts[id + 1] - start
+    parent_count = min(batch_size, parents.count - id / shard_count * batch_size)
+    cells.push(Cell { start, slope: (size << 16) / parent_count })
+    if start % batch_size + size > batch_size {
+      cells[id].border = u32(borders.size)
+      borders.push(start)
+    }
+  }
+
+  shift = tag_shift(atlas.dials, @frontier().size)
+  edit blocks = @frontier().blocks
+  var set_aside = List.filled(blocks.size, List.filled(borders.size, List<Borderer>()))
+  parallel.each_index(blocks.size, i => {
+    retag_block(atlas, parents, cells, shift, u32(i), edit blocks[i], edit set_aside[i])
+  })
+
+  corrections = parallel.filled_by(borders.size, border => {
+    @misplaced(atlas, borders[border], set_aside.flat_map(lists => lists[border]))
+  })
+
+  for one in corrections.flatten() { @frontier().blocks[one.block].tags[one.at] = one.tag }
+  @has_own_tags = true
+}
+
+simd fn retag_block(
+  atlas: Atlas,
+  parents: Parents,
+  cells: [Cell],
+  shift: Shift,
+  number: u32,
+  edit block: Block,
+  edit set_aside: [List<Borderer>],
+) {
+  in_batch = (1 << parents.batch_bits) - 1
+  for group in block.groups {
+    sizes = atlas.shapes[group.shape].outline.sizes
+    words = block.words[group.start..group.end]
+    edit tags = block.tags[group.start..group.end]
+    for i, vehicles in words {
+      inherited = tags[i]
+      cell =
+        cells[parents.cell(Member { arrangement: Arrangement { vehicles, sizes }, tag: inherited })]
+      tag = u16(
+        (cell.start + (((parents.position(inherited) & in_batch) * cell.slope) >> 16)) >> shift
+      )
+      tags[i] = tag
+      if cell.border is some(border) {
+        set_aside[border].push(Borderer { block: number, at: group.start + i, inherited, tag })
+      }
+    }
+  }
+}
+
+// Returns the members of a border cell whose new tags are in the wrong batch, each with the nearest
+// tag in the right one. The cell begins at `start`.
+fn ShapeSweep.misplaced(
+  self,
+  atlas: Atlas,
+  start: Int,
+  take borderers: List<Borderer>,
+) -> List<Borderer> {
+  batch_size = 1 << atlas.dials.batch_bits
+  borderers.sort_by_int(one => one.inherited)
+  for index in batch_size - start % batch_size..borderers.size by batch_size {
+    (first, end) = tie_around(borderers, index, one => one.inherited)
+    tied = borderers[first..end].map(one => @frontier().blocks[one.block].member_at(atlas, one.at))
+    exact = @break_tie(atlas, @depth(), tied)
+    borderers[first..end].sort_by_int(one => {
+      exact.find(@frontier().blocks[one.block].member_at(atlas, one.at).arrangement)
+        else panic("every arrangement has a parent")
+    })
+  }
+
+  shift = tag_shift(atlas.dials, @frontier().size)
+  var wrong = List<Borderer>()
+  for i, one in borderers {
+    batch_start = (start + i) & -batch_size
+    tag = Int(one.tag).clamp(batch_start >> shift, (batch_start + batch_size - 1) >> shift)
+    if tag != one.tag { wrong.push(Borderer { ..one, tag: u16(tag) }) }
+  }
+
+  wrong
+}

@@ -1,0 +1,24 @@
+import random
+import ./finish
+import ./model
+import ./plain
+import ./sweep { Sweep }
+
+test "each frontier has a Sweep's order" (seed: u64) {
+  var rng = random.new(seed)
+  (plan, layout) = model.any_yard(edit rng, 5, rng.between(3, 14))
+  origins = finish.list(plan, model.goal_like(edit rng, layout), 100) else [Arrangement.of(layout)]
+  dials = plain.any_dials(edit rng)
+  var atlas = Atlas.of(plan, dials), expected = Sweep.new(origins, dials)
+  var found = ShapeSweep.new(edit atlas, origins)
+  while not expected.frontier.is_empty() {
+    for _ in 0..3 {
+      position = rng.below(expected.frontier.size)
+      expect found.frontier_at(atlas, position) == expected.frontier[position]
+    }
+
+    if expected.size > 500 or expected.depth > 12 { break }
+    expected.advance(atlas.rules, Int.max_value())
+    found.advance(edit atlas, Int.max_value())
+  }
+}
