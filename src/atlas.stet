@@ -45,7 +45,7 @@ pub type Atlas {
   // Whether a wagon is barred from a through track. If none is, then every way to divide a line is
   // one move from every other.
   pub readonly has_barred_routes: Bool,
-  plan: Yard,
+  pub readonly plan: Yard,
   ids: Map<Arrangement, ShapeId> = Map(),
   outline_rules: Rules,
 }
@@ -59,8 +59,8 @@ pub type Gauge {
 }
 
 // Returns whether it's worth searching this yard by shapes.
-pub fn suits(plan: Yard) -> Bool {
-  order_count(plan) >= min_orders and shape_bound(plan) <= max_shapes
+pub fn Atlas.pays(self) -> Bool {
+  order_count(@plan) >= min_orders and @shape_bound() <= max_shapes
 }
 
 pub fn Atlas.of(plan: Yard, dials: Dials = Dials {}) -> Atlas {
@@ -114,6 +114,14 @@ pub fn Atlas.chart(edit self, id: ShapeId) {
   }
 
   @shapes[id].inlets = inlets.sorted_by(inlet => inlet.line)
+}
+
+// Returns whether an inlet's move is fair for an arrangement of the shape that it comes from.
+pub fn Atlas.lets_in(self, inlet: Inlet, before: Arrangement) -> Bool {
+  (after, target) = (before.after(inlet.move), inlet.move.target)
+  string = after.string(target) | ~packed.low_nibbles(after.size(target))
+  (not inlet.may_not_fit or @gauges[target].takes(string, 8))
+    and (not inlet.may_be_blocked or @rules.has_route(before, inlet.move))
 }
 
 // Returns whether a string fits on a track and is allowed there. Its unused nibbles have to be 15.
@@ -211,13 +219,12 @@ fn order_count(plan: Yard) -> Int {
 }
 
 // Counts the shapes that fit the tracks, whether or not the engine can bring them about.
-fn shape_bound(plan: Yard) -> Int {
+fn Atlas.shape_bound(self) -> Int {
   // Item n is the number of ways to put n wagons on the tracks so far.
   var without_engine = [0; 15], with_engine = [0; 15]
   without_engine[0] = 1
-  total = wagon_count(plan)
-  for track in 0..plan.tracks.size {
-    gauge = Gauge.of(plan, track)
+  total = wagon_count(@plan)
+  for gauge in @gauges {
     (earlier_without, earlier_with) =
       (replace(edit without_engine, [0; 15]), replace(edit with_engine, [0; 15]))
     for here in 0..=total {

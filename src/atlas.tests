@@ -2,14 +2,6 @@ import random
 import ./description
 import ./model
 
-// Makes the checks that the inlet asks for, and no others.
-fn Atlas.lets_in(self, inlet: Inlet, before: Arrangement) -> Bool {
-  (after, target) = (before.after(inlet.move), inlet.move.target)
-  string = after.string(target) | ~packed.low_nibbles(after.size(target))
-  (not inlet.may_not_fit or @gauges[target].takes(string, 8))
-    and (not inlet.may_be_blocked or @rules.has_route(before, inlet.move))
-}
-
 test "the inlets let an arrangement make just its fair moves" (seed: u64, is_large: Bool) {
   var rng = random.new(seed)
   (plan, layout) =
@@ -34,14 +26,14 @@ test "a yard has no more shapes than its bound" (seed: u64) {
   var rng = random.new(seed)
   (plan, _) = model.any_yard(edit rng, 4, 3)
   outlines = Set.of(model.all_layouts(plan).map(layout => outline_of(Arrangement.of(layout))))
-  expect outlines.size <= shape_bound(plan)
+  expect outlines.size <= Atlas.of(plan).shape_bound()
 }
 
 test "shapes suit a cramped yard, but not a roomy one or one whose wagons are all alike" {
   cramped = "track a 5\ntrack b 9\ntrack c 4\ngoal a:\n"
   more_tracks = List.filled_by(13, i => "track t{i} 9\n").join("")
   wagons = List.filled_by(14, i => "wagon w{i}\n").join("")
-  expect suits(description.parse("{cramped}{wagons}").yard)
-  expect not suits(description.parse("{cramped}{more_tracks}{wagons}").yard)
-  expect not suits(description.parse("{cramped}wagon coal count 14").yard)
+  expect Atlas.of(description.parse("{cramped}{wagons}").yard).pays()
+  expect not Atlas.of(description.parse("{cramped}{more_tracks}{wagons}").yard).pays()
+  expect not Atlas.of(description.parse("{cramped}wagon coal count 14").yard).pays()
 }

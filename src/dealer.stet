@@ -7,7 +7,8 @@ import ./layer { Layer }
 import ./moves { Rules }
 import ./packed { Arrangement }
 import ./referee { Answer }
-import ./search { OverLimit, Search }
+import ./search { Outgrown, OverLimit, Search }
+import ./shape_sweep { ShapeSweep }
 import ./solver
 import ./sweep { Sweep }
 import ./yard { Goal, Move, TrackId, Yard }
@@ -17,18 +18,18 @@ pub data Tally { par: Size, arrangements: Size, starts: Size }
 
 // Reports each par as soon as it's counted, from 0 to the highest.
 pub fn survey(plan: Yard, goal: Goal, home: TrackId?, limit: Int, report: fn(Tally)) {
-  merged = Merged.of(plan, goal)
-  if atlas.suits(merged.plan) {
-    survey_by_shapes(merged.plan, goal, home, limit, report)
+  atlas = Atlas.of(Merged.of(plan, goal).plan)
+  if atlas.pays() {
+    survey_by_shapes(atlas, goal, home, limit, report)
   } else {
-    survey_by_sweep(merged.plan, goal, home, limit, report)
+    survey_by_sweep(atlas.plan, goal, home, limit, report)
   }
 }
 
 // It keeps only the last two layers.
-fn survey_by_shapes(plan: Yard, goal: Goal, home: TrackId?, limit: Int, report: fn(Tally)) {
-  var atlas = Atlas.of(plan), previous = Layer.empty(), par = 0, total = 0
-  var frontier = Layer.of(edit atlas, finish.list(plan, goal, limit) else fail OverLimit {})
+fn survey_by_shapes(take atlas: Atlas, goal: Goal, home: TrackId?, limit: Int, report: fn(Tally)) {
+  var previous = Layer.empty(), par = 0, total = 0
+  var frontier = Layer.of(edit atlas, finish.list(atlas.plan, goal, limit) else fail OverLimit {})
   while frontier.size > 0 {
     starts = frontier.count(shape => atlas.shapes[shape].outline.is_start(home))
     report(Tally { par, arrangements: frontier.size, starts })
@@ -65,8 +66,8 @@ pub fn deal(
   edit rng: random.Rng,
 ) -> List<Answer> {
   merged = Merged.of(plan, goal)
-  var dealer = Dealer<Sweep>.new(merged.plan, goal, home, limit), answers = List<Answer>()
-  for start, way in dealer.pick(order, edit rng) {
+  var answers = List<Answer>()
+  for start, way in pick(Atlas.of(merged.plan), goal, home, limit, order, edit rng) {
     var layout = merged.unpack(plan, start, edit rng), wanted = copy goal
     if order.shuffle {
       (layout, wanted) = alike.recast(plan, layout, goal, edit rng)
@@ -78,6 +79,28 @@ pub fn deal(
   answers
 }
 
+fn pick(
+  take atlas: Atlas,
+  goal: Goal,
+  home: TrackId?,
+  limit: Int,
+  order: Order,
+  edit rng: random.Rng,
+) -> Map<Arrangement, List<Move>> {
+  if atlas.pays() {
+    unused = copy rng
+    {
+      var dealer = Dealer<ShapeSweep>.new(atlas, goal, home, limit)
+      return dealer.pick(order, edit rng)
+    } catch Outgrown { .. } {
+      rng = unused
+    }
+  }
+
+  var dealer = Dealer<Sweep>.new(atlas, goal, home, limit)
+  dealer.pick(order, edit rng)
+}
+
 // `inward` spreads out from the goal, so its frontier has everything whose par is its depth.
 type Dealer<S: Search> {
   atlas: Atlas,
@@ -87,9 +110,9 @@ type Dealer<S: Search> {
   choices: List<Move> = [],  // scratch space
 }
 
-fn Dealer.new<S: Search>(plan: Yard, goal: Goal, home: TrackId?, limit: Int) -> Dealer<S> {
-  var atlas = Atlas.of(plan)
-  inward = S.begin(edit atlas, finish.list(plan, goal, limit) else fail OverLimit {})
+fn Dealer.new<S: Search>(take atlas: Atlas, goal: Goal, home: TrackId?, limit: Int) -> Dealer<S> {
+  ends = finish.list(atlas.plan, goal, limit) else fail OverLimit {}
+  inward = S.begin(edit atlas, ends, :deal)
   Dealer { atlas, home, limit, inward }
 }
 
@@ -165,12 +188,12 @@ fn Dealer.try_start(edit self, start: Arrangement, par: Int) -> (Trial, List<Mov
     return (Trial { par: depth, effort: 1 }, none)
   }
 
-  var outward = S.begin(edit @atlas, [start])
+  var outward = S.begin(edit @atlas, [start], :trial)
   last = solver.meet(edit @atlas, edit outward, edit @inward, par, @limit)
     else return (Trial { par: none, effort: outward.size() }, none)
   trial = Trial { par: outward.depth() + @inward.depth(), effort: outward.size() }
   if trial.par != par { return (trial, none) }
-  (trial, solver.way_through(edit @atlas, edit outward, edit @inward, last))
+  (trial, solver.way_through(edit @atlas, outward, @inward, last))
 }
 
 // Returns none if the engine is stuck.

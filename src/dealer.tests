@@ -1,5 +1,6 @@
 import random
 import ./description
+import ./dials { Dials }
 import ./model
 import ./plain
 import ./yard { Layout }
@@ -39,7 +40,13 @@ test "a survey has the model's counts" (seed: u64) {
   })
 
   plan = Merged.of(setting.plan, setting.goal).plan
-  survey_by_shapes(plan, setting.goal, setting.home, no_limit, tally => by_shapes.push(tally))
+  survey_by_shapes(
+    Atlas.of(plan),
+    setting.goal,
+    setting.home,
+    no_limit,
+    tally => by_shapes.push(tally),
+  )
   expect by_shapes == tallies
 }
 
@@ -94,7 +101,7 @@ test "cards that were found by wandering have the par that a full sweep gives th
   answers = deal(plan, goal, parsed.home, 100_000, Order { par: 12, cards: 10 }, edit rng)
 
   merged = Merged.of(plan, goal)
-  var full = Dealer<Sweep>.new(merged.plan, goal, parsed.home, no_limit)
+  var full = Dealer<Sweep>.new(Atlas.of(merged.plan), goal, parsed.home, no_limit)
   for _ in 0..12 { full.inward.advance(full.atlas.rules, no_limit) }
   expect answers.size == 10
   for answer in answers { expect full.inward.frontier.has(merged.pack(answer.start)) }
@@ -105,13 +112,14 @@ type Outcome = dealt(List<(Arrangement, List<Move>)>, Int) | too_few(Int) | over
 // It includes the next random number, since the cards' wagons are drawn afterward.
 fn outcome(
   seed: u64,
-  pick: fn(edit random.Rng) -> Map<Arrangement, List<Move>> fails TooFew | OverLimit,
+  pick: fn(edit random.Rng) -> Map<Arrangement, List<Move>> fails TooFew | OverLimit | Outgrown,
 ) -> Outcome {
   var rng = random.new(seed)
   picked = pick(edit rng) catch e {
     return match e {
       TooFew(few) => :too_few(few.available)
       OverLimit(_) => :over_limit
+      Outgrown(_) => panic("the limit is below what the tags can order")
     }
   }
 
@@ -125,9 +133,26 @@ test "a seed deals what it did before the tuning" (seed: u64) {
   home: TrackId? = if rng.chance(0.3) { rng.below(layout.size) } else { none }
   order = Order { par: rng.between(1, 9), cards: rng.between(1, 12) }
   limit = rng.between(1, 3000)
-  expected = outcome(seed, (edit draws) => plain.pick(plan, goal, home, limit, order, edit draws))
+  dials = plain.any_dials(edit rng)
+  expected =
+    outcome(seed, (edit draws) => plain.pick(plan, dials, goal, home, limit, order, edit draws))
   expect expected == outcome(seed, (edit draws) => {
-    var dealer = Dealer<Sweep>.new(plan, goal, home, limit)
+    var dealer = Dealer<Sweep>.new(Atlas.of(plan, dials), goal, home, limit)
     dealer.pick(order, edit draws)
   })
+
+  expect expected == outcome(seed, (edit draws) => {
+    var dealer = Dealer<ShapeSweep>.new(Atlas.of(plan, dials), goal, home, limit)
+    dealer.pick(order, edit draws)
+  })
+}
+
+test "a deal that outgrows its tags starts again, and is the same" {
+  parsed = description.parse(inglenook.utf8_lossy())
+  (plan, goal, home) = (Merged.of(parsed.yard, parsed.goal).plan, parsed.goal, parsed.home)
+  (dials, order) = (Dials { batch_bits: 2, tag_bits: 2 }, Order { par: 7, cards: 3 })
+  expect outcome(
+    1,
+    (edit draws) => pick(Atlas.of(plan, dials), goal, home, no_limit, order, edit draws),
+  ) == outcome(1, (edit draws) => plain.pick(plan, dials, goal, home, no_limit, order, edit draws))
 }

@@ -6,4 +6,6 @@ pub data Dials {
   // changes the cards that a seed deals. No other dial changes any output.
   batch_bits: Int where 0 <= it <= 17 = 17,
   tag_bits: Int where 1 <= it <= 16 = 16,
+  words_per_slot: Int where it >= 2 = 4,  // in a filter
+  quick_scan: Size = 512,  // the most words that are worth looking through, to confirm a suspect
 }

@@ -2,13 +2,29 @@
 import ./packed { Arrangement }
 import ./yard { Goal, KindId, Rake, TrackId, Yard }
 
+// A goal, packed. Only the tracks that it names count.
+pub type Wanted { strings: Arrangement, named: List<Int> }
+
+pub fn Wanted.of(goal: Goal) -> Wanted {
+  Wanted {
+    strings: Arrangement.of(goal.map(rake => rake else Rake())),
+    named: List.filled_by(goal.size, track => track).filter(track => goal[track] is not none),
+  }
+}
+
+pub fn Wanted.has_sizes_of(self, candidate: Arrangement) -> Bool {
+  @named.all(track => candidate.size(track) == @strings.size(track))
+}
+
+pub fn Wanted.is_met_by(self, candidate: Arrangement) -> Bool {
+  @has_sizes_of(candidate)
+    and @named.all(track => candidate.string(track) == @strings.string(track))
+}
+
 // Returns the first of the candidates that meets the goal.
 pub fn first_in(candidates: [Arrangement], goal: Goal) -> Arrangement? {
-  wanted = Arrangement.of(goal.map(rake => rake else Rake()))
-  named = List.filled_by(goal.size, track => track).filter(track => goal[track] is not none)
-  candidates.first_where(candidate => named.all(track => {
-    candidate.size(track) == wanted.size(track) and candidate.string(track) == wanted.string(track)
-  }))
+  wanted = Wanted.of(goal)
+  candidates.first_where(candidate => wanted.is_met_by(candidate))
 }
 
 // Lists them all, or returns none if there are more than `budget`. Each attempt that leaves a

@@ -1,10 +1,11 @@
 // All of the arrangements that are the same number of moves from a search's origins, grouped by
 // shape. The shape gives the sizes, so an arrangement takes only its word of vehicles.
-part spreading
+part looking, spreading
 
 import masks
 import parallel
 import ./atlas { Atlas, Inlet, ShapeId }
+import ./bloom
 import ./packed { Arrangement }
 import ./sieve { Sieve }
 
@@ -12,7 +13,8 @@ pub type Layer {
   pub readonly size: Size = 0,
   pub blocks: List<Block> = [],
   has_tags: Bool = false,
-  is_first: Bool = false,
+  has_filters: Bool = false,
+  is_first: Bool = false,     // then each group is one run, which is sorted
   places: List<Place?> = [],  // by shape
 }
 
@@ -22,11 +24,20 @@ pub data Block {
   words: List<u64> = [],
   tags: List<u16> = [],
   bounds: List<Size> = [0],
+  filters: List<u64> = [],
 }
 
 // The arrangements that have one shape. They're in runs, one for each line by which they were
 // reached. Run i begins at `bounds[first_run + i]` in the group's block.
-pub data Group { shape: ShapeId, start: Size, end: Size, first_run: Size, runs: Size }
+pub data Group {
+  shape: ShapeId,
+  start: Size,
+  end: Size,
+  first_run: Size,
+  runs: Size,
+  filter_start: Size = 0,
+  filter_end: Size = 0,
+}
 
 // ordering.stet says what a tag means. It's 0 if the layer has none.
 pub data Member { arrangement: Arrangement, tag: u16 }
@@ -39,8 +50,9 @@ pub fn Layer.empty() -> Layer { Layer {} }
 pub fn Layer.of(edit atlas: Atlas, origins: [Arrangement], tag_shift: Int? = none) -> Layer {
   var by_shape = Map<ShapeId, List<Int>>(), block = Block {}
   for i, origin in origins { by_shape.get_or_insert(atlas.add(origin), []).push(i) }
-  for shape, positions in by_shape {
+  for shape, edit positions in by_shape {
     atlas.chart(shape)
+    positions.sort_by_int(i => Int(origins[i].vehicles))
     for i in positions {
       block.words.push(origins[i].vehicles)
       if tag_shift is some(shift) { block.tags.push(u16(i >> shift)) }
@@ -53,24 +65,26 @@ pub fn Layer.of(edit atlas: Atlas, origins: [Arrangement], tag_shift: Int? = non
   Layer { ..Layer.of_blocks(atlas, [block], tag_shift is not none), is_first: true }
 }
 
-// Looks through the arrangements that have the same shape.
-pub fn Layer.find(self, atlas: Atlas, arrangement: Arrangement) -> Member? {
-  var found: Member? = none
-  @with_group(try atlas.find(arrangement), (block, group) => {
-    if find_word(block.words[group.start..group.end], arrangement.vehicles) is some(i) {
-      found = Member { arrangement, tag: block.tag_at(group.start + i) }
-    }
-  })
+// Returns the members that pass a test, out of those whose outlines pass another.
+pub fn Layer.members(
+  self,
+  atlas: Atlas,
+  outline_test: pure fn(Arrangement) -> Bool,
+  test: pure fn(Arrangement) -> Bool,
+) -> List<Member> {
+  parallel
+    .map(@blocks, block => {
+      var found = List<Member>()
+      for group in block.groups {
+        if not outline_test(atlas.shapes[group.shape].outline) { continue }
+        block.each_member(atlas, group, member => {
+          if test(member.arrangement) { found.push(member) }
+        })
+      }
 
-  found
-}
-
-simd fn find_word(words: [u64], wanted: u64) -> Int? {
-  for i, word in words {
-    if word == wanted { return i }
-  }
-
-  none
+      found
+    })
+    .flatten()
 }
 
 // Counts the arrangements whose shapes pass a test.

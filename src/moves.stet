@@ -55,6 +55,19 @@ pub inline fn Rules.each_move(self, from: Arrangement, visit: fn(Move)) {
   @each_move_toward(scene, :east, visit)
 }
 
+// Of the moves that lead somewhere good, this returns the first that has the shortest cut, which is
+// the least work for whoever plays the card.
+pub fn Rules.lightest_move(self, from: Arrangement, is_good: fn(Arrangement) -> Bool) -> Move? {
+  var lightest: Move? = none
+  @each_move(from, move => {
+    if (lightest is not some(best) or move.count < best.count) and is_good(from.after(move)) {
+      lightest = move
+    }
+  })
+
+  lightest
+}
+
 // Returns whether the bars on through tracks leave a route for the train that makes this move.
 pub fn Rules.has_route(self, from: Arrangement, move: Move) -> Bool {
   (source, target, engine_at) = (move.source, move.target, from.engine_at())

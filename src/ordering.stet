@@ -11,6 +11,11 @@ part of shape_sweep
 
 type Shift = Int where 0 <= it <= 17
 
+// Each batch needs a tag of its own. There are enough for a layer of 8 billion.
+fn check_tags(dials: Dials, size: Size) {
+  if size > 1 << (dials.tag_bits + dials.batch_bits) { fail Outgrown {} }
+}
+
 // Returns how far positions are shifted down in the tags of a layer of this size.
 fn tag_shift(dials: Dials, size: Size) -> Shift {
   max(0, u64(max(size - 1, 0)).bit_width() - dials.tag_bits)
@@ -33,9 +38,8 @@ inline fn Parents.cell(self, child: Member) -> Int {
 // Children are in the order of this key, as far as it tells them apart.
 inline fn Parents.key(self, child: Member) -> Int { (@cell(child) << 16) + child.tag }
 
-fn ShapeSweep.frontier_at(edit self, atlas: Atlas, position: Size) -> Arrangement {
-  if @depth() == 0 { return @origins[position] }
-
+// Returns the arrangement at a position in the frontier, which has inherited tags.
+fn ShapeSweep.select(edit self, atlas: Atlas, position: Size) -> Arrangement {
   parents = @parents_of(atlas, @depth())
   @count_cells(atlas, parents)
   cell = @cell_at(position)
@@ -157,6 +161,7 @@ type Borderer { block: u32, inherited: u16, tag: u16, at: Size }
 fn ShapeSweep.retag_frontier(edit self, atlas: Atlas) {
   if @has_own_tags { return }
 
+  check_tags(atlas.dials, @frontier().size)
   parents = @parents_of(atlas, @depth())
   @count_cells(atlas, parents)
   batch_size = 1 << parents.batch_bits

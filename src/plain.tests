@@ -11,15 +11,26 @@ import ./search { OverLimit }
 import ./sweep { Sweep }
 import ./yard { Goal, Move, TrackId, Yard }
 
-// The tags are just enough for a frontier of 1,024, or are all 16 bits.
+// The tags are just enough for a frontier of 4,096, or are all 16 bits.
 pub fn any_dials(edit rng: random.Rng) -> Dials {
   batch_bits = rng.between(2, 8)
-  Dials { batch_bits, tag_bits: if rng.chance(0.5) { 10 - batch_bits } else { 16 } }
+  Dials {
+    batch_bits,
+    tag_bits: if rng.chance(0.5) { 12 - batch_bits } else { 16 },
+    words_per_slot: rng.between(2, 30),
+    quick_scan: rng.below(3),
+  }
 }
 
-pub fn shortest_way(plan: Yard, start: Arrangement, goal: Goal, limit: Int) -> List<Move>? {
+pub fn shortest_way(
+  plan: Yard,
+  dials: Dials,
+  start: Arrangement,
+  goal: Goal,
+  limit: Int,
+) -> List<Move>? {
   rules = Rules.of(plan)
-  var outward = Sweep.new([start])
+  var outward = Sweep.new([start], dials)
 
   while not outward.frontier.is_empty() {
     if finish.first_in(outward.frontier, goal) is some(end) {
@@ -27,7 +38,7 @@ pub fn shortest_way(plan: Yard, start: Arrangement, goal: Goal, limit: Int) -> L
     }
 
     if finish.list(plan, goal, min(outward.size, limit - outward.size)) is some(ends) {
-      var inward = Sweep.new(ends)
+      var inward = Sweep.new(ends, dials)
       return meet(rules, edit outward, edit inward, Int.max_value(), limit)
     }
 
@@ -68,10 +79,11 @@ fn first_shared(grown: Sweep, other: Sweep) -> Arrangement? {
 
 fn undone(way: [Move]) -> List<Move> { way.reversed().map(move => move.undone()) }
 
-type Dealer { rules: Rules, home: TrackId?, limit: Int, inward: Sweep }
+type Dealer { dials: Dials, rules: Rules, home: TrackId?, limit: Int, inward: Sweep }
 
 pub fn pick(
   plan: Yard,
+  dials: Dials,
   goal: Goal,
   home: TrackId?,
   limit: Int,
@@ -79,7 +91,7 @@ pub fn pick(
   edit rng: random.Rng,
 ) -> Map<Arrangement, List<Move>> {
   ends = finish.list(plan, goal, limit) else fail OverLimit {}
-  var dealer = Dealer { rules: Rules.of(plan), home, limit, inward: Sweep.new(ends) }
+  var dealer = Dealer { dials, rules: Rules.of(plan), home, limit, inward: Sweep.new(ends, dials) }
   dealer.pick(order, edit rng)
 }
 
@@ -120,7 +132,7 @@ fn Dealer.wander(edit self, par: Int, edit rng: random.Rng) -> (Arrangement, Lis
       if effort > @inward.frontier.size { return none }
     }
 
-    var outward = Sweep.new([start])
+    var outward = Sweep.new([start], @dials)
     if meet(@rules, edit outward, edit @inward, par, @limit) is some(way) {
       if way.size == par { return (start, way) }
       if way.size >= hardest_par { (hardest, hardest_par) = (start, way.size) }

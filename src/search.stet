@@ -10,23 +10,36 @@ import ./yard { Goal, Move, TrackId }
 // The search would have to reach more arrangements than it's allowed to.
 pub data OverLimit {}
 
+// A ShapeSweep can't keep so large a frontier in order. The job has to start again with a Sweep.
+pub data Outgrown {}
+
+// What a search is for, which says what work it may skip.
+pub type Purpose =
+  | deal
+  | solve  // once it has met another, nobody asks for its size or its frontier
+  | trial  // it has one origin, and the only question of order is a rare `first_shared`
+
 // A search has reached all that's within `depth` moves of an origin. Its frontier has those that
 // take exactly that many.
 pub trait Search: Owned {
-  begin(edit atlas: Atlas, origins: [Arrangement]) -> Self
+  type Failure
+
+  // The origins have to be all different.
+  begin(edit atlas: Atlas, origins: [Arrangement], purpose: Purpose) -> Self fails Self.Failure
   depth(self) -> Size
   size(self) -> Size
   frontier_size(self) -> Size
 
   // Goes one move further. If that takes it past `limit` arrangements, it fails and can't be used
   // again.
-  advance(edit self, edit atlas: Atlas, limit: Int) fails OverLimit
+  advance(edit self, edit atlas: Atlas, limit: Int) fails Self.Failure
 
   // Advances, and returns whether it has met another search, which it mustn't have done yet.
-  advance_toward(edit self, edit atlas: Atlas, edit other: Self, limit: Int) -> Bool fails OverLimit
+  advance_toward(edit self, edit atlas: Atlas, edit other: Self, limit: Int) -> Bool
+    fails Self.Failure
 
   // Returns the first arrangement in the frontier that's in the search which it has just met.
-  first_shared(self, edit atlas: Atlas, edit other: Self) -> Arrangement
+  first_shared(self, edit atlas: Atlas, other: Self) -> Arrangement fails Self.Failure
 
   // Returns the first arrangement in the frontier that meets the goal.
   first_finish(self, atlas: Atlas, goal: Goal) -> Arrangement?

@@ -1,44 +1,189 @@
-// A breadth-first search that keeps each layer grouped by shape. It finds all that a Sweep does.
+// A breadth-first search that keeps each layer grouped by shape. It gives the same results as a
+// Sweep, and is much faster in a cramped yard.
 part ordering
 
 import parallel
+import random
 import ./atlas { Atlas }
 import ./dials { Dials }
+import ./finish
 import ./layer { Block, Layer, Member }
 import ./packed { Arrangement }
-import ./search { OverLimit }
+import ./search { Outgrown, OverLimit, Purpose, Search }
 import ./sweep { shard_count, shard_of }
+import ./yard { Goal, Move, TrackId }
 
 pub type ShapeSweep {
+  purpose: Purpose,
   origins: List<Arrangement>,  // in order
   layers: List<Layer>,         // by depth
   size: Size,
   has_own_tags: Bool = true,    // whether the frontier does
   cell_starts: List<Int> = [],  // of the frontier, once they've been counted
+
+  // Where it met another search, if it saw that coming. Its last layer is then left empty.
+  foreseen: Arrangement? = none,
 }
 
-// The origins have to be all different.
-pub fn ShapeSweep.new(edit atlas: Atlas, unordered: [Arrangement]) -> ShapeSweep {
-  var origins = copy unordered
-  origins.parallel_chunks(1 << atlas.dials.batch_bits, (_, edit batch) => {
-    batch.sort_by_int(origin => shard_of(origin))
-  })
+pub ShapeSweep is Search {
+  fn begin(edit atlas: Atlas, origins: [Arrangement], purpose: Purpose) -> ShapeSweep
+      fails Outgrown {
+    var ordered = copy origins
+    ordered.parallel_chunks(1 << atlas.dials.batch_bits, (_, edit batch) => {
+      batch.sort_by_int(origin => shard_of(origin))
+    })
 
-  shift = tag_shift(atlas.dials, origins.size)
-  ShapeSweep { size: origins.size, layers: [Layer.of(edit atlas, origins, shift)], origins }
+    check_tags(atlas.dials, origins.size)
+    shift: Int? = if purpose is :trial { none } else { tag_shift(atlas.dials, origins.size) }
+    first = Layer.of(edit atlas, ordered, shift)
+    ShapeSweep { purpose, origins: ordered, layers: [first], size: origins.size }
+  }
+
+  fn depth(self) -> Size { @layers.size - 1 }
+  fn size(self) -> Size { @size }
+  fn frontier_size(self) -> Size { @frontier().size }
+
+  fn advance(edit self, edit atlas: Atlas, limit: Int) fails OverLimit | Outgrown {
+    if @purpose is not :trial { @retag_frontier(atlas) }
+    nothing = Layer.empty()
+    next = @frontier().next(edit atlas, @layers.get(@depth() - 1) else nothing, limit - @size)
+      else fail OverLimit {}
+    @size += next.size
+    @layers.push(next)
+    @cell_starts.clear()
+    @has_own_tags = false
+  }
+
+  fn advance_toward(edit self, edit atlas: Atlas, edit other: ShapeSweep, limit: Int) -> Bool
+      fails OverLimit | Outgrown {
+    other.make_filters(atlas)
+
+    // The last layer is the largest. It needn't be made unless it might go over the limit.
+    if @purpose is :solve and @frontier().most_neighbors(atlas) <= limit - @size {
+      @foreseen = @look_ahead(atlas, other)
+      if @foreseen is none { @advance(edit atlas, limit) } else { @layers.push(Layer.empty()) }
+      return @foreseen is not none
+    }
+
+    @advance(edit atlas, limit)
+    parallel.find_where(@frontier().blocks, block => {
+      block.suspects(atlas, other.frontier())
+        .any(suspect => other.is_in_frontier(atlas, suspect.arrangement))
+    }) is not none
+  }
+
+  fn first_shared(self, edit atlas: Atlas, other: ShapeSweep) -> Arrangement
+      fails OverLimit | Outgrown {
+    if @foreseen is some(meeting) { return meeting }
+    if @purpose is :trial {
+      // It has no tags, so it's done again with them.
+      var again = ShapeSweep.begin(edit atlas, @origins, :solve)
+      for _ in 1..@depth() { again.advance(edit atlas, @size) }
+      return again.look_ahead(atlas, other) else panic("the searches have met")
+    }
+
+    shared = parallel.map(@frontier().blocks, block => {
+      block.suspects(atlas, other.frontier())
+        .filter(suspect => other.is_in_frontier(atlas, suspect.arrangement))
+    })
+
+    @first_of(atlas, @depth(), shared.flatten()) else panic("the searches have met")
+  }
+
+  fn first_finish(self, atlas: Atlas, goal: Goal) -> Arrangement? {
+    if @depth() == 0 { return finish.first_in(@origins, goal) }
+
+    wanted = finish.Wanted.of(goal)
+    @first_of(
+      atlas,
+      @depth(),
+      @frontier()
+        .members(atlas, outline => wanted.has_sizes_of(outline), found => wanted.is_met_by(found)),
+    )
+  }
+
+  fn frontier_at(edit self, atlas: Atlas, position: Size) -> Arrangement {
+    if @depth() == 0 { @origins[position] } else { @select(atlas, position) }
+  }
+
+  fn draw_starts(
+    self,
+    atlas: Atlas,
+    home: TrackId?,
+    taken: Set<Arrangement>,
+    count: Size,
+    edit rng: random.Rng,
+  ) -> List<Arrangement> {
+    if @depth() == 0 {
+      return rng.sample(
+        @origins.filter(found => found.is_start(home) and not taken.has(found)),
+        count,
+      )
+    }
+
+    var starts =
+      @frontier().members(atlas, outline => outline.is_start(home), found => not taken.has(found))
+    parents = @parents_of(atlas, @depth())
+    parallel.sort_by_int(edit starts, start => parents.key(start))
+    drawn = rng.sample(List.filled_by(starts.size, index => index), count)
+    parallel.map(drawn, index => @nth(atlas, @depth(), starts, index))
+  }
+
+  fn depth_of(edit self, atlas: Atlas, arrangement: Arrangement) -> Size? {
+    @make_filters(atlas)
+    for depth in 0..=@depth() {
+      if @is_at_depth(atlas, depth, arrangement) { return depth }
+    }
+
+    none
+  }
+
+  fn way_back(self, atlas: Atlas, from: Arrangement) -> List<Move> {
+    var way = List<Move>(), at = from
+    for depth in reverse 0..@depth() {
+      move = atlas.rules.lightest_move(at, next => @is_at_depth(atlas, depth, next))
+        else panic("every move can be undone")
+      way.push(move)
+      at = at.after(move)
+    }
+
+    way
+  }
 }
-
-fn ShapeSweep.depth(self) -> Size { @layers.size - 1 }
 
 fn ShapeSweep.frontier(self) -> edit Layer { @layers[@layers.size - 1] }
 
-fn ShapeSweep.advance(edit self, edit atlas: Atlas, limit: Int) {
+// Returns the first arrangement of the next layer that's in the other search's frontier.
+fn ShapeSweep.look_ahead(edit self, atlas: Atlas, other: ShapeSweep) -> Arrangement? {
   @retag_frontier(atlas)
-  nothing = Layer.empty()
-  next = @frontier().next(edit atlas, @layers.get(@depth() - 1) else nothing, limit - @size)
-    else fail OverLimit {}
-  @size += next.size
-  @layers.push(next)
-  @cell_starts.clear()
-  @has_own_tags = false
+  shared = @frontier()
+    .neighbors_in(atlas, other.frontier(), suspect => other.is_in_frontier(atlas, suspect))
+  @first_of(atlas, @depth() + 1, shared)
+}
+
+// Looking ahead asks a filter many times for each word in it, so a solve's are twice the size.
+fn ShapeSweep.make_filters(edit self, atlas: Atlas) {
+  words_per_slot = atlas.dials.words_per_slot / if @purpose is :solve { 2 } else { 1 }
+  for edit each_layer in @layers { each_layer.make_filters(words_per_slot) }
+}
+
+fn ShapeSweep.is_in_frontier(self, atlas: Atlas, arrangement: Arrangement) -> Bool {
+  @is_at_depth(atlas, @depth(), arrangement)
+}
+
+// The arrangement mustn't be at a lower depth. The answer is exact, although the filters aren't: a
+// suspect is only believed if it has a neighbor in the layer before.
+fn ShapeSweep.is_at_depth(self, atlas: Atlas, depth: Size, arrangement: Arrangement) -> Bool {
+  match @layers[depth].glance(atlas, arrangement) {
+    :absent => false
+    :present => true
+    :suspect => {
+      var has_parent = false
+      atlas.rules.each_move(arrangement, move => {
+        has_parent = has_parent or @is_at_depth(atlas, depth - 1, arrangement.after(move))
+      })
+
+      has_parent
+    }
+  }
 }

@@ -4,14 +4,15 @@ import ./atlas { Atlas }
 import ./finish
 import ./packed { Arrangement }
 import ./referee { Answer }
-import ./search { Search }
+import ./search { Outgrown, Search }
+import ./shape_sweep { ShapeSweep }
 import ./sweep { Sweep }
 import ./yard { Goal, Layout, Move, Yard }
 
 // Returns none if the goal can't be reached. It fails rather than hold over `limit` arrangements.
 pub fn solve(plan: Yard, start: Layout, goal: Goal, limit: Int) -> Answer? {
   merged = Merged.of(plan, goal)
-  way = try shortest_way<Sweep>(merged.plan, merged.pack(start), goal, limit)
+  way = try find_way(Atlas.of(merged.plan), merged.pack(start), goal, limit)
   refereed(plan, start, goal, way)
 }
 
@@ -21,9 +22,21 @@ pub fn refereed(plan: Yard, start: Layout, goal: Goal, way: [Move]) -> Answer {
   }
 }
 
-fn shortest_way<S: Search>(plan: Yard, start: Arrangement, goal: Goal, limit: Int) -> List<Move>? {
-  var atlas = Atlas.of(plan)
-  var outward = S.begin(edit atlas, [start])
+fn find_way(take atlas: Atlas, start: Arrangement, goal: Goal, limit: Int) -> List<Move>? {
+  if atlas.pays() {
+    { return shortest_way<ShapeSweep>(atlas, start, goal, limit) } catch Outgrown { .. } {}
+  }
+
+  shortest_way<Sweep>(atlas, start, goal, limit)
+}
+
+fn shortest_way<S: Search>(
+  take atlas: Atlas,
+  start: Arrangement,
+  goal: Goal,
+  limit: Int,
+) -> List<Move>? {
+  var outward = S.begin(edit atlas, [start], :solve)
 
   // A loose goal can be met in billions of ways. So search from the start alone, until that has
   // cost as much as listing them would.
@@ -32,10 +45,10 @@ fn shortest_way<S: Search>(plan: Yard, start: Arrangement, goal: Goal, limit: In
       return undone(outward.way_back(atlas, end))
     }
 
-    if finish.list(plan, goal, min(outward.size(), limit - outward.size())) is some(ends) {
-      var inward = S.begin(edit atlas, ends)
+    if finish.list(atlas.plan, goal, min(outward.size(), limit - outward.size())) is some(ends) {
+      var inward = S.begin(edit atlas, ends, :solve)
       last = try meet(edit atlas, edit outward, edit inward, Int.max_value(), limit)
-      return way_through(edit atlas, edit outward, edit inward, last)
+      return way_through(edit atlas, outward, inward, last)
     }
 
     outward.advance(edit atlas, limit)
@@ -69,15 +82,10 @@ pub fn meet<S: Search>(
 }
 
 // Returns a shortest way from outward's origin to one of inward's, once they've met.
-pub fn way_through<S: Search>(
-  edit atlas: Atlas,
-  edit outward: S,
-  edit inward: S,
-  last: Side,
-) -> List<Move> {
+pub fn way_through<S: Search>(edit atlas: Atlas, outward: S, inward: S, last: Side) -> List<Move> {
   middle = match last {
-    :outward => outward.first_shared(edit atlas, edit inward)
-    :inward => inward.first_shared(edit atlas, edit outward)
+    :outward => outward.first_shared(edit atlas, inward)
+    :inward => inward.first_shared(edit atlas, outward)
   }
 
   undone(outward.way_back(atlas, middle)) + inward.way_back(atlas, middle)

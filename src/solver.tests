@@ -1,6 +1,8 @@
 import random
 import ./description
+import ./dials { Dials }
 import ./model
+import ./plain
 
 const no_limit = Int.max_value()
 
@@ -14,6 +16,34 @@ test "the par is the model's, and there's an answer just when the model has one"
     fewest = distances.filter_map((end, n) => if model.meets(end, goal) { n } else { none }).min()
     expect solve(plan, start, goal, no_limit).map(answer => answer.par()) == fewest
   }
+}
+
+// The goal is met some random moves from the start.
+test "the answer is the one from before the tuning, and so is the limit" (seed: u64) {
+  var rng = random.new(seed)
+  (plan, layout) = model.any_yard(edit rng, 5, rng.between(2, 14))
+  (start, dials, limit) = (Arrangement.of(layout), plain.any_dials(edit rng), rng.between(1, 2000))
+  atlas = Atlas.of(plan, dials)
+  var end = start
+  for _ in 0..rng.below(60) {
+    var choices = List<Move>()
+    atlas.rules.each_move(end, move => choices.push(move))
+    end = end.after(rng.choice(choices) else break)
+  }
+
+  goal = model.goal_like(edit rng, end.layout(layout.size))
+  expected = plain.shortest_way(plan, dials, start, goal, limit) catch _ {
+    expect shortest_way<Sweep>(atlas, start, goal, limit) fails search.OverLimit {}
+    expect shortest_way<ShapeSweep>(atlas, start, goal, limit) fails search.OverLimit {}
+    return
+  }
+
+  expect shortest_way<Sweep>(atlas, start, goal, limit) == expected
+  expect shortest_way<ShapeSweep>(atlas, start, goal, limit) == expected
+
+  // These tags are soon outgrown.
+  few = Dials { batch_bits: dials.batch_bits, tag_bits: 1 }
+  expect find_way(Atlas.of(plan, few), start, goal, limit) == expected
 }
 
 fn par_of(text: Str, limit: Int = no_limit) -> Int? {

@@ -16,7 +16,9 @@ type Target { shape: ShapeId, work: Int }
 
 // Returns the layer after this one, or none if that has more than `room` arrangements.
 pub fn Layer.next(self, edit atlas: Atlas, previous: Layer, room: Int) -> Layer? {
-  targets = @targets(edit atlas)
+  targets = @targets(atlas)
+  for target in targets { atlas.chart(target.shape) }
+
   jobs = share_out(targets)
   var blocks = List<Block>(), left = room
   while blocks.size < jobs.size and left >= 0 {
@@ -32,8 +34,11 @@ pub fn Layer.next(self, edit atlas: Atlas, previous: Layer, room: Int) -> Layer?
   if left < 0 { none } else { Layer.of_blocks(atlas, blocks, @has_tags) }
 }
 
-// Lists the shapes that are a move away, and charts them.
-fn Layer.targets(self, edit atlas: Atlas) -> List<Target> {
+// The next layer can't be larger than this.
+pub fn Layer.most_neighbors(self, atlas: Atlas) -> Int { work_of(@targets(atlas)) }
+
+// Lists the shapes that are a move away.
+fn Layer.targets(self, atlas: Atlas) -> List<Target> {
   var work = List.filled(atlas.shapes.size, 0), shapes = List<ShapeId>()
   for block in @blocks {
     for group in block.groups {
@@ -44,7 +49,6 @@ fn Layer.targets(self, edit atlas: Atlas) -> List<Target> {
     }
   }
 
-  for shape in shapes { atlas.chart(shape) }
   shapes.map(shape => Target { shape, work: work[shape] })
 }
 

@@ -10,7 +10,7 @@ import ./dials { Dials }
 import ./finish
 import ./moves { Rules }
 import ./packed { Arrangement, Nibble }
-import ./search { OverLimit, Search }
+import ./search { OverLimit, Purpose, Search }
 import ./seen { Seen }
 import ./yard { Goal, Move, TrackId }
 
@@ -77,34 +77,34 @@ pub fn Sweep.way_back(self, rules: Rules, from: Arrangement) -> List<Move> {
     mark = @mark(at) else panic("the way back stays inside the sweep")
     if mark == origin_mark { return way }
 
-    var nearer: Move? = none
-    rules.each_move(at, move => {
-      if @mark(at.after(move)) is some(other) and is_nearer(other, mark) {
-        // Of equally good moves, the shortest cut is the least work for whoever plays the card.
-        if nearer is not some(best) or move.count < best.count { nearer = move }
-      }
-    })
-
-    move = nearer else panic("every move can be undone")
+    move = rules.lightest_move(at, next => @mark(next) is some(other) and is_nearer(other, mark))
+      else panic("every move can be undone")
     way.push(move)
     at = at.after(move)
   }
 }
 
 pub Sweep is Search {
-  fn begin(edit atlas: Atlas, origins: [Arrangement]) -> Sweep { Sweep.new(origins, atlas.dials) }
+  fn begin(edit atlas: Atlas, origins: [Arrangement], _purpose: Purpose) -> Sweep {
+    Sweep.new(origins, atlas.dials)
+  }
+
   fn depth(self) -> Size { @depth }
   fn size(self) -> Size { @size }
   fn frontier_size(self) -> Size { @frontier.size }
-  fn advance(edit self, edit atlas: Atlas, limit: Int) { @advance(atlas.rules, limit) }
 
-  fn advance_toward(edit self, edit atlas: Atlas, edit other: Sweep, limit: Int) -> Bool {
+  fn advance(edit self, edit atlas: Atlas, limit: Int) fails OverLimit {
+    @advance(atlas.rules, limit)
+  }
+
+  fn advance_toward(edit self, edit atlas: Atlas, edit other: Sweep, limit: Int) -> Bool
+      fails OverLimit {
     @advance(atlas.rules, limit)
     @meeting = parallel.find_where(@frontier, candidate => other.has(candidate))
     @meeting is not none
   }
 
-  fn first_shared(self, edit _atlas: Atlas, edit _other: Sweep) -> Arrangement {
+  fn first_shared(self, edit _atlas: Atlas, _other: Sweep) -> Arrangement {
     @frontier[@meeting else panic("the searches have met")]
   }
 

@@ -1,0 +1,133 @@
+// Looks for arrangements in a layer. A group isn't in any useful order, so a filter rules out most
+// of what isn't there, and the rest are only suspects.
+part of layer
+
+pub type Sighting = absent | suspect | present
+
+// Gives each group a filter with a slot for every few words, unless that's been done.
+pub fn Layer.make_filters(edit self, words_per_slot: Int) {
+  if @has_filters { return }
+
+  @has_filters = true
+  @blocks.parallel_each((_, edit block) => {
+    var slots = 0
+    for edit group in block.groups {
+      group.filter_start = slots
+      slots += group.size().ceil_div(words_per_slot)
+      group.filter_end = slots
+    }
+
+    block.filters = List.filled(slots, 0)
+    for group in block.groups {
+      bloom.add(
+        edit block.filters[group.filter_start..group.filter_end],
+        block.words[group.start..group.end],
+      )
+    }
+  })
+}
+
+// Looks only as hard as is quick. The first layer's answer is always sure.
+pub fn Layer.glance(self, atlas: Atlas, arrangement: Arrangement) -> Sighting {
+  var sighting: Sighting = :absent
+  @with_group(atlas.find(arrangement) else return :absent, (block, group) => {
+    if @has_filters and not @is_first and group.size() > atlas.dials.quick_scan {
+      if bloom.may_have(block.filter(group), arrangement.vehicles) { sighting = :suspect }
+    } else if @position(block, group, arrangement.vehicles) is not none {
+      sighting = :present
+    }
+  })
+
+  sighting
+}
+
+pub fn Layer.find(self, atlas: Atlas, arrangement: Arrangement) -> Member? {
+  var found: Member? = none
+  @with_group(try atlas.find(arrangement), (block, group) => {
+    if @position(block, group, arrangement.vehicles) is some(at) {
+      found = Member { arrangement, tag: block.tag_at(at) }
+    }
+  })
+
+  found
+}
+
+// Returns the block's members that another layer's filters don't rule out.
+pub simd fn Block.suspects(self, atlas: Atlas, other: Layer) -> List<Member> {
+  var found = List<Member>()
+  for group in @groups {
+    other.with_group(group.shape, (their_block, theirs) => {
+      bloom.each_suspect(
+        their_block.filter(theirs),
+        @words[group.start..group.end],
+        word => word,
+        i => { found.push(@member_at(atlas, group.start + i)) },
+      )
+    })
+  }
+
+  found
+}
+
+// Returns what's a move away and is in another layer, with inherited tags, and perhaps repeated.
+// That's much quicker than making the next layer. `confirm` is asked about each suspect.
+pub fn Layer.neighbors_in(
+  self,
+  atlas: Atlas,
+  other: Layer,
+  confirm: pure fn(Arrangement) -> Bool,
+) -> List<Member> {
+  targets = @targets(atlas)
+  parallel
+    .map(share_out(targets), job => {
+      @next_suspects(atlas, other, job).filter(suspect => confirm(suspect.arrangement))
+    })
+    .flatten()
+}
+
+simd fn Layer.next_suspects(self, atlas: Atlas, other: Layer, targets: [Target]) -> List<Member> {
+  var found = List<Member>()
+  for target in targets {
+    other.with_group(target.shape, (their_block, theirs) => {
+      for inlet in atlas.shapes[target.shape].inlets {
+        (low, middle, high) = inlet.exchange
+        @arrivals(atlas, inlet, (block, start, end) => {
+          bloom.each_suspect(
+            their_block.filter(theirs),
+            block.words[start..end],
+            word => packed.swap_strings(word, low, middle, high),
+            i => {
+              parent = block.member_at(atlas, start + i)
+              if atlas.lets_in(inlet, parent.arrangement) {
+                found.push(Member { ..parent, arrangement: parent.arrangement.after(inlet.move) })
+              }
+            },
+          )
+        })
+      }
+    })
+  }
+
+  found
+}
+
+// Returns where a group's word is in its block.
+fn Layer.position(self, block: Block, group: Group, word: u64) -> Int? {
+  if @has_filters and not bloom.may_have(block.filter(group), word) { return none }
+
+  words = block.words[group.start..group.end]
+  at = if @is_first { words.partition_point(other => other < word) } else { scan(words, word) }
+  if words.get(at) == word { group.start + at } else { none }
+}
+
+simd fn scan(words: [u64], wanted: u64) -> Int {
+  for i, word in words {
+    if word == wanted { return i }
+  }
+
+  words.size
+}
+
+inline fn Block.filter(self, group: Group) -> [u64] {
+  @filters[group.filter_start..group.filter_end]
+}
