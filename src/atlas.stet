@@ -12,6 +12,8 @@ import ./yard { Kind, KindId, Move, TrackId, Yard }
 const max_shapes = 1 << 17
 const min_orders = 100
 
+const positions: u64 = 0xfedc_ba98_7654_3210
+
 // An index into an atlas's shapes.
 pub type ShapeId = u32
 
@@ -32,6 +34,7 @@ pub data Inlet {
   from_line: u8,  // and of the shape that it comes from
   move: Move,
   exchange: (Nibble, Nibble, Nibble),
+  old_positions: u64,    // nibble i says where the vehicle that ends up at position i was
   may_not_fit: Bool,     // whether the target can take the cut depends on the wagons
   may_be_blocked: Bool,  // and so does whether the train has a route
 }
@@ -108,6 +111,7 @@ pub fn Atlas.chart(edit self, id: ShapeId) {
       from_line: @shapes[from].place_of(line_of(move)),
       move,
       exchange: before.exchange(move),
+      old_positions: Arrangement { ..before, vehicles: positions }.after(move).vehicles,
       may_not_fit: @fit(outline, move.target) is :sometimes,
       may_be_blocked: @has_barred_routes and not @is_straight_to_spur(before, move),
     })

@@ -35,7 +35,7 @@ fn survey_by_shapes(take atlas: Atlas, goal: Goal, home: TrackId?, limit: Int, r
     report(Tally { par, arrangements: frontier.size, starts })
     par += 1
     total += frontier.size
-    next = frontier.next(edit atlas, previous, limit - total) else fail OverLimit {}
+    next = frontier.next(edit atlas, edit previous, limit - total) else fail OverLimit {}
     previous = replace(edit frontier, next)
   }
 }

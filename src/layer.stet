@@ -1,6 +1,6 @@
 // All of the arrangements that are the same number of moves from a search's origins, grouped by
 // shape. The shape gives the sizes, so an arrangement takes only its word of vehicles.
-part looking, spreading
+part looking, splitting, spreading
 
 import masks
 import parallel
@@ -8,6 +8,7 @@ import ./atlas { Atlas, Inlet, ShapeId }
 import ./bloom
 import ./packed { Arrangement }
 import ./sieve { Sieve }
+import ./yard { KindId }
 
 pub type Layer {
   pub readonly size: Size = 0,
@@ -15,6 +16,7 @@ pub type Layer {
   has_tags: Bool = false,
   has_filters: Bool = false,
   is_first: Bool = false,     // then each group is one run, which is sorted
+  marks: List<KindId> = [],   // the wagons whose positions divide a group into bins
   places: List<Place?> = [],  // by shape
 }
 
@@ -27,8 +29,9 @@ pub data Block {
   filters: List<u64> = [],
 }
 
-// The arrangements that have one shape. They're in runs, one for each line by which they were
-// reached. Run i begins at `bounds[first_run + i]` in the group's block.
+// The arrangements that have one shape. Each of its bins has `runs` runs, one for each line by
+// which arrangements were reached. The group's run i begins at `bounds[first_run + i]` in its
+// block.
 pub data Group {
   shape: ShapeId,
   start: Size,
@@ -59,7 +62,7 @@ pub fn Layer.of(edit atlas: Atlas, origins: [Arrangement], tag_shift: Int? = non
     }
 
     block.bounds.push(block.words.size)
-    block.close_group(shape, 1)
+    block.close_group(shape, 1, 1)
   }
 
   Layer { ..Layer.of_blocks(atlas, [block], tag_shift is not none), is_first: true }
@@ -148,13 +151,28 @@ pub simd fn Block.tagged(self, atlas: Atlas, first: u16, last: u16) -> List<Memb
   places.map(place => @member_at(atlas, place))
 }
 
+// Returns where each of a bin's runs begins, and where the last one ends.
+inline fn Block.bin_bounds(self, group: Group, bin: Int) -> [Size] {
+  first = group.first_run + bin * group.runs
+  @bounds[first..=first + group.runs]
+}
+
+inline fn Block.bin_words(self, group: Group, bin: Int) -> [u64] {
+  bounds = @bin_bounds(group, bin)
+  @words[bounds[0]..bounds[group.runs]]
+}
+
+inline fn Block.tags_in(self, start: Size, end: Size) -> [u16] {
+  if @tags.is_empty() { @tags[..] } else { @tags[start..end] }
+}
+
 inline fn Block.tag_at(self, at: Size) -> u16 {
   if @tags.is_empty() { 0 } else { @tags[at] }
 }
 
-// Makes a group of the last few runs, unless they're empty.
-fn Block.close_group(edit self, shape: ShapeId, runs: Size) {
-  first_run = @bounds.size - 1 - runs
+// Makes a group of the last few bins, unless they're empty.
+fn Block.close_group(edit self, shape: ShapeId, bins: Size, runs: Size) {
+  first_run = @bounds.size - 1 - bins * runs
   if @bounds[first_run] == @words.size {
     @bounds.truncate(first_run + 1)
   } else {

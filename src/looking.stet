@@ -91,19 +91,21 @@ simd fn Layer.next_suspects(self, atlas: Atlas, other: Layer, targets: [Target])
     other.with_group(target.shape, (their_block, theirs) => {
       for inlet in atlas.shapes[target.shape].inlets {
         (low, middle, high) = inlet.exchange
-        @arrivals(atlas, inlet, (block, start, end) => {
-          bloom.each_suspect(
-            their_block.filter(theirs),
-            block.words[start..end],
-            word => packed.swap_strings(word, low, middle, high),
-            i => {
-              parent = block.member_at(atlas, start + i)
-              if atlas.lets_in(inlet, parent.arrangement) {
-                found.push(Member { ..parent, arrangement: parent.arrangement.after(inlet.move) })
-              }
-            },
-          )
-        })
+        for bin in 0..@bin_count() {
+          @arrivals(atlas, inlet, bin, (block, start, end) => {
+            bloom.each_suspect(
+              their_block.filter(theirs),
+              block.words[start..end],
+              word => packed.swap_strings(word, low, middle, high),
+              i => {
+                parent = block.member_at(atlas, start + i)
+                if atlas.lets_in(inlet, parent.arrangement) {
+                  found.push(Member { ..parent, arrangement: parent.arrangement.after(inlet.move) })
+                }
+              },
+            )
+          })
+        }
       }
     })
   }
@@ -115,9 +117,10 @@ simd fn Layer.next_suspects(self, atlas: Atlas, other: Layer, targets: [Target])
 fn Layer.position(self, block: Block, group: Group, word: u64) -> Int? {
   if @has_filters and not bloom.may_have(block.filter(group), word) { return none }
 
-  words = block.words[group.start..group.end]
+  bin = @bin_of(word)
+  words = block.bin_words(group, bin)
   at = if @is_first { words.partition_point(other => other < word) } else { scan(words, word) }
-  if words.get(at) == word { group.start + at } else { none }
+  if words.get(at) == word { block.bin_bounds(group, bin)[0] + at } else { none }
 }
 
 simd fn scan(words: [u64], wanted: u64) -> Int {

@@ -130,9 +130,14 @@ inline fn first_zero(word: u64) -> Nibble {
   ((word -% ones) & ~word & (8 * ones)).trailing_zeros() / 4
 }
 
+// Returns the position of the first vehicle of a kind, which has to be in the word.
+pub inline fn position_of(vehicles: u64, kind: KindId) -> Nibble {
+  first_zero(vehicles ^ (u64(kind) * (ones >> 4)))
+}
+
 // Turns every nibble that isn't 0 into a 1.
 pub inline fn blanked(word: u64) -> u64 {
-  tested claim every i in 0..16 { nibble(result, i) == min(nibble(word, i), 1) }
+  claim every i in 0..16 { nibble(result, i) == min(nibble(word, i), 1) } by bits
 
   pairs = word | (word >> 2)
   (pairs | (pairs >> 1)) & ones

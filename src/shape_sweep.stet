@@ -45,9 +45,10 @@ pub ShapeSweep is Search {
 
   fn advance(edit self, edit atlas: Atlas, limit: Int) fails OverLimit | Outgrown {
     if @purpose is not :trial { @retag_frontier(atlas) }
-    nothing = Layer.empty()
-    next = @frontier().next(edit atlas, @layers.get(@depth() - 1) else nothing, limit - @size)
-      else fail OverLimit {}
+    var frontier = @layers.pop() else panic("there's a first layer"), nothing = Layer.empty()
+    edit previous = @layers.last() else nothing
+    next = frontier.next(edit atlas, edit previous, limit - @size) else fail OverLimit {}
+    @layers.push(frontier)
     @size += next.size
     @layers.push(next)
     @cell_starts.clear()

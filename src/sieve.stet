@@ -68,7 +68,7 @@ pub inline fn Sieve.add_moved(
 
 // Begins to drop repeats. The first `known` words have to be all different, and aren't new.
 pub inline fn Sieve.start_sifting(edit self, known: Size) {
-  @slot_bits = u64(@size).bit_width() + 1
+  @slot_bits = u64(@size).bit_width() + if @size < 1 << 15 { 3 } else { 1 }
   @slots.grow_to(1 << @slot_bits, vacant)
   @kept.grow_to(@size, 0)
   edit slots = @slots[..1 << @slot_bits]

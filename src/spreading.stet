@@ -15,9 +15,13 @@ const blocks_wanted = 16
 type Target { shape: ShapeId, work: Int }
 
 // Returns the layer after this one, or none if that has more than `room` arrangements.
-pub fn Layer.next(self, edit atlas: Atlas, previous: Layer, room: Int) -> Layer? {
+pub fn Layer.next(edit self, edit atlas: Atlas, edit previous: Layer, room: Int) -> Layer? {
   targets = @targets(atlas)
   for target in targets { atlas.chart(target.shape) }
+  if @next_mark(atlas, targets) is some(kind) {
+    @split(kind)
+    previous.split(kind)
+  }
 
   jobs = share_out(targets)
   var blocks = List<Block>(), left = room
@@ -31,7 +35,8 @@ pub fn Layer.next(self, edit atlas: Atlas, previous: Layer, room: Int) -> Layer?
     }
   }
 
-  if left < 0 { none } else { Layer.of_blocks(atlas, blocks, @has_tags) }
+  if left < 0 { return none }
+  Layer { ..Layer.of_blocks(atlas, blocks, @has_tags), marks: @marks }
 }
 
 // The next layer can't be larger than this.
@@ -84,32 +89,34 @@ simd fn Layer.next_block(self, atlas: Atlas, previous: Layer, targets: [Target])
   var made = Block {}, sieve = Sieve.new(@has_tags), line_ends = [0; 32]
   for target in targets {
     shape = atlas.shapes[target.shape]
-    sieve.clear()
-    previous.with_group(
-      target.shape,
-      (block, group) => sieve.add(block.words[group.start..group.end]),
-    )
-    @with_group(target.shape, (block, group) => sieve.add(block.words[group.start..group.end]))
-    known = sieve.size
-    for inlet in shape.inlets {
-      @arrivals(atlas, inlet, (block, start, end) => {
-        sieve.add_moved(
-          atlas,
-          shape.outline,
-          inlet,
-          block.words[start..end],
-          if @has_tags { block.tags[start..end] } else { block.tags[..] },
-        )
-      })
+    for bin in 0..@bin_count() {
+      sieve.clear()
+      previous.with_group(target.shape, (block, group) => sieve.add(block.bin_words(group, bin)))
+      @with_group(target.shape, (block, group) => sieve.add(block.bin_words(group, bin)))
+      known = sieve.size
+      for inlet in shape.inlets {
+        @arrivals(atlas, inlet, @bin_before(inlet, bin), (block, start, end) => {
+          sieve.add_moved(
+            atlas,
+            shape.outline,
+            inlet,
+            block.words[start..end],
+            block.tags_in(start, end),
+          )
+        })
 
-      line_ends[inlet.line] = sieve.size
+        line_ends[inlet.line] = sieve.size
+      }
+
+      sieve.start_sifting(known)
+      for end in line_ends[..shape.lines.size] {
+        made.bounds.push(made.words.size + sieve.sift(end))
+      }
+
+      sieve.pour(edit made.words, edit made.tags)
     }
 
-    sieve.start_sifting(known)
-    for end in line_ends[..shape.lines.size] { made.bounds.push(made.words.size + sieve.sift(end)) }
-
-    sieve.pour(edit made.words, edit made.tags)
-    made.close_group(target.shape, shape.lines.size)
+    made.close_group(target.shape, @bin_count(), shape.lines.size)
   }
 
   made.words.shrink_to_fit()
@@ -117,15 +124,16 @@ simd fn Layer.next_block(self, atlas: Atlas, previous: Layer, targets: [Target])
   made
 }
 
-// Visits the ranges of words that are worth moving through an inlet. Those that were reached along
+// Visits the ranges of a bin that are worth moving through an inlet. Those that were reached along
 // the inlet's own line are left out, since all the rest of that line was reached with them.
-inline fn Layer.arrivals(self, atlas: Atlas, inlet: Inlet, visit: fn(Block, Size, Size)) {
+inline fn Layer.arrivals(self, atlas: Atlas, inlet: Inlet, bin: Int, visit: fn(Block, Size, Size)) {
   @with_group(inlet.from, (block, group) => {
+    bounds = block.bin_bounds(group, bin)
     if @is_first or atlas.has_barred_routes {
-      visit(block, group.start, group.end)
+      visit(block, bounds[0], bounds[group.runs])
     } else {
-      visit(block, group.start, block.bounds[group.first_run + inlet.from_line])
-      visit(block, block.bounds[group.first_run + inlet.from_line + 1], group.end)
+      visit(block, bounds[0], bounds[inlet.from_line])
+      visit(block, bounds[inlet.from_line + 1], bounds[group.runs])
     }
   })
 }
