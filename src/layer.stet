@@ -7,7 +7,7 @@ import parallel
 import ./atlas { Atlas, Inlet, ShapeId }
 import ./bloom
 import ./packed { Arrangement }
-import ./sieve { Sieve }
+import ./sieve { Sieve, row }
 import ./yard { KindId }
 
 pub type Layer {
@@ -65,6 +65,7 @@ pub fn Layer.of(edit atlas: Atlas, origins: [Arrangement], tag_shift: Int? = non
     block.close_group(shape, 1, 1)
   }
 
+  block.close()
   Layer { ..Layer.of_blocks(atlas, [block], tag_shift is not none), is_first: true }
 }
 
@@ -103,7 +104,7 @@ fn Layer.of_blocks(atlas: Atlas, take blocks: List<Block>, has_tags: Bool) -> La
     for j, group in block.groups { places[group.shape] = Place { block: u32(i), group: u32(j) } }
   }
 
-  Layer { size: blocks.sum(block => block.words.size), places, blocks, has_tags }
+  Layer { size: blocks.sum(block => block.size()), places, blocks, has_tags }
 }
 
 // Calls `visit` if the layer has any arrangements of this shape.
@@ -112,6 +113,13 @@ pub inline fn Layer.with_group(self, shape: ShapeId, visit: fn(Block, Group)) {
     block = @blocks[place.block]
     visit(block, block.groups[place.group])
   }
+}
+
+inline fn Layer.with_bin(self, shape: ShapeId, bin: Int, visit: fn([u64], Size, Size)) {
+  @with_group(shape, (block, group) => {
+    bounds = block.bin_bounds(group, bin)
+    visit(block.words, bounds[0], bounds[group.runs])
+  })
 }
 
 pub inline fn Block.each_member(self, atlas: Atlas, group: Group, visit: fn(Member)) {
@@ -132,7 +140,7 @@ pub fn Block.member_at(self, atlas: Atlas, at: Size) -> Member {
 // Returns the members whose tags are from `first` to `last`.
 pub simd fn Block.tagged(self, atlas: Atlas, first: u16, last: u16) -> List<Member> {
   var places = List<Size>(), at: Size = 0
-  tags = @tags[..]
+  tags = @tags[..@size()]
   while at + 64 <= tags.size {
     var found = masks.bitmask_x64(k => tags[at + k] -% first <= last -% first)
     while found != 0 {
@@ -168,6 +176,16 @@ inline fn Block.tags_in(self, start: Size, end: Size) -> [u16] {
 
 inline fn Block.tag_at(self, at: Size) -> u16 {
   if @tags.is_empty() { 0 } else { @tags[at] }
+}
+
+// Its lists have padding past this.
+fn Block.size(self) -> Size { @bounds[@bounds.size - 1] }
+
+fn Block.close(edit self) {
+  @words.grow_by(row, 0)
+  @words.shrink_to_fit()
+  if not @tags.is_empty() { @tags.grow_by(row, 0) }
+  @tags.shrink_to_fit()
 }
 
 // Makes a group of the last few bins, unless they're empty.

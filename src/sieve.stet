@@ -1,7 +1,11 @@
-// Scratch space in which the words of one shape are gathered, and their repeats dropped.
+// Scratch space in which the words of one bin are gathered, and their repeats dropped.
 import hint
-import ./atlas { Atlas, Gauge, Inlet }
+import ./atlas { Atlas, Inlet }
 import ./packed { Arrangement }
+
+// Words are copied a whole row at a time, since a short range then takes no unpredictable branch.
+// So a list that's copied from needs this many items of padding at its end.
+pub const row = 16
 
 // It's larger than any position, so the smaller of a slot and a position is the first to arrive.
 const vacant = u32.max_value()
@@ -11,44 +15,55 @@ pub type Sieve {
   pub readonly size: Size = 0,
   words: List<u64> = [],
   has_tags: Bool,
-  tags: List<u16> = [],  // A word that comes several times ends up with the lowest of its tags.
-  sifted: Size = 0,
+  tags: List<u16> = [],   // A word that comes several times ends up with the lowest of its tags.
   slots: List<u32> = [],  // a hash table of positions in `words`, with open addressing
-  slot_bits: Int where 1 <= it <= 40 = 1,
-  kept: List<u32> = [],  // the positions of the new words
-  kept_count: Size = 0,
 }
 
 pub fn Sieve.new(has_tags: Bool) -> Sieve { Sieve { has_tags } }
 
 pub inline fn Sieve.clear(edit self) { @size = 0 }
 
-pub inline fn Sieve.add(edit self, words: [u64]) {
-  @make_room(words.size)
-  @words[@size..@size + words.size].copy_from(words)
-  @size += words.size
+// Adds a range of words that are known already.
+pub inline fn Sieve.add(edit self, words: [u64], start: Size, end: Size) {
+  @make_room(end - start)
+  copy_rows(words[start..], edit @words[@size..], end - start, word => word)
+  @size += end - start
 }
 
-// Adds what the words become by an inlet to this outline, leaving out those that can't take it.
+// Adds what a range of words become by an inlet's move.
 pub inline fn Sieve.add_moved(
   edit self,
-  atlas: Atlas,
-  outline: Arrangement,
   inlet: Inlet,
   words: [u64],
   tags: [u16],
+  start: Size,
+  end: Size,
 ) {
-  if words.is_empty() { return }
-
-  @make_room(words.size)
+  @make_room(end - start)
   (low, middle, high) = inlet.exchange
-  edit moved = @words[@size..@size + words.size]
-  for i, word in words { moved[i] = packed.swap_strings(word, low, middle, high) }
+  copy_rows(
+    words[start..],
+    edit @words[@size..],
+    end - start,
+    word => packed.swap_strings(word, low, middle, high),
+  )
+  if @has_tags {
+    copy_rows(tags[start..], edit @tags[@size..], end - start, tag => tag)
+  }
 
-  if @has_tags { @tags[@size..@size + words.size].copy_from(tags) }
+  @size += end - start
+}
 
-  first = @size
-  @size += words.size
+// The words from `first` on came by an inlet to this outline. This drops those whose move was
+// unfair.
+pub simd fn Sieve.drop_unfair(
+  edit self,
+  first: Size,
+  atlas: Atlas,
+  outline: Arrangement,
+  inlet: Inlet,
+) {
+  hint.no_inline()
   if inlet.may_not_fit {
     track = inlet.move.target
     gauge = atlas.gauges[track]
@@ -66,85 +81,106 @@ pub inline fn Sieve.add_moved(
   }
 }
 
-// Begins to drop repeats. The first `known` words have to be all different, and aren't new.
-pub inline fn Sieve.start_sifting(edit self, known: Size) {
-  @slot_bits = u64(@size).bit_width() + if @size < 1 << 15 { 3 } else { 1 }
-  @slots.grow_to(1 << @slot_bits, vacant)
-  @kept.grow_to(@size, 0)
-  edit slots = @slots[..1 << @slot_bits]
+// Drops each word that has come before. The first `known` have to be all different, and the rest
+// are in runs that finish at `ends`. Those are moved to where the runs finish afterward.
+pub inline fn Sieve.sift(edit self, known: Size, edit ends: [Size]) {
+  // A collision costs more than a larger table does, while that's in the cache.
+  slot_bits = u64(@size).bit_width() + if @size < 1 << 15 { 2 } else { 1 }
+  @slots.grow_to(1 << slot_bits, vacant)
+  edit slots = @slots[..1 << slot_bits]
   slots.fill(vacant)
-  enter(@words[..known], edit slots, 64 - @slot_bits)
-  @sifted = known
-  @kept_count = 0
-}
-
-// Carries on up to a position, and returns how many of the words so far are new.
-pub inline fn Sieve.sift(edit self, end: Size) -> Size {
-  @kept_count += find_firsts(
-    @words[..end],
-    edit @tags[..if @has_tags { end } else { 0 }],
-    @sifted,
-    edit @slots[..1 << @slot_bits],
-    64 - @slot_bits,
-    edit @kept[@kept_count..],
+  sift_runs(
+    edit @words[..@size],
+    edit @tags.first_items(@size),
+    known,
+    edit ends,
+    edit slots,
+    64 - slot_bits,
   )
-  @sifted = end
-  @kept_count
+  @size = ends.last() else known
 }
 
-// Pushes the new words in the order that they came, and their tags.
-pub inline fn Sieve.pour(self, edit words: List<u64>, edit tags: List<u16>) {
-  for at in @kept[..@kept_count] { words.push(@words[at]) }
-  if @has_tags {
-    for at in @kept[..@kept_count] { tags.push(@tags[at]) }
-  }
+// Pushes the words from `first` on, and their tags.
+pub inline fn Sieve.pour(self, first: Size, edit words: List<u64>, edit tags: List<u16>) {
+  words.extend(@words[first..@size])
+  if @has_tags { tags.extend(@tags[first..@size]) }
 }
 
 type Shift = Int where 24 <= it < 64
 
-simd fn enter(words: [u64], edit slots: [u32], shift: Shift) {
-  require words.size < vacant
-
-  for i, word in words {
-    var slot = home_slot(word, shift)
-    while slots[slot] != vacant { slot = (slot + 1) & (slots.size - 1) }
-    slots[slot] = u32(i)
-  }
-}
-
-// Whether a word is new can't be predicted, so the only branch here is for a collision.
-simd fn find_firsts(
-  words: [u64],
+simd fn sift_runs(
+  edit words: [u64],
   edit tags: [u16],
-  from: Size,
+  known: Size,
+  edit ends: [Size],
   edit slots: [u32],
   shift: Shift,
-  edit kept: [u32],
-) -> Size {
-  require words.size < vacant
+) {
+  require known <= words.size < vacant
 
   hint.no_inline()
 
-  var count = 0
-  for i in from..words.size {
-    word = words[i]
-    var slot = home_slot(word, shift), first = min(slots[slot], u32(i))
-    while words[first] != word {
-      slot = (slot + 1) & (slots.size - 1)
-      first = min(slots[slot], u32(i))
-    }
-
-    slots[slot] = first
-    if tags.size == words.size { tags[first] = min(tags[first], tags[i]) }
-    kept[count] = first
-    count += Int(first == i)
+  for i in 0..known {
+    var slot = home_slot(words[i], shift)
+    while slots[slot] != vacant { slot = (slot + 1) & (slots.size - 1) }
+    slots[slot] = u32(i)
   }
 
-  count
+  if tags.size == words.size {
+    keep_firsts(edit words, known, edit ends, edit slots, shift, (from, to, first) => {
+      tag = tags[from]
+      tags[to] = tag
+      tags[first] = min(tags[first], tag)
+    })
+  } else {
+    keep_firsts(edit words, known, edit ends, edit slots, shift, (_, _, _) => {})
+  }
+}
+
+// Whether a word is new can't be predicted. So each is moved down as if it were, and the only
+// branch is for a collision. `moved` is told where from, where to, and where the first like it is.
+inline fn keep_firsts(
+  edit words: [u64],
+  known: Size,
+  edit ends: [Size],
+  edit slots: [u32],
+  shift: Shift,
+  moved: fn(Int, Int, Int),
+) {
+  var start = known, count = known
+  for edit end in ends {
+    for i in start..end {
+      word = words[i]
+      words[count] = word
+      var slot = home_slot(word, shift), first = min(Int(slots[slot]), count)
+      while words[first] != word {
+        slot = (slot + 1) & (slots.size - 1)
+        first = min(Int(slots[slot]), count)
+      }
+
+      slots[slot] = u32(first)
+      moved(i, count, first)
+      count += Int(first == count)
+    }
+
+    start = replace(edit end, count)
+  }
 }
 
 inline fn home_slot(word: u64, shift: Shift) -> Int {
   Int((word *% 0x9e37_79b9_7f4a_7c15) >> shift)
+}
+
+// Copies at least `count` items.
+inline fn copy_rows<T: Plain>(from: [T], edit to: [T], count: Size, change: fn(T) -> T) {
+  var at: Size = 0
+  loop {
+    source = from[at..at + row]
+    edit target = to[at..at + row]
+    for k in 0..row { target[k] = change(source[k]) }
+    at += row
+    if at >= count { return }
+  }
 }
 
 inline fn Sieve.retain(edit self, first: Size, keep: fn(u64) -> Bool) {
@@ -161,8 +197,11 @@ inline fn Sieve.retain(edit self, first: Size, keep: fn(u64) -> Bool) {
 }
 
 inline fn Sieve.make_room(edit self, more: Size) {
-  if @size + more > @words.size {
-    @words.grow_to(@size + more + 256, 0)
-    if @has_tags { @tags.grow_to(@words.size, 0) }
-  }
+  if @size + more + row > @words.size { @grow(more) }
+}
+
+fn Sieve.grow(edit self, more: Size) {
+  hint.no_inline()
+  @words.grow_to(@size + more + 8 * row, 0)
+  if @has_tags { @tags.grow_to(@words.size, 0) }
 }

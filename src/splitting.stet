@@ -36,7 +36,8 @@ fn Layer.next_mark(self, atlas: Atlas, targets: [Target]) -> KindId? {
   heavy_work = targets.sum(target => if target.work > too_much { target.work } else { 0 })
   if @marks.size == max_marks or 2 * heavy_work <= work_of(targets) { return none }
 
-  words = (try @blocks.max_by(block => block.words.size)).words
+  largest = try @blocks.max_by(block => block.size())
+  words = largest.words[..largest.size()]
   var candidates = List<(Int, KindId)>()
   for id, kind in atlas.plan.kinds {
     if id == yard.engine or kind.count != 1 or @marks.has(KindId(id)) { continue }

@@ -30,7 +30,7 @@ pub fn Layer.next(edit self, edit atlas: Atlas, edit previous: Layer, room: Int)
       wave(jobs[blocks.size..], left),
       job => @next_block(atlas, previous, job),
     ) {
-      left -= block.words.size
+      left -= block.size()
       blocks.push(block)
     }
   }
@@ -86,41 +86,39 @@ fn wave(jobs: [[Target]], room: Int) -> [[Target]] {
 fn work_of(targets: [Target]) -> Int { targets.sum(target => target.work) }
 
 simd fn Layer.next_block(self, atlas: Atlas, previous: Layer, targets: [Target]) -> Block {
-  var made = Block {}, sieve = Sieve.new(@has_tags), line_ends = [0; 32]
+  var made = Block {}, sieve = Sieve.new(@has_tags), line_ends: [Size; 32] = [0; 32]
+  made.words.reserve(work_of(targets) + row)
+  if @has_tags { made.tags.reserve(work_of(targets) + row) }
   for target in targets {
     shape = atlas.shapes[target.shape]
     for bin in 0..@bin_count() {
       sieve.clear()
-      previous.with_group(target.shape, (block, group) => sieve.add(block.bin_words(group, bin)))
-      @with_group(target.shape, (block, group) => sieve.add(block.bin_words(group, bin)))
+      previous.with_bin(target.shape, bin, (words, start, end) => sieve.add(words, start, end))
+      @with_bin(target.shape, bin, (words, start, end) => sieve.add(words, start, end))
       known = sieve.size
       for inlet in shape.inlets {
+        first = sieve.size
         @arrivals(atlas, inlet, @bin_before(inlet, bin), (block, start, end) => {
-          sieve.add_moved(
-            atlas,
-            shape.outline,
-            inlet,
-            block.words[start..end],
-            block.tags_in(start, end),
-          )
+          sieve.add_moved(inlet, block.words, block.tags, start, end)
         })
+
+        if (inlet.may_not_fit | inlet.may_be_blocked) & (sieve.size > first) {
+          sieve.drop_unfair(first, atlas, shape.outline, inlet)
+        }
 
         line_ends[inlet.line] = sieve.size
       }
 
-      sieve.start_sifting(known)
-      for end in line_ends[..shape.lines.size] {
-        made.bounds.push(made.words.size + sieve.sift(end))
-      }
-
-      sieve.pour(edit made.words, edit made.tags)
+      edit ends = line_ends[..shape.lines.size]
+      if sieve.size > known { sieve.sift(known, edit ends) }
+      for end in ends { made.bounds.push(made.words.size + end - known) }
+      sieve.pour(known, edit made.words, edit made.tags)
     }
 
     made.close_group(target.shape, @bin_count(), shape.lines.size)
   }
 
-  made.words.shrink_to_fit()
-  made.tags.shrink_to_fit()
+  made.close()
   made
 }
 
