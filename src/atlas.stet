@@ -3,9 +3,10 @@
 // A shape is an arrangement with its wagons' kinds blanked out, so it says only how many vehicles
 // each track has and where the engine is. A move is the same shifts and masks for every arrangement
 // of a shape, so it's worked out once here, when a search first comes near.
+import hint
 import ./dials { Dials }
 import ./moves { Rules }
-import ./packed { Arrangement, Nibble }
+import ./packed { Arrangement, Swap }
 import ./yard { Kind, KindId, Move, TrackId, Yard }
 
 // Shapes only pay where there are few of them, and each stands for many arrangements.
@@ -25,6 +26,31 @@ pub type Shape {
   pub readonly outline: Arrangement,      // every wagon in it is of kind 1
   pub readonly lines: List<Line>,         // those that its moves work, with the busiest first
   pub readonly inlets: List<Inlet> = [],  // in the order of their lines, once it's been charted
+  exits: List<Exit> = [],                 // likewise, but in the order of Rules.each_move
+  has_slow_checks: Bool = false,          // whether an exit needs more than four vehicles measured
+}
+
+// An arrangement, by its shape. `line` is the shape's line that it was reached by, if every other
+// way to divide that line was reached along with it.
+pub data Spot { word: u64, shape: ShapeId, line: u8 = no_line }
+
+const no_line: u8 = 32
+
+pub inline fn Spot.afresh(self) -> Spot { Spot { ..self, line: no_line } }
+
+// A move that leads out of a shape.
+type Exit {
+  swap: Swap,
+  to: ShapeId,
+  line: u8,
+  to_line: u8,
+  undone_by: u16,  // an inlet of the same shape
+
+  // Most exits that aren't fair for every arrangement only need the first four vehicles on their
+  // target to be measured. Every exit does that, since it costs less than a branch.
+  target: u8,
+  target_shift: u8 where it < 64,
+  padding: u16,
 }
 
 // A move that leads into a shape.
@@ -33,7 +59,7 @@ pub data Inlet {
   line: u8,       // its place among the lines of the shape that it leads to
   from_line: u8,  // and of the shape that it comes from
   move: Move,
-  exchange: (Nibble, Nibble, Nibble),
+  swap: Swap,
   old_positions: u64,    // nibble i says where the vehicle that ends up at position i was
   may_not_fit: Bool,     // whether the target can take the cut depends on the wagons
   may_be_blocked: Bool,  // and so does whether the train has a route
@@ -49,6 +75,7 @@ pub type Atlas {
   // one move from every other.
   pub readonly has_barred_routes: Bool,
   pub readonly plan: Yard,
+  pub readonly most_exits: Size = 0,  // of any shape that's been charted
   ids: Map<Arrangement, ShapeId> = Map(),
   outline_rules: Rules,
 }
@@ -95,10 +122,21 @@ pub fn Atlas.add(edit self, arrangement: Arrangement) -> ShapeId {
   id
 }
 
-// Works out a shape's inlets, if that hasn't been done. They're its own moves, undone.
-pub fn Atlas.chart(edit self, id: ShapeId) {
-  if not @shapes[id].inlets.is_empty() { return }
+pub fn Atlas.spot(edit self, arrangement: Arrangement) -> Spot {
+  Spot { word: arrangement.vehicles, shape: @add(arrangement) }
+}
 
+pub inline fn Atlas.arrangement(self, spot: Spot) -> Arrangement {
+  Arrangement { vehicles: spot.word, sizes: @shapes[spot.shape].outline.sizes }
+}
+
+// Works out a shape's exits and inlets, if that hasn't been done.
+pub inline fn Atlas.chart(edit self, id: ShapeId) {
+  if @shapes[id].exits.is_empty() { @add_moves(id) }
+}
+
+// Each inlet is an exit, undone.
+fn Atlas.add_moves(edit self, id: ShapeId) {
   outline = @shapes[id].outline
   var undoings = List<Move>(), inlets = List<Inlet>()
   @each_move(outline, move => undoings.push(move.undone()))
@@ -110,21 +148,99 @@ pub fn Atlas.chart(edit self, id: ShapeId) {
       line: @shapes[id].place_of(line_of(move)),
       from_line: @shapes[from].place_of(line_of(move)),
       move,
-      exchange: before.exchange(move),
+      swap: before.swap_for(move),
       old_positions: Arrangement { ..before, vehicles: positions }.after(move).vehicles,
       may_not_fit: @fit(outline, move.target) is :sometimes,
       may_be_blocked: @has_barred_routes and not @is_straight_to_spur(before, move),
     })
   }
 
-  @shapes[id].inlets = inlets.sorted_by(inlet => inlet.line)
+  sorted = inlets.sorted_by(inlet => inlet.line)
+  for inlet in inlets {
+    move = inlet.move.undone()
+    after = outline.after(move)
+    size = after.size(move.target)
+    if inlet.may_be_blocked or (size > 4 and @fit(after, move.target) is :sometimes) {
+      @shapes[id].has_slow_checks = true
+    }
+
+    @shapes[id].exits.push(Exit {
+      swap: outline.swap_for(move),
+      to: inlet.from,
+      line: inlet.line,
+      to_line: if @has_barred_routes { no_line } else { inlet.from_line },
+      target: u8(move.target),
+      target_shift: u8(4 * after.start(move.target)),
+      padding: u16.wrap(~packed.low_nibbles(size)),
+      undone_by: u16(sorted.find(inlet) else panic("sorting loses nothing")),
+    })
+  }
+
+  @shapes[id].inlets = sorted
+  @most_exits = max(@most_exits, inlets.size)
+}
+
+// Writes what's a fair move from each of the spots, other than along the line that it was reached
+// by, and returns how many there are. Their shapes have to be charted, and `found` needs room for
+// every exit.
+pub simd fn Atlas.onward(self, spots: [Spot], edit found: [Spot]) -> Size {
+  var count = 0
+  for spot in spots {
+    shape = @shapes[spot.shape]
+    if shape.has_slow_checks {
+      count += @onward_slowly(spot, edit found[count..])
+      continue
+    }
+
+    for exit in shape.exits {
+      next = exit.take_from(spot)
+      found[count] = next
+      string = (next.word >> Int(exit.target_shift)) | exit.padding
+      count += Int(@gauges[exit.target].takes(string, 2) & (exit.line != spot.line))
+    }
+  }
+
+  count
+}
+
+fn Atlas.onward_slowly(self, spot: Spot, edit found: [Spot]) -> Size {
+  hint.no_inline()
+
+  shape = @shapes[spot.shape]
+  var count = 0
+  for exit in shape.exits {
+    if exit.line == spot.line { continue }
+    found[count] = exit.take_from(spot)
+    (next, back) = (@arrangement(found[count]), shape.inlets[exit.undone_by])
+    count += Int(
+      @fits(next, back.move.source)
+        and (not back.may_be_blocked or @rules.has_route(next, back.move))
+    )
+  }
+
+  count
+}
+
+inline fn Exit.take_from(self, spot: Spot) -> Spot {
+  Spot { word: @swap.apply(spot.word), shape: @to, line: @to_line }
+}
+
+pub fn Atlas.neighbors(self, spot: Spot) -> List<Spot> {
+  var found = List.filled(@shapes[spot.shape].exits.size, spot)
+  count = @onward([spot.afresh()], edit found)
+  found.truncate(count)
+  found
+}
+
+inline fn Atlas.fits(self, arrangement: Arrangement, track: TrackId) -> Bool {
+  string = arrangement.string(track) | ~packed.low_nibbles(arrangement.size(track))
+  gauge = @gauges[track]
+  if arrangement.size(track) <= 4 { gauge.takes(string, 2) } else { gauge.takes(string, 8) }
 }
 
 // Returns whether an inlet's move is fair for an arrangement of the shape that it comes from.
 pub fn Atlas.lets_in(self, inlet: Inlet, before: Arrangement) -> Bool {
-  (after, target) = (before.after(inlet.move), inlet.move.target)
-  string = after.string(target) | ~packed.low_nibbles(after.size(target))
-  (not inlet.may_not_fit or @gauges[target].takes(string, 8))
+  (not inlet.may_not_fit or @fits(before.after(inlet.move), inlet.move.target))
     and (not inlet.may_be_blocked or @rules.has_route(before, inlet.move))
 }
 

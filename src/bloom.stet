@@ -4,10 +4,15 @@ import masks
 import cpu/simd
 
 pub simd fn add(edit filter: [u64], words: [u64]) {
-  for word in words {
-    (slot, bits) = place(word, filter.size)
-    filter[slot] |= bits
+  var slots = [u64(0); 64], bits = [u64(0); 64]
+  for chunk in words.chunks(64) {
+    for k, word in chunk { (slots[k], bits[k]) = place(word, filter.size) }
+    for k in 0..chunk.size { filter[slots[k]] |= bits[k] }
   }
+}
+
+pub inline fn prefetch(filter: [u64], word: u64) {
+  filter.prefetch(Int(place(word, filter.size).0))
 }
 
 pub inline fn may_have(filter: [u64], word: u64) -> Bool {
@@ -15,29 +20,32 @@ pub inline fn may_have(filter: [u64], word: u64) -> Bool {
   filter[slot] & bits == bits
 }
 
-// Visits the position of each word that the filter may have, once the word has been changed.
-pub inline fn each_suspect(filter: [u64], words: [u64], change: fn(u64) -> u64, visit: fn(Size)) {
+// Visits the position of each word in a range that the filter may have, once the word has been
+// changed. It reads whole rows, so there has to be a row of padding after the range.
+pub inline fn each_suspect(
+  filter: [u64],
+  words: [u64],
+  start: Size,
+  end: Size,
+  change: fn(u64) -> u64,
+  visit: fn(Size),
+) {
   simd.enable_gathers()
-  var at: Size = 0
-  while at + 16 <= words.size {
+  for at in start..end by 16 {
+    row = words[at..at + 16]
     var slots = [u64(0); 16], missing = [u64(0); 16]
     for k in 0..16 {
-      (slots[k], missing[k]) = place(change(words[at + k]), filter.size)
+      (slot, bits) = place(change(row[k]), filter.size)
+      (slots[k], missing[k]) = (if k < end - at { slot } else { 0 }, bits)
     }
 
     for k in 0..16 { missing[k] &= ~filter[Int(slots[k])] }
 
     var found = u64(masks.bitmask_x16(k => missing[k] == 0))
-    while found != 0 {
+    while found != 0 and at + masks.first_set_bit(found) < end {
       visit(at + masks.first_set_bit(found))
       found = masks.clear_first_set_bit(found)
     }
-
-    at += 16
-  }
-
-  for i in at..words.size {
-    if may_have(filter, change(words[i])) { visit(i) }
   }
 }
 

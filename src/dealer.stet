@@ -7,7 +7,7 @@ import ./layer { Layer }
 import ./moves { Rules }
 import ./packed { Arrangement }
 import ./referee { Answer }
-import ./search { Outgrown, OverLimit, Search }
+import ./search { Outgrown, OverLimit, Search, Trial }
 import ./shape_sweep { ShapeSweep }
 import ./solver
 import ./sweep { Sweep }
@@ -145,10 +145,6 @@ fn Dealer.pick(edit self, order: Order, edit rng: random.Rng) -> Map<Arrangement
   picked
 }
 
-// What came of solving a start. `par` is none if it's above the one that's wanted, and `effort` is
-// the number of arrangements that the search from the start reached.
-type Trial { par: Int?, effort: Int }
-
 // Makes random moves from the frontier, and solves each start that it comes to, until one has the
 // par. It only carries on from a start that's at least as hard as the last.
 fn Dealer.wander(edit self, par: Int, edit rng: random.Rng) -> (Arrangement, List<Move>)? {
@@ -176,7 +172,7 @@ fn Dealer.wander(edit self, par: Int, edit rng: random.Rng) -> (Arrangement, Lis
 
     trial = trials.get(key) else panic("the start has been tried")
     if trial.par is some(found) and found >= hardest_par { (hardest, hardest_par) = (start, found) }
-    effort += trial.effort
+    effort += trial.size
   }
 
   none
@@ -184,14 +180,14 @@ fn Dealer.wander(edit self, par: Int, edit rng: random.Rng) -> (Arrangement, Lis
 
 // Also returns a shortest way to the goal, if the start has the par. That's deeper than `inward`.
 fn Dealer.try_start(edit self, start: Arrangement, par: Int) -> (Trial, List<Move>?) {
-  if @inward.depth_of(@atlas, start) is some(depth) {
-    return (Trial { par: depth, effort: 1 }, none)
+  var outward = match take @inward.open_trial(edit @atlas, start, par, @limit) {
+    :settled(trial) => return (trial, none)
+    :under_way(begun) => begun
   }
 
-  var outward = S.begin(edit @atlas, [start], :trial)
   last = solver.meet(edit @atlas, edit outward, edit @inward, par, @limit)
-    else return (Trial { par: none, effort: outward.size() }, none)
-  trial = Trial { par: outward.depth() + @inward.depth(), effort: outward.size() }
+    else return (Trial { par: none, size: outward.size() }, none)
+  trial = Trial { par: outward.depth() + @inward.depth(), size: outward.size() }
   if trial.par != par { return (trial, none) }
   (trial, solver.way_through(edit @atlas, outward, @inward, last))
 }

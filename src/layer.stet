@@ -4,7 +4,7 @@ part looking, splitting, spreading
 
 import masks
 import parallel
-import ./atlas { Atlas, Inlet, ShapeId }
+import ./atlas { Atlas, Inlet, ShapeId, Spot }
 import ./bloom
 import ./packed { Arrangement }
 import ./sieve { Sieve, row }
@@ -13,8 +13,8 @@ import ./yard { KindId }
 pub type Layer {
   pub readonly size: Size = 0,
   pub blocks: List<Block> = [],
-  has_tags: Bool = false,
-  has_filters: Bool = false,
+  pub readonly has_tags: Bool = false,
+  pub readonly has_filters: Bool = false,
   is_first: Bool = false,     // then each group is one run, which is sorted
   marks: List<KindId> = [],   // the wagons whose positions divide a group into bins
   places: List<Place?> = [],  // by shape
@@ -67,6 +67,40 @@ pub fn Layer.of(edit atlas: Atlas, origins: [Arrangement], tag_shift: Int? = non
 
   block.close()
   Layer { ..Layer.of_blocks(atlas, [block], tag_shift is not none), is_first: true }
+}
+
+// Sorts one of a scout's layers into groups and runs. It has no tags.
+pub fn Layer.of_spots(edit atlas: Atlas, spots: [Spot]) -> Layer {
+  var block = Block { words: List.filled(spots.size, 0) }
+  var first_runs: List<u32?> = List.filled(atlas.shapes.size, none), sizes = List<Size>()
+  runs_of_spots = spots.map(spot => {
+    runs = atlas.shapes[spot.shape].lines.size
+    first_run = first_runs[spot.shape] else u32(sizes.size)
+    if first_run == sizes.size {
+      atlas.chart(spot.shape)
+      first_runs[spot.shape] = first_run
+      block.groups.push(Group { shape: spot.shape, start: 0, end: 0, first_run, runs })
+      sizes.grow_by(runs, 0)
+    }
+
+    run = first_run + if atlas.has_barred_routes { 0 } else { spot.line }
+    sizes[run] += 1
+    run
+  })
+
+  for run, size in sizes { block.bounds.push(block.bounds[run] + size) }
+  for i, run in runs_of_spots {
+    sizes[run] -= 1
+    block.words[block.bounds[run] + sizes[run]] = spots[i].word
+  }
+
+  for edit group in block.groups {
+    group.start = block.bounds[group.first_run]
+    group.end = block.bounds[group.first_run + group.runs]
+  }
+
+  block.close()
+  Layer.of_blocks(atlas, [block], false)
 }
 
 // Returns the members that pass a test, out of those whose outlines pass another.

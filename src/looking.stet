@@ -2,8 +2,6 @@
 // of what isn't there, and the rest are only suspects.
 part of layer
 
-pub type Sighting = absent | suspect | present
-
 // Gives each group a filter with a slot for every few words, unless that's been done.
 pub fn Layer.make_filters(edit self, words_per_slot: Int) {
   if @has_filters { return }
@@ -27,18 +25,35 @@ pub fn Layer.make_filters(edit self, words_per_slot: Int) {
   })
 }
 
-// Looks only as hard as is quick. The first layer's answer is always sure.
-pub fn Layer.glance(self, atlas: Atlas, arrangement: Arrangement) -> Sighting {
-  var sighting: Sighting = :absent
-  @with_group(atlas.find(arrangement) else return :absent, (block, group) => {
-    if @has_filters and not @is_first and group.size() > atlas.dials.quick_scan {
-      if bloom.may_have(block.filter(group), arrangement.vehicles) { sighting = :suspect }
-    } else if @position(block, group, arrangement.vehicles) is not none {
-      sighting = :present
-    }
+// Returns a bit for each spot that the filters don't rule out.
+pub simd fn Layer.suspect_mask(self, spots: [Spot]) -> u64 {
+  require 1 <= spots.size <= 64
+
+  if not @has_filters { return u64.max_value() >> (64 - spots.size) }
+
+  for spot in spots {
+    @with_group(spot.shape, (block, group) => bloom.prefetch(block.filter(group), spot.word))
+  }
+
+  var mask: u64 = 0
+  for i, spot in spots {
+    @with_group(spot.shape, (block, group) => {
+      mask |= u64(bloom.may_have(block.filter(group), spot.word)) << i
+    })
+  }
+
+  mask
+}
+
+// Returns none if it would take long to tell, which it never does in the first layer.
+pub fn Layer.quickly_has(self, atlas: Atlas, spot: Spot) -> Bool? {
+  var answer: Bool? = false
+  @with_group(spot.shape, (block, group) => {
+    is_quick = @is_first or not @has_filters or group.size() <= atlas.dials.quick_scan
+    answer = if is_quick { @position(block, group, spot.word) is not none } else { none }
   })
 
-  sighting
+  answer
 }
 
 pub fn Layer.find(self, atlas: Atlas, arrangement: Arrangement) -> Member? {
@@ -59,9 +74,11 @@ pub simd fn Block.suspects(self, atlas: Atlas, other: Layer) -> List<Member> {
     other.with_group(group.shape, (their_block, theirs) => {
       bloom.each_suspect(
         their_block.filter(theirs),
-        @words[group.start..group.end],
+        @words,
+        group.start,
+        group.end,
         word => word,
-        i => { found.push(@member_at(atlas, group.start + i)) },
+        i => { found.push(@member_at(atlas, i)) },
       )
     })
   }
@@ -90,15 +107,17 @@ simd fn Layer.next_suspects(self, atlas: Atlas, other: Layer, targets: [Target])
   for target in targets {
     other.with_group(target.shape, (their_block, theirs) => {
       for inlet in atlas.shapes[target.shape].inlets {
-        (low, middle, high) = inlet.exchange
+        exchange = inlet.swap
         for bin in 0..@bin_count() {
           @arrivals(atlas, inlet, bin, (block, start, end) => {
             bloom.each_suspect(
               their_block.filter(theirs),
-              block.words[start..end],
-              word => packed.swap_strings(word, low, middle, high),
+              block.words,
+              start,
+              end,
+              word => exchange.apply(word),
               i => {
-                parent = block.member_at(atlas, start + i)
+                parent = block.member_at(atlas, i)
                 if atlas.lets_in(inlet, parent.arrangement) {
                   found.push(Member { ..parent, arrangement: parent.arrangement.after(inlet.move) })
                 }

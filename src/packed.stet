@@ -80,8 +80,14 @@ pub inline fn Arrangement.after(self, move: Move) -> Arrangement {
   }
 }
 
-// Returns the two neighboring strings that a move exchanges, which depend only on the sizes.
-pub inline fn Arrangement.exchange(self, move: Move) -> (Nibble, Nibble, Nibble) {
+// Returns what a move does to `vehicles`, for any arrangement that has these sizes.
+pub fn Arrangement.swap_for(self, move: Move) -> Swap {
+  (low, middle, high) = @exchange(move)
+  Swap.of(low, middle, high)
+}
+
+// Returns the two neighboring strings that a move exchanges.
+inline fn Arrangement.exchange(self, move: Move) -> (Nibble, Nibble, Nibble) {
   (source, target) = (@start(move.source), @start(move.target))
   (first, gap) = match move.heading {
     :east => (source + @size(move.source) - move.count, target)
@@ -94,7 +100,7 @@ pub inline fn Arrangement.exchange(self, move: Move) -> (Nibble, Nibble, Nibble)
 }
 
 // Exchanges the neighboring strings `low..middle` and `middle..high`.
-pub inline fn swap_strings(word: u64, low: Nibble, middle: Nibble, high: Nibble) -> u64 {
+inline fn swap_strings(word: u64, low: Nibble, middle: Nibble, high: Nibble) -> u64 {
   require low <= middle <= high
 
   // Both strings keep their order, and nothing else in the word changes.
@@ -111,9 +117,28 @@ pub inline fn swap_strings(word: u64, low: Nibble, middle: Nibble, high: Nibble)
     )
   } by bits
 
-  lower = word & (low_nibbles(middle) ^ low_nibbles(low))
-  upper = word & (low_nibbles(high) ^ low_nibbles(middle))
-  (word ^ lower ^ upper) | (lower <<% (4 * (high - middle))) | (upper >> (4 * (middle - low)))
+  Swap.of(low, middle, high).apply(word)
+}
+
+// The masks of two neighboring strings, and how far each is shifted when they're exchanged.
+pub type Swap { lower: u64, upper: u64, up: Bits, down: Bits }
+
+type Bits = u8 where it < 64
+
+inline fn Swap.of(low: Nibble, middle: Nibble, high: Nibble) -> Swap {
+  require low <= middle <= high
+
+  Swap {
+    lower: low_nibbles(middle) ^ low_nibbles(low),
+    upper: low_nibbles(high) ^ low_nibbles(middle),
+    up: u8(4 * (high - middle)),
+    down: u8(4 * (middle - low)),
+  }
+}
+
+pub inline fn Swap.apply(self, word: u64) -> u64 {
+  (lower, upper) = (word & @lower, word & @upper)
+  (word ^ lower ^ upper) | (lower <<% Int(@up)) | (upper >> Int(@down))
 }
 
 // Returns, in each nibble, the sum of the nibbles below it. The total has to be at most 15, so that

@@ -13,11 +13,14 @@ pub data OverLimit {}
 // A ShapeSweep can't keep so large a frontier in order. The job has to start again with a Sweep.
 pub data Outgrown {}
 
-// What a search is for, which says what work it may skip.
-pub type Purpose =
-  | deal
-  | solve  // once it has met another, nobody asks for its size or its frontier
-  | trial  // it has one origin, and the only question of order is a rare `first_shared`
+// Once a solve's searches have met, nobody asks for their sizes or their frontiers.
+pub type Purpose = deal | solve
+
+// What came of solving a start during a deal. `par` is none if it's above the one that's wanted,
+// and `size` is how many arrangements the search from the start reached.
+pub data Trial { par: Int?, size: Int }
+
+pub type Opening<S> = settled(Trial) | under_way(S)
 
 // A search has reached all that's within `depth` moves of an origin. Its frontier has those that
 // take exactly that many.
@@ -55,8 +58,15 @@ pub trait Search: Owned {
     edit rng: random.Rng,
   ) -> List<Arrangement>
 
-  // Returns an arrangement's distance from the origins, if the search has reached it.
-  depth_of(edit self, atlas: Atlas, arrangement: Arrangement) -> Size?
+  // Begins a search from a start toward this one, and may make some of the moves that
+  // `solver.meet` would. It may settle the trial, unless that takes exactly `max_moves`.
+  open_trial(
+    edit self,
+    edit atlas: Atlas,
+    start: Arrangement,
+    max_moves: Int,
+    limit: Int,
+  ) -> Opening<Self> fails Self.Failure
 
   // Returns a shortest way to an origin, from an arrangement in the frontier.
   way_back(self, atlas: Atlas, from: Arrangement) -> List<Move>

@@ -4,12 +4,13 @@ part ordering
 
 import parallel
 import random
-import ./atlas { Atlas }
+import ./atlas { Atlas, Spot }
 import ./dials { Dials }
 import ./finish
 import ./layer { Block, Layer, Member }
 import ./packed { Arrangement }
-import ./search { Outgrown, OverLimit, Purpose, Search }
+import ./scout { Scout }
+import ./search { Opening, Outgrown, OverLimit, Purpose, Search, Trial }
 import ./sweep { shard_count, shard_of }
 import ./yard { Goal, Move, TrackId }
 
@@ -18,6 +19,7 @@ pub type ShapeSweep {
   origins: List<Arrangement>,  // in order
   layers: List<Layer>,         // by depth
   size: Size,
+  scout: Scout = Scout.new(),
   has_own_tags: Bool = true,    // whether the frontier does
   cell_starts: List<Int> = [],  // of the frontier, once they've been counted
 
@@ -34,8 +36,7 @@ pub ShapeSweep is Search {
     })
 
     check_tags(atlas.dials, origins.size)
-    shift: Int? = if purpose is :trial { none } else { tag_shift(atlas.dials, origins.size) }
-    first = Layer.of(edit atlas, ordered, shift)
+    first = Layer.of(edit atlas, ordered, tag_shift(atlas.dials, origins.size))
     ShapeSweep { purpose, origins: ordered, layers: [first], size: origins.size }
   }
 
@@ -44,7 +45,7 @@ pub ShapeSweep is Search {
   fn frontier_size(self) -> Size { @frontier().size }
 
   fn advance(edit self, edit atlas: Atlas, limit: Int) fails OverLimit | Outgrown {
-    if @purpose is not :trial { @retag_frontier(atlas) }
+    if @has_tags() { @retag_frontier(atlas) }
     var frontier = @layers.pop() else panic("there's a first layer"), nothing = Layer.empty()
     edit previous = @layers.last() else nothing
     next = frontier.next(edit atlas, edit previous, limit - @size) else fail OverLimit {}
@@ -76,8 +77,7 @@ pub ShapeSweep is Search {
   fn first_shared(self, edit atlas: Atlas, other: ShapeSweep) -> Arrangement
       fails OverLimit | Outgrown {
     if @foreseen is some(meeting) { return meeting }
-    if @purpose is :trial {
-      // It has no tags, so it's done again with them.
+    if not @has_tags() {
       var again = ShapeSweep.begin(edit atlas, @origins, :solve)
       for _ in 1..@depth() { again.advance(edit atlas, @size) }
       return again.look_ahead(atlas, other) else panic("the searches have met")
@@ -130,13 +130,43 @@ pub ShapeSweep is Search {
     parallel.map(drawn, index => @nth(atlas, @depth(), starts, index))
   }
 
-  fn depth_of(edit self, atlas: Atlas, arrangement: Arrangement) -> Size? {
+  fn open_trial(
+    edit self,
+    edit atlas: Atlas,
+    start: Arrangement,
+    max_moves: Int,
+    limit: Int,
+  ) -> Opening<ShapeSweep> fails OverLimit {
     @make_filters(atlas)
+    @scout.begin(atlas.spot(start))
     for depth in 0..=@depth() {
-      if @is_at_depth(atlas, depth, arrangement) { return depth }
+      if @any_at_depth(atlas, depth, @scout.frontier()) {
+        return :settled(Trial { par: depth, size: 1 })
+      }
     }
 
-    none
+    var has_met = false
+    while not has_met {
+      if @scout.depth() + @depth() >= max_moves or @scout.frontier().is_empty() {
+        return :settled(Trial { par: none, size: @scout.size })
+      }
+
+      if @scout.frontier().size > @frontier_size() or not @scout.is_quicker(atlas) {
+        return :under_way(@take_over(edit atlas, start, @scout.depth()))
+      }
+
+      @scout.advance(edit atlas)
+      if @scout.size > limit - @size { fail OverLimit {} }
+      has_met = @any_at_depth(atlas, @depth(), @scout.frontier())
+    }
+
+    // A start that takes the most moves makes a card, and a scout can't trace its way.
+    par = @scout.depth() + @depth()
+    if par == max_moves {
+      return :under_way(@take_over(edit atlas, start, @scout.depth() - 1))
+    }
+
+    :settled(Trial { par, size: @scout.size })
   }
 
   fn way_back(self, atlas: Atlas, from: Arrangement) -> List<Move> {
@@ -162,29 +192,45 @@ fn ShapeSweep.look_ahead(edit self, atlas: Atlas, other: ShapeSweep) -> Arrangem
   @first_of(atlas, @depth() + 1, shared)
 }
 
+// Returns a search that has the scout's layers, as far as a depth.
+fn ShapeSweep.take_over(self, edit atlas: Atlas, start: Arrangement, depth: Size) -> ShapeSweep {
+  var layers: List<Layer> = [Layer.of(edit atlas, [start])]
+  for later in 1..=depth { layers.push(Layer.of_spots(edit atlas, @scout.layer(later))) }
+  ShapeSweep { purpose: :deal, origins: [start], size: layers.sum(one => Int(one.size)), layers }
+}
+
 // Looking ahead asks a filter many times for each word in it, so a solve's are twice the size.
 fn ShapeSweep.make_filters(edit self, atlas: Atlas) {
   words_per_slot = atlas.dials.words_per_slot / if @purpose is :solve { 2 } else { 1 }
   for edit each_layer in @layers { each_layer.make_filters(words_per_slot) }
 }
 
+// A trial has none, since it's seldom asked about its order.
+fn ShapeSweep.has_tags(self) -> Bool { @layers[0].has_tags }
+
 fn ShapeSweep.is_in_frontier(self, atlas: Atlas, arrangement: Arrangement) -> Bool {
   @is_at_depth(atlas, @depth(), arrangement)
 }
 
-// The arrangement mustn't be at a lower depth. The answer is exact, although the filters aren't: a
-// suspect is only believed if it has a neighbor in the layer before.
 fn ShapeSweep.is_at_depth(self, atlas: Atlas, depth: Size, arrangement: Arrangement) -> Bool {
-  match @layers[depth].glance(atlas, arrangement) {
-    :absent => false
-    :present => true
-    :suspect => {
-      var has_parent = false
-      atlas.rules.each_move(arrangement, move => {
-        has_parent = has_parent or @is_at_depth(atlas, depth - 1, arrangement.after(move))
-      })
+  shape = atlas.find(arrangement) else return false
+  @any_at_depth(atlas, depth, [Spot { word: arrangement.vehicles, shape }])
+}
 
-      has_parent
+// Returns one of the spots that's at a depth. None may be at a lower one. The answer is exact,
+// although the filters aren't: a suspect is only believed if it has a neighbor in the layer before.
+fn ShapeSweep.any_at_depth(self, atlas: Atlas, depth: Size, spots: [Spot]) -> Bool {
+  here = @layers[depth]
+  for chunk in spots.chunks(64) {
+    var suspects = here.suspect_mask(chunk)
+    while suspects != 0 {
+      spot = chunk[suspects.trailing_zeros()]
+      is_here =
+        here.quickly_has(atlas, spot) else @any_at_depth(atlas, depth - 1, atlas.neighbors(spot))
+      if is_here { return true }
+      suspects &= suspects - 1
     }
   }
+
+  false
 }

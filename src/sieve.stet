@@ -40,13 +40,8 @@ pub inline fn Sieve.add_moved(
   end: Size,
 ) {
   @make_room(end - start)
-  (low, middle, high) = inlet.exchange
-  copy_rows(
-    words[start..],
-    edit @words[@size..],
-    end - start,
-    word => packed.swap_strings(word, low, middle, high),
-  )
+  exchange = inlet.swap
+  copy_rows(words[start..], edit @words[@size..], end - start, word => exchange.apply(word))
   if @has_tags {
     copy_rows(tags[start..], edit @tags[@size..], end - start, tag => tag)
   }

@@ -10,7 +10,7 @@ import ./dials { Dials }
 import ./finish
 import ./moves { Rules }
 import ./packed { Arrangement, Nibble }
-import ./search { OverLimit, Purpose, Search }
+import ./search { Opening, OverLimit, Purpose, Search, Trial }
 import ./seen { Seen }
 import ./yard { Goal, Move, TrackId }
 
@@ -125,8 +125,15 @@ pub Sweep is Search {
     rng.sample(@frontier.filter(found => found.is_start(home) and not taken.has(found)), count)
   }
 
-  fn depth_of(edit self, atlas: Atlas, arrangement: Arrangement) -> Size? {
-    if @has(arrangement) { @way_back(atlas.rules, arrangement).size } else { none }
+  fn open_trial(
+    edit self,
+    edit atlas: Atlas,
+    start: Arrangement,
+    _max_moves: Int,
+    _limit: Int,
+  ) -> Opening<Sweep> {
+    if not @has(start) { return :under_way(Sweep.new([start], atlas.dials)) }
+    :settled(Trial { par: @way_back(atlas.rules, start).size, size: 1 })
   }
 
   fn way_back(self, atlas: Atlas, from: Arrangement) -> List<Move> { @way_back(atlas.rules, from) }
