@@ -1,11 +1,13 @@
-// A Bloom filter of words, in which each word sets four bits of one slot. It never misses a word
+// A Bloom filter of words, in which each word sets five bits of one slot. It never misses a word
 // that was added. With four words to a slot, it takes about one in 200 of the others for one.
 import masks
 import cpu/simd
 
 pub simd fn add(edit filter: [u64], words: [u64]) {
   var slots = [u64(0); 64], bits = [u64(0); 64]
-  for chunk in words.chunks(64) {
+  for start in 0..words.size by 64 {
+    chunk = words[start..min(start + 64, words.size)]
+    for k in 0..64 by 8 { words.prefetch(start + 256 + k) }
     for k, word in chunk { (slots[k], bits[k]) = place(word, filter.size) }
     for k in 0..chunk.size { filter[slots[k]] |= bits[k] }
   }
@@ -33,6 +35,8 @@ pub inline fn each_suspect(
   simd.enable_gathers()
   for at in start..end by 16 {
     row = words[at..at + 16]
+    words.prefetch(at + 128)
+    words.prefetch(at + 136)
     var slots = [u64(0); 16], missing = [u64(0); 16]
     for k in 0..16 {
       (slot, bits) = place(change(row[k]), filter.size)
@@ -51,12 +55,11 @@ pub inline fn each_suspect(
 
 // Returns a word's slot and its bits there.
 inline fn place(word: u64, slot_count: Size) -> (u64, u64) {
-  first = word *% 0x9e37_79b9_7f4a_7c15
-  second = (first ^ (first >> 32)) *% 0xd6e8_feb8_6659_fd93
+  hash = (word ^ (word >> 31)) *% 0x9e37_79b9_7f4a_7c15
   (
-    ((first >> 32) * u64(min(slot_count, u32.max_value()))) >> 32,
-    bit(second >> 58) | bit(second >> 52) | bit(second >> 46) | bit(second >> 40),
+    ((hash >> 32) * u64(min(slot_count, u32.max_value()))) >> 32,
+    turned(0x81, hash >> 38) | turned(0x8_0001, hash >> 32) | turned(1, hash >> 26),
   )
 }
 
-inline fn bit(hash: u64) -> u64 { u64(1) << Int(hash & 63) }
+inline fn turned(bits: u64, hash: u64) -> u64 { bits.rotate_left(Int(hash & 63)) }

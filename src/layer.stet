@@ -171,26 +171,44 @@ pub fn Block.member_at(self, atlas: Atlas, at: Size) -> Member {
   }
 }
 
-// Returns the members whose tags are from `first` to `last`.
-pub simd fn Block.tagged(self, atlas: Atlas, first: u16, last: u16) -> List<Member> {
-  var places = List<Size>(), at: Size = 0
-  tags = @tags[..@size()]
-  while at + 64 <= tags.size {
-    var found = masks.bitmask_x64(k => tags[at + k] -% first <= last -% first)
-    while found != 0 {
-      places.push(at + masks.first_set_bit(found))
-      @words.prefetch(at + masks.first_set_bit(found))
-      found = masks.clear_first_set_bit(found)
+// Returns the members that pass a test, out of those whose tags are from `first` to `last`.
+pub inline fn Block.tagged(
+  self,
+  atlas: Atlas,
+  first: u16,
+  last: u16,
+  test: fn(Member) -> Bool,
+) -> List<Member> {
+  var members = List<Member>(), places = List<(Size, u16)>()
+  for group in @groups {
+    places.clear()
+    tags = @tags[..group.end]
+    var at = group.start
+    while at + 64 <= tags.size {
+      @tags.prefetch(at + 1024)
+      @tags.prefetch(at + 1056)
+      var found = masks.bitmask_x64(k => tags[at + k] -% first <= last -% first)
+      while found != 0 {
+        place = at + masks.first_set_bit(found)
+        places.push((place, tags[place]))
+        found = masks.clear_first_set_bit(found)
+      }
+
+      at += 64
     }
 
-    at += 64
+    for i in at..tags.size {
+      if first <= tags[i] <= last { places.push((i, tags[i])) }
+    }
+
+    sizes = atlas.shapes[group.shape].outline.sizes
+    for (place, tag) in places {
+      member = Member { arrangement: Arrangement { vehicles: @words[place], sizes }, tag }
+      if test(member) { members.push(member) }
+    }
   }
 
-  for i in at..tags.size {
-    if first <= tags[i] <= last { places.push(i) }
-  }
-
-  places.map(place => @member_at(atlas, place))
+  members
 }
 
 // Returns where each of a bin's runs begins, and where the last one ends.

@@ -21,18 +21,18 @@ fn tag_shift(dials: Dials, size: Size) -> Shift {
   max(0, u64(max(size - 1, 0)).bit_width() - dials.tag_bits)
 }
 
-// What the tags that were inherited from a layer mean.
-type Parents { count: Size, shift: Shift, batch_bits: Shift }
+// What the tags that were inherited from a layer mean. A tag is shifted up by `shift` to give a
+// position, and down by `batch_shift` to give a batch.
+type Parents { count: Size, shift: Shift, batch_bits: Shift, batch_shift: Shift }
 
 fn ShapeSweep.parents_of(self, atlas: Atlas, depth: Size) -> Parents {
   count = @layers[depth - 1].size
-  Parents { count, shift: tag_shift(atlas.dials, count), batch_bits: atlas.dials.batch_bits }
+  (shift, batch_bits) = (tag_shift(atlas.dials, count), atlas.dials.batch_bits)
+  Parents { count, shift, batch_bits, batch_shift: batch_bits - shift }
 }
 
-inline fn Parents.position(self, tag: u16) -> Int { Int(tag) << @shift }
-
 inline fn Parents.cell(self, child: Member) -> Int {
-  (@position(child.tag) >> @batch_bits) * shard_count + shard_of(child.arrangement)
+  (Int(child.tag) >> @batch_shift) * shard_count + shard_of(child.arrangement)
 }
 
 // Children are in the order of this key, as far as it tells them apart.
@@ -43,18 +43,17 @@ fn ShapeSweep.select(edit self, atlas: Atlas, position: Size) -> Arrangement {
   parents = @parents_of(atlas, @depth())
   @count_cells(atlas, parents)
   cell = @cell_at(position)
-  tags_per_batch = 1 << (parents.batch_bits - parents.shift)
-  first_tag = cell / shard_count * tags_per_batch
-  last_tag = min(first_tag + tags_per_batch - 1, u16.max_value())
-  var members = parallel
-    .map(@frontier().blocks, block => {
-      block.tagged(atlas, u16(first_tag), u16(last_tag))
-        .filter(child => parents.cell(child) == cell)
-    })
-    .flatten()
-
+  var members =
+    parallel.map(@frontier().blocks, block => in_cell(atlas, parents, block, cell)).flatten()
   members.sort_by_int(child => child.tag)
   @nth(atlas, @depth(), members, position - @cell_starts[cell])
+}
+
+simd fn in_cell(atlas: Atlas, parents: Parents, block: Block, cell: Int) -> List<Member> {
+  tags_per_batch = 1 << parents.batch_shift
+  first_tag = cell / shard_count * tags_per_batch
+  last_tag = min(first_tag + tags_per_batch - 1, u16.max_value())
+  block.tagged(atlas, u16(first_tag), u16(last_tag), child => parents.cell(child) == cell)
 }
 
 // Returns the first of some arrangements at a depth, which have inherited tags.
@@ -140,9 +139,39 @@ fn ShapeSweep.count_cells(edit self, atlas: Atlas, parents: Parents) {
 }
 
 simd fn count_block(atlas: Atlas, parents: Parents, block: Block, edit counts: [Int]) {
+  var cells = [u32(0); stretch]
   for group in block.groups {
-    block.each_member(atlas, group, child => { counts[parents.cell(child)] += 1 })
+    for start in group.start..group.end by stretch {
+      count = find_cells(atlas, parents, block, group, start, edit cells)
+      for cell in cells[..count] { counts[cell] += 1 }
+    }
   }
+}
+
+// Cells are worked out for this many words at a time, in a loop of their own that's vectorized.
+const stretch = 128
+
+// Finds the cells of a group's words from `start` on, and returns how many it has done.
+inline fn find_cells(
+  atlas: Atlas,
+  parents: Parents,
+  block: Block,
+  group: layer.Group,
+  start: Size,
+  edit cells: [u32; stretch],
+) -> Size {
+  count = min(stretch, group.end - start)
+  (words, tags) = (block.words[start..start + count], block.tags[start..start + count])
+  sizes = atlas.shapes[group.shape].outline.sizes
+  for i in 0..stretch by 8 { block.words.prefetch(start + 2 * stretch + i) }
+  for i in 0..count {
+    cells[i] = u32(parents.cell(Member {
+      arrangement: Arrangement { vehicles: words[i], sizes },
+      tag: tags[i],
+    }))
+  }
+
+  count
 }
 
 fn ShapeSweep.cell_at(self, position: Size) -> Int {
@@ -201,20 +230,19 @@ simd fn retag_block(
   edit set_aside: [List<Borderer>],
 ) {
   in_batch = (1 << parents.batch_bits) - 1
+  old_shift = parents.shift
+  var ids = [u32(0); stretch]
   for group in block.groups {
-    sizes = atlas.shapes[group.shape].outline.sizes
-    words = block.words[group.start..group.end]
-    edit tags = block.tags[group.start..group.end]
-    for i, vehicles in words {
-      inherited = tags[i]
-      cell =
-        cells[parents.cell(Member { arrangement: Arrangement { vehicles, sizes }, tag: inherited })]
-      tag = u16(
-        (cell.start + (((parents.position(inherited) & in_batch) * cell.slope) >> 16)) >> shift
-      )
-      tags[i] = tag
-      if cell.border is some(border) {
-        set_aside[border].push(Borderer { block: number, at: group.start + i, inherited, tag })
+    for start in group.start..group.end by stretch {
+      count = find_cells(atlas, parents, block, group, start, edit ids)
+      for i, edit tag in block.tags[start..start + count] {
+        (cell, inherited) = (cells[ids[i]], tag)
+        tag = u16(
+          (cell.start + ((((Int(inherited) << old_shift) & in_batch) * cell.slope) >> 16)) >> shift
+        )
+        if cell.border is some(border) {
+          set_aside[border].push(Borderer { block: number, at: start + i, inherited, tag })
+        }
       }
     }
   }
