@@ -8,6 +8,7 @@ import ./moves { Rules }
 import ./packed { Arrangement }
 import ./referee { Answer }
 import ./search { Outgrown, OverLimit, Search, Trial }
+import ./seen
 import ./shape_sweep { ShapeSweep }
 import ./solver
 import ./sweep { Sweep }
@@ -107,8 +108,14 @@ type Dealer<S: Search> {
   home: TrackId?,
   limit: Int,
   inward: S,
-  choices: List<Move> = [],  // scratch space
+  // a cache, by hash
+  recent: List<Neighborhood> = List.filled(neighborhoods_kept, Neighborhood {}),
 }
+
+// Where each of an arrangement's moves leads.
+type Neighborhood { center: Arrangement? = none, neighbors: List<Arrangement> = [] }
+
+const neighborhoods_kept = 2048
 
 fn Dealer.new<S: Search>(take atlas: Atlas, goal: Goal, home: TrackId?, limit: Int) -> Dealer<S> {
   ends = finish.list(atlas.plan, goal, limit) else fail OverLimit {}
@@ -194,7 +201,12 @@ fn Dealer.try_start(edit self, start: Arrangement, par: Int) -> (Trial, List<Mov
 
 // Returns none if the engine is stuck.
 fn Dealer.after_any_move(edit self, from: Arrangement, edit rng: random.Rng) -> Arrangement? {
-  @choices.clear()
-  @atlas.rules.each_move(from, move => @choices.push(move))
-  from.after(try rng.choice(@choices))
+  edit near = @recent[seen.hash(from) % neighborhoods_kept]
+  if near.center != from {
+    near.center = from
+    near.neighbors.clear()
+    @atlas.rules.each_move(from, move => near.neighbors.push(from.after(move)))
+  }
+
+  rng.choice(near.neighbors)
 }

@@ -9,5 +9,5 @@ pub data Dials {
   bin_work: Size = 15_000,  // bins are split once more than this could arrive in each
   scout_density: Size = 300,  // the most that a scout's frontier may have, for every 100 shapes
   words_per_slot: Int where it >= 2 = 4,  // in a filter
-  quick_scan: Size = 512,  // the most words that are worth looking through, to confirm a suspect
+  quick_scan: Size = 256,  // the most words that are worth looking through, to confirm a suspect
 }

@@ -191,6 +191,7 @@ pub inline fn Block.tagged(
       while found != 0 {
         place = at + masks.first_set_bit(found)
         places.push((place, tags[place]))
+        @words.prefetch(place)
         found = masks.clear_first_set_bit(found)
       }
 

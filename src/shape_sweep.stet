@@ -68,10 +68,10 @@ pub ShapeSweep is Search {
     }
 
     @advance(edit atlas, limit)
-    parallel.find_where(@frontier().blocks, block => {
+    any_in_parallel(@frontier().blocks, block => {
       block.suspects(atlas, other.frontier())
         .any(suspect => other.is_in_frontier(atlas, suspect.arrangement))
-    }) is not none
+    })
   }
 
   fn first_shared(self, edit atlas: Atlas, other: ShapeSweep) -> Arrangement
@@ -230,6 +230,19 @@ fn ShapeSweep.any_at_depth(self, atlas: Atlas, depth: Size, spots: [Spot]) -> Bo
       if is_here { return true }
       suspects &= suspects - 1
     }
+  }
+
+  false
+}
+
+// The items are few and slow, and an early one often passes, which doesn't suit
+// `parallel.find_where`.
+fn any_in_parallel<T: Any>(items: [T], test: pure fn(T) -> Bool) -> Bool {
+  var start = 0
+  while start < items.size {
+    round = items[start..].first_items(max(4, start / 2))
+    if parallel.map(round, test).has(true) { return true }
+    start += round.size
   }
 
   false
