@@ -89,8 +89,14 @@ pub type Gauge {
 }
 
 // Returns whether it's worth searching this yard by shapes.
-pub fn Atlas.pays(self) -> Bool {
+fn Atlas.pays(self) -> Bool {
   order_count(@plan) >= min_orders and @shape_bound() <= max_shapes
+}
+
+// Charting many shapes takes longer than a small search does. So a job is first tried with a Sweep,
+// as far as this many arrangements.
+pub fn Atlas.sweep_allowance(self) -> Int {
+  if @pays() { 10 * max(0, @shape_bound() - @dials.few_shapes) } else { Int.max_value() }
 }
 
 pub fn Atlas.of(plan: Yard, dials: Dials = Dials {}) -> Atlas {
@@ -155,8 +161,9 @@ fn Atlas.add_moves(edit self, id: ShapeId) {
     })
   }
 
-  sorted = inlets.sorted_by(inlet => inlet.line)
-  for inlet in inlets {
+  by_line = inlets.sorted_indexes((a, b) => a.line < b.line)
+  @shapes[id].exits.reserve_exact(inlets.size)
+  for i, inlet in inlets {
     move = inlet.move.undone()
     after = outline.after(move)
     size = after.size(move.target)
@@ -172,11 +179,11 @@ fn Atlas.add_moves(edit self, id: ShapeId) {
       target: u8(move.target),
       target_shift: u8(4 * after.start(move.target)),
       padding: u16.wrap(~packed.low_nibbles(size)),
-      undone_by: u16(sorted.find(inlet) else panic("sorting loses nothing")),
+      undone_by: u16(by_line.find(i) else panic("sorting loses nothing")),
     })
   }
 
-  @shapes[id].inlets = sorted
+  @shapes[id].inlets = by_line.map(i => inlets[i])
   @most_exits = max(@most_exits, inlets.size)
 }
 

@@ -19,11 +19,20 @@ pub data Tally { par: Size, arrangements: Size, starts: Size }
 
 // Reports each par as soon as it's counted, from 0 to the highest.
 pub fn survey(plan: Yard, goal: Goal, home: TrackId?, limit: Int, report: fn(Tally)) {
-  atlas = Atlas.of(Merged.of(plan, goal).plan)
-  if atlas.pays() {
-    survey_by_shapes(atlas, goal, home, limit, report)
-  } else {
-    survey_by_sweep(atlas.plan, goal, home, limit, report)
+  tally_pars(Atlas.of(Merged.of(plan, goal).plan), goal, home, limit, report)
+}
+
+fn tally_pars(take atlas: Atlas, goal: Goal, home: TrackId?, limit: Int, report: fn(Tally)) {
+  allowance = atlas.sweep_allowance()
+  var reported = 0
+  survey_by_sweep(atlas.plan, goal, home, min(allowance, limit), tally => {
+    report(tally)
+    reported += 1
+  }) catch over_limit {
+    if allowance >= limit { fail over_limit }
+    survey_by_shapes(atlas, goal, home, limit, tally => {
+      if tally.par >= reported { report(tally) }
+    })
   }
 }
 
@@ -88,18 +97,33 @@ fn pick(
   order: Order,
   edit rng: random.Rng,
 ) -> Map<Arrangement, List<Move>> {
-  if atlas.pays() {
-    unused = copy rng
+  allowance = atlas.sweep_allowance()
+  if allowance < limit {
     {
-      var dealer = Dealer<ShapeSweep>.new(atlas, goal, home, limit)
-      return dealer.pick(order, edit rng)
-    } catch Outgrown { .. } {
-      rng = unused
-    }
+      return pick_with<Sweep>(atlas, goal, home, allowance, order, edit rng)
+    } catch OverLimit { .. } {}
+
+    {
+      return pick_with<ShapeSweep>(atlas, goal, home, limit, order, edit rng)
+    } catch Outgrown { .. } {}
   }
 
-  var dealer = Dealer<Sweep>.new(atlas, goal, home, limit)
-  dealer.pick(order, edit rng)
+  pick_with<Sweep>(atlas, goal, home, limit, order, edit rng)
+}
+
+// If it fails, it leaves `rng` as it was, so that another search can make the same draws.
+fn pick_with<S: Search>(
+  take atlas: Atlas,
+  goal: Goal,
+  home: TrackId?,
+  limit: Int,
+  order: Order,
+  edit rng: random.Rng,
+) -> Map<Arrangement, List<Move>> {
+  var dealer = Dealer<S>.new(atlas, goal, home, limit), draws = copy rng
+  picked = dealer.pick(order, edit draws)
+  rng = draws
+  picked
 }
 
 // `inward` spreads out from the goal, so its frontier has everything whose par is its depth.
@@ -108,11 +132,10 @@ type Dealer<S: Search> {
   home: TrackId?,
   limit: Int,
   inward: S,
-  // a cache, by hash
   recent: List<Neighborhood> = List.filled(neighborhoods_kept, Neighborhood {}),
 }
 
-// Where each of an arrangement's moves leads.
+// Where each of an arrangement's moves leads. The dealer keeps the recent ones, by their hash.
 type Neighborhood { center: Arrangement? = none, neighbors: List<Arrangement> = [] }
 
 const neighborhoods_kept = 2048

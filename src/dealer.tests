@@ -136,15 +136,27 @@ test "a seed deals what it did before the tuning" (seed: u64) {
   dials = plain.any_dials(edit rng)
   expected =
     outcome(seed, (edit draws) => plain.pick(plan, dials, goal, home, limit, order, edit draws))
-  expect expected == outcome(seed, (edit draws) => {
-    var dealer = Dealer<Sweep>.new(Atlas.of(plan, dials), goal, home, limit)
-    dealer.pick(order, edit draws)
-  })
+  atlas = Atlas.of(plan, dials)
+  expect expected
+    == outcome(seed, (edit draws) => pick_with<Sweep>(atlas, goal, home, limit, order, edit draws))
+  expect expected == outcome(
+    seed,
+    (edit draws) => pick_with<ShapeSweep>(atlas, goal, home, limit, order, edit draws),
+  )
+  expect expected
+    == outcome(seed, (edit draws) => pick(atlas, goal, home, limit, order, edit draws))
+}
 
-  expect expected == outcome(seed, (edit draws) => {
-    var dealer = Dealer<ShapeSweep>.new(Atlas.of(plan, dials), goal, home, limit)
-    dealer.pick(order, edit draws)
-  })
+test "a survey that changes its search partway has each row once, up to the limit" {
+  parsed = description.parse(inglenook.utf8_lossy())
+  (plan, goal, home) = (Merged.of(parsed.yard, parsed.goal).plan, parsed.goal, parsed.home)
+  atlas = Atlas.of(plan, Dials { few_shapes: 0 })
+  expect 1000 < atlas.sweep_allowance() < 10_000
+
+  var expected = List<Tally>(), found = List<Tally>()
+  expect survey_by_sweep(plan, goal, home, 30_000, tally => expected.push(tally)) fails OverLimit {}
+  expect tally_pars(atlas, goal, home, 30_000, tally => found.push(tally)) fails OverLimit {}
+  expect found == expected and found.sum(tally => Int(tally.arrangements)) > 10_000
 }
 
 test "a deal that outgrows its tags starts again, and is the same" {

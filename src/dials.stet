@@ -8,6 +8,7 @@ pub data Dials {
   tag_bits: Int where 1 <= it <= 16 = 16,
   bin_work: Size = 15_000,  // bins are split once more than this could arrive in each
   scout_density: Size = 300,  // the most that a scout's frontier may have, for every 100 shapes
+  few_shapes: Size = 6000,  // so few that charting them all takes only milliseconds
   words_per_slot: Int where it >= 2 = 4,  // in a filter
   quick_scan: Size = 256,  // the most words that are worth looking through, to confirm a suspect
 }

@@ -20,6 +20,7 @@ pub fn any_dials(edit rng: random.Rng) -> Dials {
     words_per_slot: rng.between(2, 30),
     bin_work: rng.choice([0, 5, 1000]) else 0,
     scout_density: rng.below(30),
+    few_shapes: rng.below(200),
     quick_scan: rng.below(3),
   }
 }

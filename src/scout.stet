@@ -10,6 +10,9 @@ const vacant = u32.max_value()
 const min_slot_bits = 12
 const parents_per_step = 128
 
+// Past this, a scout's table outgrows the cache.
+const max_frontier = 10_000
+
 pub type Scout {
   spots: List<Spot> = [],  // only the first `size` count, so that it needn't be cleared
   pub readonly size: Size = 0,
@@ -39,7 +42,7 @@ pub fn Scout.frontier(self) -> [Spot] { @layer(@depth()) }
 
 // Returns whether the frontier is still so sparse that grouping it by shape wouldn't pay.
 pub fn Scout.is_quicker(self, atlas: Atlas) -> Bool {
-  @frontier().size <= atlas.dials.scout_density * atlas.shapes.size / 100
+  @frontier().size <= min(atlas.dials.scout_density * atlas.shapes.size / 100, max_frontier)
 }
 
 // Goes one move further.

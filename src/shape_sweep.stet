@@ -78,6 +78,7 @@ pub ShapeSweep is Search {
       fails OverLimit | Outgrown {
     if @foreseen is some(meeting) { return meeting }
     if not @has_tags() {
+      // It's done again, with tags this time.
       var again = ShapeSweep.begin(edit atlas, @origins, :solve)
       for _ in 1..@depth() { again.advance(edit atlas, @size) }
       return again.look_ahead(atlas, other) else panic("the searches have met")
@@ -217,7 +218,7 @@ fn ShapeSweep.is_at_depth(self, atlas: Atlas, depth: Size, arrangement: Arrangem
   @any_at_depth(atlas, depth, [Spot { word: arrangement.vehicles, shape }])
 }
 
-// Returns one of the spots that's at a depth. None may be at a lower one. The answer is exact,
+// Returns whether any of the spots is at a depth. None may be at a lower one. The answer is exact,
 // although the filters aren't: a suspect is only believed if it has a neighbor in the layer before.
 fn ShapeSweep.any_at_depth(self, atlas: Atlas, depth: Size, spots: [Spot]) -> Bool {
   here = @layers[depth]

@@ -4,7 +4,7 @@ import ./atlas { Atlas }
 import ./finish
 import ./packed { Arrangement }
 import ./referee { Answer }
-import ./search { Outgrown, Search }
+import ./search { Outgrown, OverLimit, Search }
 import ./shape_sweep { ShapeSweep }
 import ./sweep { Sweep }
 import ./yard { Goal, Layout, Move, Yard }
@@ -23,19 +23,28 @@ pub fn refereed(plan: Yard, start: Layout, goal: Goal, way: [Move]) -> Answer {
 }
 
 fn find_way(take atlas: Atlas, start: Arrangement, goal: Goal, limit: Int) -> List<Move>? {
-  if atlas.pays() {
+  allowance = atlas.sweep_allowance()
+  if allowance < limit {
+    {
+      return shortest_way<Sweep>(atlas, start, goal, limit, allowance)
+    } catch OverLimit { .. } {}
+
     { return shortest_way<ShapeSweep>(atlas, start, goal, limit) } catch Outgrown { .. } {}
   }
 
   shortest_way<Sweep>(atlas, start, goal, limit)
 }
 
+// A lower limit can lead to another of the shortest ways, but an allowance only makes it fail
+// sooner.
 fn shortest_way<S: Search>(
   take atlas: Atlas,
   start: Arrangement,
   goal: Goal,
   limit: Int,
+  allowance: Int = Int.max_value(),
 ) -> List<Move>? {
+  most = min(limit, allowance)
   var outward = S.begin(edit atlas, [start], :solve)
 
   // A loose goal can be met in billions of ways. So search from the start alone, until that has
@@ -47,11 +56,11 @@ fn shortest_way<S: Search>(
 
     if finish.list(atlas.plan, goal, min(outward.size(), limit - outward.size())) is some(ends) {
       var inward = S.begin(edit atlas, ends, :solve)
-      last = try meet(edit atlas, edit outward, edit inward, Int.max_value(), limit)
+      last = try meet(edit atlas, edit outward, edit inward, Int.max_value(), most)
       return way_through(edit atlas, outward, inward, last)
     }
 
-    outward.advance(edit atlas, limit)
+    outward.advance(edit atlas, most)
   }
 
   none

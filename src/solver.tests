@@ -42,7 +42,7 @@ test "the answer is the one from before the tuning, and so is the limit" (seed: 
   expect shortest_way<ShapeSweep>(atlas, start, goal, limit) == expected
 
   // These tags are soon outgrown.
-  few = Dials { batch_bits: dials.batch_bits, tag_bits: 1 }
+  few = Dials { ..dials, tag_bits: 1 }
   expect find_way(Atlas.of(plan, few), start, goal, limit) == expected
 }
 
