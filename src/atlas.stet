@@ -3,7 +3,6 @@
 // A shape is an arrangement with its wagons' kinds blanked out, so it says only how many vehicles
 // each track has and where the engine is. A move is the same shifts and masks for every arrangement
 // of a shape, so it's worked out once here, when a search first comes near.
-import hint
 import ./dials { Dials }
 import ./moves { Rules }
 import ./packed { Arrangement, Swap }
@@ -211,8 +210,6 @@ pub simd fn Atlas.onward(self, spots: [Spot], edit found: [Spot]) -> Size {
 }
 
 fn Atlas.onward_slowly(self, spot: Spot, edit found: [Spot]) -> Size {
-  hint.no_inline()
-
   shape = @shapes[spot.shape]
   var count = 0
   for exit in shape.exits {

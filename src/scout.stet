@@ -2,7 +2,6 @@
 //
 // So few arrangements don't repay being grouped by shape or shared among cores. They're kept in one
 // list, in the order that they were reached, and the memory is used again for the next trial.
-import hint
 import ./atlas { Atlas, Spot }
 
 // It's larger than any position, so the smaller of a slot and a position is the first to arrive.
@@ -70,8 +69,6 @@ fn Scout.make_table(edit self, slot_bits: Int) {
 // Takes in the spots from `size` to `end`, dropping each that has come before.
 simd fn Scout.keep_firsts(edit self, end: Size) {
   require end < vacant
-
-  hint.no_inline()
 
   edit spots = @spots[..end]
   edit slots = @slots[..1 << @slot_bits]

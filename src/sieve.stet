@@ -1,5 +1,4 @@
 // Scratch space in which the words of one bin are gathered, and their repeats dropped.
-import hint
 import ./atlas { Atlas, Inlet }
 import ./packed { Arrangement }
 
@@ -58,7 +57,6 @@ pub simd fn Sieve.drop_unfair(
   outline: Arrangement,
   inlet: Inlet,
 ) {
-  hint.no_inline()
   if inlet.may_not_fit {
     track = inlet.move.target
     gauge = atlas.gauges[track]
@@ -78,7 +76,10 @@ pub simd fn Sieve.drop_unfair(
 
 // Drops each word that has come before. The first `known` have to be all different, and the rest
 // are in runs that finish at `ends`. Those are moved to where the runs finish afterward.
-pub inline fn Sieve.sift(edit self, known: Size, edit ends: [Size]) {
+//
+// It isn't inline, which keeps `sift_runs` out of its large caller. A survey is a third slower
+// otherwise.
+pub fn Sieve.sift(edit self, known: Size, edit ends: [Size]) {
   // A collision costs more than a larger table does, while that's in the cache.
   slot_bits = u64(@size).bit_width() + if @size < 1 << 15 { 2 } else { 1 }
   @slots.grow_to(1 << slot_bits, vacant)
@@ -112,8 +113,6 @@ simd fn sift_runs(
   shift: Shift,
 ) {
   require known <= words.size < vacant
-
-  hint.no_inline()
 
   for i in 0..known {
     var slot = home_slot(words[i], shift)
@@ -196,7 +195,6 @@ inline fn Sieve.make_room(edit self, more: Size) {
 }
 
 fn Sieve.grow(edit self, more: Size) {
-  hint.no_inline()
   @words.grow_to(@size + more + 8 * row, 0)
   if @has_tags { @tags.grow_to(@words.size, 0) }
 }
