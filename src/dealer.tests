@@ -92,6 +92,7 @@ test "a shuffled card keeps its par, and has the yard's own wagons" (seed: u64) 
 }
 
 const inglenook: [u8] = embed "../yards/inglenook.yard"
+const wharf: [u8] = embed "../yards/wharf.yard"
 
 // Sweeping out to par 12 takes 270,868 arrangements, so under this limit only wandering can work.
 test "cards that were found by wandering have the par that a full sweep gives them" {
@@ -145,6 +146,26 @@ test "a seed deals what it did before the tuning" (seed: u64) {
   )
   expect expected
     == outcome(seed, (edit draws) => pick(atlas, goal, home, limit, order, edit draws))
+}
+
+test "a deal needs exactly the limit that it did before the tuning" {
+  parsed = description.parse(wharf.utf8_lossy())
+  (plan, goal, home) = (parsed.yard, parsed.goal, parsed.home)
+  (seed, order) = (u64(each(1..=20)), Order { par: 9, cards: each(1, 2) })
+  limits = List.filled_by(32_768, limit => limit)
+  least = limits.partition_point(limit => {
+    outcome(seed, (edit draws) => plain.pick(plan, Dials {}, goal, home, limit, order, edit draws))
+      is :over_limit
+  })
+
+  expect least < limits.size
+  for limit in [least - 1, least] {
+    found = outcome(
+      seed,
+      (edit draws) => pick_with<ShapeSweep>(Atlas.of(plan), goal, home, limit, order, edit draws),
+    )
+    expect (found is :over_limit) == (limit < least)
+  }
 }
 
 test "a survey that changes its search partway has each row once, up to the limit" {

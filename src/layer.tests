@@ -23,8 +23,18 @@ test "each layer has just what the plain sweep's frontier has" (seed: u64) {
     room = expected.frontier.size
     expect frontier.next(edit atlas, edit previous, room - 1) is none
 
-    next = frontier.next(edit atlas, edit previous, room) else panic("there's just enough room")
+    var next = frontier.next(edit atlas, edit previous, room) else panic("there's just enough room")
     expect next.size == room and Set.of(next.list(atlas)) == Set.of(expected.frontier)
+
+    // With no suspect refused, only a fair move can keep out what isn't a neighbor.
+    next.make_filters(1000)
+    ahead = Set.of(frontier.neighbors_in(atlas, next, _ => true).map(member => member.arrangement))
+    var neighbors = Set<Arrangement>()
+    for from in frontier.list(atlas) {
+      atlas.rules.each_move(from, move => { neighbors.add(from.after(move)) })
+    }
+
+    expect ahead.has_all(Set.of(expected.frontier)) and neighbors.has_all(ahead)
     previous = replace(edit frontier, next)
   }
 }

@@ -46,6 +46,25 @@ test "the answer is the one from before the tuning, and so is the limit" (seed: 
   expect find_way(Atlas.of(plan, few), start, goal, limit) == expected
 }
 
+test "looking ahead doesn't take a wagon over a track that it's barred from" {
+  parsed = description.parse("""
+    track west 2
+    track bridge 2
+    track east 2
+    switch west | bridge
+    switch bridge | east
+    wagon tank
+    bar tank from bridge
+    start west: engine tank
+    goal east: tank
+    """)
+  start = Arrangement.of(parsed.start else panic("it has a start"))
+  var atlas = Atlas.of(parsed.yard)
+  var outward = ShapeSweep.begin(edit atlas, [start], :solve)
+  var inward = ShapeSweep.begin(edit atlas, [Arrangement.of([[0], [], [1]])], :solve)
+  expect meet(edit atlas, edit outward, edit inward, no_limit, no_limit) is none
+}
+
 fn par_of(text: Str, limit: Int = no_limit) -> Int? {
   parsed = description.parse(text)
   start = parsed.start else panic("it has a start")
