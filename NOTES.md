@@ -8,6 +8,9 @@
   tracks. A larger yard is refused.
 - **Are there wyes or reversing loops?** Not here. Every switch joins east ends to west ends, so a
   train is never turned round.
+- **Does a seed have to deal the same cards in later versions?** Here it does, so that a club can
+  reprint a pack. That makes a deal search exactly as far as the first version did, and keep its
+  order. If seeds may change, large deals could be made faster and smaller again.
 
 ## Rules that must always hold
 1. No track ever holds more than its length.
@@ -24,7 +27,9 @@
 - Two starts are the same card if they differ only in wagons that the goal never names and that have
   the same length and bars. A deal never repeats a card, and `survey` counts such starts once.
 - A deal prints all of the cards that were asked for, or none. Its par is at least 1.
-- A seed gives the same deal on any number of cores, but the cards at a par aren't equally likely.
-- Reaching `--limit` is never reported as there being no answer. The limit is tested after each batch,
-  so a search may go a little past it. `survey` keeps the rows that it has already printed.
+- A seed gives the same deal on any number of cores and in every version, and `solve` always prints the
+  same one of the shortest answers. The cards at a par aren't equally likely.
+- Reaching `--limit` is never reported as there being no answer. The limit counts all that a search
+  has reached, whether or not it's still kept. It's tested between batches of work, so a search may go
+  past it before it stops. `survey` keeps the rows that it has already printed.
 - Lengths are whole numbers from 1 to 1,000,000,000, and names are case-sensitive.

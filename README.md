@@ -39,7 +39,7 @@ there are too few cards, 2 for a mistake in the command or the file, and 3 if `-
 
 ## Describing a yard
 Every track runs from west to east, and vehicles are listed in that order. A name is one word, and
-has to be declared before it's used. `#` begins a comment. There are three samples in yards/.
+has to be declared before it's used. `#` begins a comment. There are five samples in yards/.
 
 | Line | Meaning |
 |-|-|
@@ -72,8 +72,9 @@ passes none that breaks them:
   tracks that are joined, empty and open to them. So none is lost, or passes through another.
 - The last move meets the goal.
 
-Three small parts of the search are proved too: exchanging two strings of half-bytes, finding the
-engine's half-byte, and telling from the stored marks which neighbor is a move nearer.
+Four small parts of the search are proved too: exchanging two strings of half-bytes, finding the
+engine's half-byte, blanking out the wagons' kinds to give a shape, and, in the plain search, telling
+from the stored marks which neighbor is a move nearer.
 
 The rest is **only tested**, including that **the par is the fewest moves possible**, that an answer
 is found whenever there is one, that bars also hold for the part of a train that goes back with the
@@ -81,11 +82,39 @@ engine, and the reading and printing. Moves, pars and counts are compared with a
 (src/model.tests) on random yards. test/full_size.py checks the whole Inglenook against a separate
 search, and a survey of over 20 million arrangements against a count by formula.
 
-## Speed and size
-The yard is two 64-bit words: each track's string of half-bytes, end to end, and their sizes. A move
-is a few shifts and masks. On four cores the search takes in about 14 million new arrangements a
-second, at about 50 bytes each. An Inglenook is instant, and the par 17 task in the 14-wagon junction
-takes about a second.
+That the fast search gives the same answers, cards and counts as the plain one is **only tested** too.
+They're compared on random yards (src/plain.tests), with the sizes in src/dials.stet turned down so
+that small yards act like large ones. test/packs.py checks the runs below against the untuned program's
+output, to the byte.
 
-A search stops at 100 million arrangements, or about 5 GB, unless `--limit` says otherwise. Large
-yards reach that at high pars, as does `deal` or `survey` if the goal leaves many unlike wagons free.
+## Speed and size
+These are on four cores. `PROGRAM=tmp/main test/packs.py 10` times ten rounds of them.
+
+| Run | Time | Memory | Before tuning |
+|-|-|-|-|
+| Deal 20 cards at par 16 in the junction | 0.8 s | 450 MB | 6.4 s, 1,590 MB |
+| Deal 20 at par 17 | 2.0 s | 1,090 MB | 17.2 s, 3,210 MB |
+| Solve those 20, one after another | 1.6 s | 160 MB | 18.8 s, 750 MB |
+| Survey inglenook10 | 0.16 s | 140 MB | 2.7 s, 750 MB |
+| Survey wharf8 | 0.27 s | 110 MB | 4.4 s, 1,240 MB |
+| Deal 30 cards at par 40 in wharf8 | 0.5 s | 270 MB | 7.1 s, 670 MB |
+
+The yard is two 64-bit words: each track's string of half-bytes, end to end, and their sizes. A move
+is a few shifts and masks, which are the same for all arrangements of one *shape*: how many vehicles
+each track has, and where the engine is. So the search works a shape at a time, in the cache.
+
+| In src/ | Job |
+|-|-|
+| atlas | Works out each shape's moves once. |
+| layer, spreading, splitting, sieve | Make the next layer of a search from the last two. A survey keeps no others. |
+| looking, bloom | Find where two searches meet. |
+| shape_sweep, ordering, scout | The fast search, for `solve` and `deal`. |
+| sweep, seen | The plain search, with one hash table of all that it has reached. |
+
+The plain search is still used in a yard that has over 131,072 shapes, or whose wagons are nearly all
+alike. In a roomy yard that's under that number, a job of about a second or less can take a few times
+as long as the plain search would, mostly because working out the shapes doesn't repay itself.
+
+A search stops at 100 million arrangements unless `--limit` says otherwise. That's 1 to 2 GB, or about
+5 GB with the plain search. Large yards reach it at high pars, as does `deal` or `survey` if the goal
+leaves many unlike wagons free.

@@ -12,7 +12,7 @@ import ./solver
 
 // Solves and sets shunting puzzles for a model railroad yard.
 data Options {
-  limit: Positive = 100_000_000,  // hold at most N arrangements, at about 50 bytes each
+  limit: Positive = 100_000_000,  // reach at most N arrangements, at up to 50 bytes each
   command: Command,
 }
 

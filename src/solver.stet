@@ -9,7 +9,7 @@ import ./shape_sweep { ShapeSweep }
 import ./sweep { Sweep }
 import ./yard { Goal, Layout, Move, Yard }
 
-// Returns none if the goal can't be reached. It fails rather than hold over `limit` arrangements.
+// Returns none if the goal can't be reached. It fails rather than reach over `limit` arrangements.
 pub fn solve(plan: Yard, start: Layout, goal: Goal, limit: Int) -> Answer? {
   merged = Merged.of(plan, goal)
   way = try find_way(Atlas.of(merged.plan), merged.pack(start), goal, limit)

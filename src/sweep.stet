@@ -3,6 +3,9 @@
 // The arrangements are divided into shards by their hash. Each batch has two phases: threads first
 // make moves and sort the results by shard, and then each shard takes in the results meant for it.
 // No two threads write to one place, so the outcome is the same on any number of cores.
+//
+// The cards that a seed deals depend on the order of its frontiers, and so on the hash, the shards
+// and the batch size. ordering.stet works out the same order.
 import parallel
 import random
 import ./atlas { Atlas }
