@@ -122,6 +122,7 @@ fn find_route(plan: Yard, layout: Layout, move: Move, train: [KindId]) -> List<T
   var paths: List<List<TrackId>> = [[]], seen: List<Int> = [move.source, move.target], next = 0
   while next < paths.size {
     invariant every path in paths { is_clear_path(plan, layout, move, train, path) }
+    invariant seen.has(move.source) and seen.has(move.target)
 
     via = paths[next]
     from = via.last() else move.source
@@ -148,7 +149,9 @@ spec fn is_fair(plan: Yard, before: Layout, step: Step) -> Bool {
     and step.move.target < before.size
     and moves_only_with_engine(before, step)
     and keeps_order(before, step)
+    and does_its_job(before, step)
     and has_clear_route(plan, before, step)
+    and may_call(plan, before, step)
     and fits(plan, step.move.source, step.after[step.move.source])
     and fits(plan, step.move.target, step.after[step.move.target])
 }
@@ -164,7 +167,7 @@ spec fn moves_only_with_engine(before: Layout, step: Step) -> Bool {
 // The cut leaves the leading end of one track and joins the near end of the other, in its order.
 spec fn keeps_order(before: Layout, step: Step) -> Bool {
   (source, target) = (step.move.source, step.move.target)
-  source != target and match step.move.heading {
+  source != target and step.cut.size == step.move.count >= 1 and match step.move.heading {
     :east => before[source] == step.after[source] + step.cut
       and step.after[target] == step.cut + before[target]
     :west => before[source] == step.cut + step.after[source]
@@ -172,12 +175,48 @@ spec fn keeps_order(before: Layout, step: Step) -> Bool {
   }
 }
 
+// The engine goes with the cut, stays behind when it leaves, or is there when it arrives.
+spec fn does_its_job(before: Layout, step: Step) -> Bool {
+  match step.job {
+    :run => step.cut.has(yard.engine)
+    :set_out => step.after[step.move.source].has(yard.engine)
+    :pick_up => before[step.move.target].has(yard.engine)
+  }
+}
+
+// All that travels. On a trip, that's the engine and everything ahead of it, with the cut coupled.
+spec fn train_of(before: Layout, step: Step) -> [KindId] {
+  match step.job {
+    :run => step.cut
+    :set_out => from_engine(before[step.move.source], step.move.heading)
+    :pick_up => from_engine(step.after[step.move.target], step.move.heading.opposite())
+  }
+}
+
+// The engine, and the wagons between it and one end of its track.
+spec fn from_engine(rake: [KindId], end: Heading) -> [KindId] {
+  at = rake.find(yard.engine) else return []
+  if end is :east { rake[at..] } else { rake[..at + 1] }
+}
+
+// Only a spur can be worked from outside. Any other track has to be open to the whole train.
+spec fn may_call(plan: Yard, before: Layout, step: Step) -> Bool {
+  far = if step.job is :pick_up { step.move.source } else { step.move.target }
+  is_spur(plan, far) or is_open(plan, far, train_of(before, step))
+}
+
+spec fn is_spur(plan: Yard, track: Int) -> Bool {
+  (every next in 0..yard.max_tracks { not are_joined(plan, track, :east, next) })
+    or (every next in 0..plan.tracks.size { not are_joined(plan, track, :west, next) })
+}
+
 spec fn has_clear_route(plan: Yard, before: Layout, step: Step) -> Bool {
-  is_clear_path(plan, before, step.move, step.cut, step.via)
+  is_clear_path(plan, before, step.move, train_of(before, step), step.via)
     and are_joined(plan, step.via.last() else step.move.source, step.move.heading, step.move.target)
 }
 
-// Each track follows from the one before it, is empty, and is open to all of the vehicles.
+// Each track follows from the one before it, is empty throughout the move, and is open to all of
+// the vehicles.
 spec fn is_clear_path(
   plan: Yard,
   layout: Layout,
@@ -188,6 +227,8 @@ spec fn is_clear_path(
   every i in 0..via.size {
     are_joined(plan, if i == 0 { move.source } else { via[i - 1] }, move.heading, via[i])
       and via[i] < layout.size
+      and via[i] != move.source
+      and via[i] != move.target
       and layout[via[i]].size == 0
       and is_open(plan, via[i], vehicles)
   }

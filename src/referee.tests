@@ -75,6 +75,20 @@ test "a barred vehicle can work a spur from outside, but can't enter a track" {
   expect play(plan, layout, east(lead, far, 1)) fails :no_route
 }
 
+test "bars hold for the engine and the wagons that go back with it" {
+  plan = yard_with("bar {each("engine", "a")} from middle")
+  expect play(plan, [[0, 1, 2], [], [], [3]], east(lead, far, 1)) fails :no_route
+  expect play(plan, [[0, 1], [], [2], [3]], west(far, lead, 1)) fails :no_route
+  expect play(plan, [[0, 1, 2], [], [], [3]], east(lead, middle, 1)) fails :barred
+  expect play(plan, [[0, 1], [2], [], [3]], west(middle, lead, 1)) fails :barred
+}
+
+test "bars don't hold for a wagon that's left behind the engine" {
+  plan = yard_with("bar a from middle")
+  expect play(plan, [[1, 0, 2], [], [], [3]], east(lead, far, 1)).job is :set_out
+  expect play(plan, [[1, 0], [2], [], [3]], west(middle, lead, 1)).job is :pick_up
+}
+
 test "an answer has to end at the goal" {
   plan = yard_with("")
   start: Layout = [[0, 1], [2], [], [3]]
