@@ -75,6 +75,16 @@ pub fn deal(
   order: Order,
   edit rng: random.Rng,
 ) -> List<Answer> {
+  claim if succeeds { result.size == order.cards }
+  claim if succeeds {
+    every card in result {
+      card.steps.size == order.par
+        and referee.is_stocked(plan, card.start)
+        and (home is not some(track) or card.start.get(track) == [yard.engine])
+        and (order.shuffle or card.goal == goal)
+    }
+  }
+
   merged = Merged.of(plan, goal)
   var answers = List<Answer>()
   for start, way in pick(Atlas.of(merged.plan), goal, home, limit, order, edit rng) {
@@ -83,10 +93,18 @@ pub fn deal(
       (layout, wanted) = alike.recast(plan, layout, goal, edit rng)
     }
 
-    answers.push(solver.refereed(plan, layout, wanted, way))
+    card = solver.refereed(plan, layout, wanted, way)
+    if not is_as_ordered(card, home, order) { panic("the search's card isn't as it was ordered") }
+    answers.push(card)
   }
 
+  if answers.size != order.cards { panic("the search found the wrong number of cards") }
   answers
+}
+
+// This asks the card as it will be printed, and nothing that the search used.
+fn is_as_ordered(card: Answer, home: TrackId?, order: Order) -> Bool {
+  card.par() == order.par and (home is not some(track) or card.start[track] == [yard.engine])
 }
 
 fn pick(

@@ -91,6 +91,19 @@ test "a shuffled card keeps its par, and has the yard's own wagons" (seed: u64) 
   expect answer.par() == par and model.pars(plan, answer.goal).get(answer.start) == par
 }
 
+test "the last check refuses a card that has another par, or doesn't begin at home" {
+  parsed = description.parse("track a 2\ntrack b 2\nswitch a | b\nwagon van\ngoal b: engine van")
+  run = Move { source: 0, heading: :east, target: 1, count: 1 }
+  card = referee.replay(parsed.yard, [[0], [1]], parsed.goal, [run])
+  order = Order { par: 1, cards: 1 }
+  expect is_as_ordered(card, 0, order) and is_as_ordered(card, none, order)
+  expect not is_as_ordered(card, 0, Order { ..order, par: 2 })
+  expect not is_as_ordered(card, 1, order)
+
+  coupled = referee.replay(parsed.yard, [[0, 1], []], parsed.goal, [Move { ..run, count: 2 }])
+  expect not is_as_ordered(coupled, 0, order)
+}
+
 const inglenook: [u8] = embed "../yards/inglenook.yard"
 const wharf: [u8] = embed "../yards/wharf.yard"
 

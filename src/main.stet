@@ -7,8 +7,10 @@ import system
 import ./cards
 import ./dealer
 import ./description { Description }
+import ./referee
 import ./search
 import ./solver
+import ./yard
 
 // Solves and sets shunting puzzles for a model railroad yard.
 data Options {
@@ -84,6 +86,8 @@ fn load(file: cli.File) -> Description {
 }
 
 fn solve(puzzle: Description, limit: Int) {
+  claim before cards.card(_, _, card) { card.start == puzzle.start and card.goal == puzzle.goal }
+
   start = puzzle.start else fail Failure { trouble: :bad_input, message: "solve needs start lines" }
   answer = solver.solve(puzzle.yard, start, puzzle.goal, limit)
     else fail Failure { trouble: :no_answer, message: "no moves lead from the start to the goal" }
@@ -92,6 +96,17 @@ fn solve(puzzle: Description, limit: Int) {
 }
 
 fn deal(puzzle: Description, request: Deal, limit: Int) {
+  // Each card is what the command line and the file asked for.
+  claim before cards.card(_, _, card) {
+    card.steps.size == request.par
+      and referee.is_stocked(puzzle.yard, card.start)
+      and (puzzle.home is not some(track) or card.start.get(track) == [yard.engine])
+      and (request.shuffle or card.goal == puzzle.goal)
+  }
+
+  // It prints all of the cards, or nothing.
+  claim if succeeds { cards.card.calls.size == request.cards } else { Console.print never called }
+
   seed = request.seed else u64(Random.below(1_000_000_000))
   var rng = random.new(seed)
   order = dealer.Order { par: request.par, cards: request.cards, shuffle: request.shuffle }

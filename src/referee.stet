@@ -1,8 +1,10 @@
 // The rules of shunting, on plain lists. The search only proposes moves. An answer can't be made,
 // and so can't be printed, unless this module has played it through.
+part proofs/referee
+
 import ./yard { Goal, Heading, KindId, Layout, Move, Rake, TrackId, Yard }
 
-pub type Foul = not_a_move | no_engine | too_long | barred | no_route | misses_goal
+pub type Foul = wrong_stock | not_a_move | no_engine | too_long | barred | no_route | misses_goal
 
 // What the engine does in a move. It stays on a new track after a run, and goes back to its own
 // after the other two.
@@ -39,13 +41,21 @@ pub fn replay(plan: Yard, start: Layout, goal: Goal, moves: [Move]) -> Answer {
     every i in 0..=moves.size { all_fit(plan, layout_after(start, result.steps, i)) }
   }
 
+  // Nor is a vehicle ever lost, gained, or turned into another kind.
+  claim if succeeds {
+    every i in 0..=moves.size { is_stocked(plan, layout_after(start, result.steps, i)) }
+  }
+
+  check_stock(plan, start)
   for track, rake in start { check_fit(plan, track, rake) }
 
   var steps = List<Step>(), layout = start
   for at, move in moves {
     invariant steps.size == at and layout == layout_after(start, steps, at)
+    invariant every i in 0..=at { is_stocked(plan, layout_after(start, steps, i)) }
 
     step = play(plan, layout, move)
+    proof keeps_stock(plan, layout, step)
     layout = step.after
     steps.push(step)
   }
@@ -103,6 +113,16 @@ pub fn play(plan: Yard, before: Layout, move: Move) -> Step {
   }
 
   Step { move, job, cut: line[first..end], via, after }
+}
+
+fn check_stock(plan: Yard, layout: Layout) {
+  claim succeeds == is_stocked(plan, layout)
+
+  if layout.size != plan.tracks.size { fail Foul.wrong_stock }
+  if layout.any(rake => rake.any(id => id >= plan.kinds.size)) { fail Foul.wrong_stock }
+  for id, kind in plan.kinds {
+    if layout.sum(rake => rake.count(other => other == id)) != kind.count { fail Foul.wrong_stock }
+  }
 }
 
 fn check_fit(plan: Yard, track: TrackId, rake: [KindId]) {
@@ -253,6 +273,19 @@ spec fn is_open(plan: Yard, track: Int, vehicles: [KindId]) -> Bool {
   every kind in vehicles {
     kind < plan.kinds.size and every barred in plan.kinds[kind].barred_from { barred != track }
   }
+}
+
+// The layout has the yard's own tracks and vehicles, and no others.
+pub spec fn is_stocked(plan: Yard, layout: Layout) -> Bool {
+  layout.size == plan.tracks.size
+    and (every rake in layout {
+      every id in rake { id < plan.kinds.size }
+    })
+    and every id in 0..plan.kinds.size { count_in(layout, id) == plan.kinds[id].count }
+}
+
+spec fn count_in(layout: Layout, id: Int) -> Int {
+  layout.sum(rake => rake.count(other => other == id))
 }
 
 spec fn meets(layout: Layout, goal: Goal) -> Bool {

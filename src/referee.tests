@@ -106,3 +106,15 @@ test "an answer can't begin with an overfull track" {
     [],
   ) fails :too_long
 }
+
+test "an answer has just the yard's own vehicles and tracks" {
+  start = each<Layout>(
+    [[0, 1], [2], [], []],
+    [[0, 1], [2], [1], [3]],
+    [[0, 1], [2], [], [2]],
+    [[0, 1], [2], [0], [3]],
+    [[0, 1], [2], [4], [3]],
+    [[0, 1], [2], [3]],
+  )
+  expect replay(yard_with(""), start, [none, none, none, none], []) fails :wrong_stock
+}
