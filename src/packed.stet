@@ -1,5 +1,7 @@
 // A whole yard in two words. Each track is a string of half-bytes, or nibbles, one for each
 // vehicle.
+part proofs/packed
+
 import ./yard { Heading, KindId, Layout, Move, TrackId }
 
 // A position in a word, counted in nibbles from the low end, or a nibble's value.
@@ -13,9 +15,20 @@ pub data Arrangement { vehicles: u64, sizes: u64 }
 const ones: u64 = 0x1111_1111_1111_1111
 
 pub fn Arrangement.of(layout: Layout) -> Arrangement {
+  spec is_small = layout.size <= 16 and vehicles_in(layout) <= 15
+  claim if is_small { result.stands_for(layout) and result.is_padded() }
+
   var packed = Arrangement { vehicles: 0, sizes: 0 }
+  proof zero_is_empty(16)
   for track, rake in layout {
-    for kind in rake { packed = packed.appended(track, kind) }
+    invariant if is_small { has_packed(packed, layout[..track]) }
+
+    prove vehicles_in(layout[..track]) + rake.size <= vehicles_in(layout)
+    for i, kind in rake {
+      invariant if is_small { has_packed(packed, layout[..track] + [rake[..i]]) }
+
+      packed = packed.appended(track, kind)
+    }
   }
 
   packed
@@ -24,14 +37,34 @@ pub fn Arrangement.of(layout: Layout) -> Arrangement {
 // Adds a vehicle at the east end of a track. All of the later tracks have to be empty.
 pub fn Arrangement.appended(self, track: TrackId, kind: KindId) -> Arrangement {
   require (@sizes >> (4 * track)) < 15
+  claim if @can_append(track) {
+    result.is_padded()
+      and sum_below(result.sizes, 16) == sum_below(@sizes, 16) + 1
+      and every other in 0..16 {
+        result.rake(other) == if other == track { @rake(other) + [kind] } else { @rake(other) }
+      }
+  }
 
-  Arrangement {
+  longer = Arrangement {
     vehicles: @vehicles | (u64(kind) << (4 * (@start(track) + @size(track)))),
     sizes: @sizes + (u64(1) << (4 * track)),
   }
+
+  proof if @can_append(track) {
+    ends_with_track(@sizes, track, 16)
+    fills_nibble(@vehicles, sum_below(@sizes, 16), kind)
+    adds_to_nibble(@sizes, track, 1)
+    appending_extends_track(self, track, kind, longer)
+  }
+
+  longer
 }
 
 pub fn Arrangement.layout(self, track_count: Int) -> Layout {
+  claim if @is_valid() and 0 <= track_count <= 16 {
+    result.size == track_count and every track in 0..track_count { result[track] == @rake(track) }
+  }
+
   List.filled_by(track_count, track => {
     List.filled_by(@size(track), i => KindId(@kind_at(@start(track) + i)))
   })
@@ -43,6 +76,8 @@ pub inline fn Arrangement.size(self, track: TrackId) -> Nibble { nibble(@sizes, 
 
 // Returns the position at which a track's string begins.
 pub inline fn Arrangement.start(self, track: TrackId) -> Nibble {
+  claim if @is_valid() { result == sum_below(@sizes, track) }
+
   nibble(running_totals(@sizes), track)
 }
 
@@ -72,12 +107,44 @@ pub inline fn Arrangement.engine_at(self) -> Nibble { first_zero(@vehicles) }
 
 // Uncouples the cut from one string and couples it to another. It doesn't ask whether that's fair.
 pub inline fn Arrangement.after(self, move: Move) -> Arrangement {
+  // Every track ends up as it would if the vehicles were moved between lists.
+  claim if @can_cut(move) { @leads_to(move, result) }
+  claim if @can_cut(move) { is_exchanged(self, move, result) }
+
   (low, middle, high) = @exchange(move)
-  count = u64(move.count)
-  Arrangement {
+  moved = Arrangement {
     vehicles: swap_strings(@vehicles, low, middle, high),
-    sizes: @sizes - (count << (4 * move.source)) + (count << (4 * move.target)),
+    sizes: resized(@sizes, move),
   }
+
+  proof if @can_cut(move) { exchange_moves_the_cut(self, move, moved) }
+  moved
+}
+
+// Undoing a move gives back the very same words.
+pub proof fn undoing_restores(from: Arrangement, move: Move) {
+  require from.can_cut(move)
+  claim if from.after(move) returns next and next.after(move.undone()) returns back { back == from }
+
+  if from.after(move) returns next {
+    exchange_is_undone(from, move, next)
+    if next.after(move.undone()) returns back {
+      exchange_has_one_result(next, move.undone(), back, from)
+    }
+  }
+}
+
+inline fn resized(sizes: u64, move: Move) -> u64 {
+  claim if has_cut(sizes, move) { is_resized(sizes, move, result) }
+
+  count = u64(move.count)
+  proof if has_cut(sizes, move) {
+    tracks_are_apart(sizes, move.source, move.target)
+    subtracts_from_nibble(sizes, move.source, count)
+    adds_to_nibble(sizes - (count << (4 * move.source)), move.target, count)
+  }
+
+  sizes - (count << (4 * move.source)) + (count << (4 * move.target))
 }
 
 // Returns what a move does to `vehicles`, for any arrangement that has these sizes.
@@ -88,6 +155,9 @@ pub fn Arrangement.swap_for(self, move: Move) -> Swap {
 
 // Returns the two neighboring strings that a move exchanges.
 inline fn Arrangement.exchange(self, move: Move) -> (Nibble, Nibble, Nibble) {
+  claim if @can_cut(move) { result == strings_for(@sizes, move) }
+
+  proof tracks_are_apart(@sizes, move.source, move.target)
   (source, target) = (@start(move.source), @start(move.target))
   (first, gap) = match move.heading {
     :east => (source + @size(move.source) - move.count, target)
@@ -143,7 +213,14 @@ pub inline fn Swap.apply(self, word: u64) -> u64 {
 
 // Returns, in each nibble, the sum of the nibbles below it. The total has to be at most 15, so that
 // no sum carries into the next.
-inline fn running_totals(word: u64) -> u64 { word *% (ones - 1) }
+inline fn running_totals(word: u64) -> u64 {
+  claim if sum_below(word, 16) <= 15 {
+    every i in 0..16 { nibble(result, i) == sum_below(word, i) }
+  }
+
+  proof if sum_below(word, 16) <= 15 { totals_dont_carry(word, 15) }
+  word *% (ones - 1)
+}
 
 // Returns the position of the lowest nibble that's 0. Subtracting 1 from every nibble borrows there
 // first.
@@ -171,3 +248,74 @@ pub inline fn blanked(word: u64) -> u64 {
 pub inline fn nibble(word: u64, at: Nibble) -> Nibble { Int((word >> (4 * at)) & 15) }
 
 pub inline fn low_nibbles(count: Nibble) -> u64 { (u64(1) << (4 * count)) - 1 }
+
+// The rest of this file says what the words stand for, for the claims above.
+
+pub spec fn sum_below(word: u64, count: Int) -> Int {
+  claim result >= 0
+
+  if 1 <= count <= 16 { sum_below(word, count - 1) + nibble(word, count - 1) } else { 0 }
+}
+
+// There are at most 15 vehicles.
+pub spec fn Arrangement.is_valid(self) -> Bool { sum_below(@sizes, 16) <= 15 }
+
+// The vehicles on a track, from west to east.
+pub spec fn Arrangement.rake(self, track: TrackId) -> [Int] {
+  claim result.size == nibble(@sizes, track)
+  claim every i in 0..result.size { result[i] == item(@vehicles, sum_below(@sizes, track) + i) }
+
+  range_list(0, nibble(@sizes, track)).map(i => item(@vehicles, sum_below(@sizes, track) + i))
+}
+
+pub spec fn item(word: u64, at: Int) -> Int {
+  if 0 <= at < 16 { nibble(word, at) } else { 0 }
+}
+
+pub spec fn Arrangement.can_cut(self, move: Move) -> Bool { has_cut(@sizes, move) }
+
+pub spec fn has_cut(sizes: u64, move: Move) -> Bool {
+  sum_below(sizes, 16) <= 15
+    and move.source != move.target
+    and move.count <= nibble(sizes, move.source)
+}
+
+pub spec fn Arrangement.leads_to(self, move: Move, next: Arrangement) -> Bool {
+  @can_cut(move)
+    and next.is_valid()
+    and every track in 0..16 { next.rake(track) == @rake_after(move, track) }
+}
+
+// Nothing follows the last vehicle, so equal layouts have equal words.
+pub spec fn Arrangement.is_padded(self) -> Bool {
+  every at in sum_below(@sizes, 16)..16 { item(@vehicles, at) == 0 }
+}
+
+spec fn Arrangement.can_append(self, track: TrackId) -> Bool {
+  @is_padded()
+    and sum_below(@sizes, 16) < 15
+    and every later in track + 1..16 { nibble(@sizes, later) == 0 }
+}
+
+pub spec fn Arrangement.stands_for(self, layout: [yard.Rake]) -> Bool {
+  @is_valid() and layout.size <= 16 and every track in 0..16 {
+    if track < layout.size { @rake(track) == layout[track] } else { nibble(@sizes, track) == 0 }
+  }
+}
+
+// The cut leaves the leading end of its source, and joins the near end of its target.
+pub spec fn Arrangement.rake_after(self, move: Move, track: TrackId) -> [Int] {
+  require @can_cut(move)
+
+  (here, source) = (@rake(track), @rake(move.source))
+  left = source.size - move.count
+  if track == move.source {
+    if move.heading is :east { source[..left] } else { source[move.count..] }
+  } else if track == move.target {
+    if move.heading is :east { source[left..] + here } else { here + source[..move.count] }
+  } else {
+    here
+  }
+}
+
+spec fn vehicles_in(layout: [yard.Rake]) -> Int { layout.sum(rake => rake.size) }
