@@ -3,6 +3,8 @@
 // A shape is an arrangement with its wagons' kinds blanked out, so it says only how many vehicles
 // each track has and where the engine is. A move is the same shifts and masks for every arrangement
 // of a shape, so it's worked out once here, when a search first comes near.
+part proofs/atlas
+
 import ./dials { Dials }
 import ./moves { Rules }
 import ./packed { Arrangement, Swap }
@@ -39,6 +41,7 @@ pub inline fn Spot.afresh(self) -> Spot { Spot { ..self, line: no_line } }
 
 // A move that leads out of a shape.
 type Exit {
+  move: ProofOnly<Move>,
   swap: Swap,
   to: ShapeId,
   line: u8,
@@ -78,6 +81,21 @@ pub type Atlas {
   ids: Map<Arrangement, ShapeId> = Map(),
   outline_rules: Rules,
 }
+  claim every outline, id in @ids { id < @shapes.size and @shapes[id].outline == outline }
+  claim every shape in @shapes { is_blank(shape.outline) }
+
+  // The shifts and masks that were worked out for a shape are right for all of its arrangements.
+  claim every shape in @shapes {
+    every inlet in shape.inlets {
+      inlet.from < @shapes.size and inlet.leads(@shapes[inlet.from].outline, shape.outline)
+    }
+  }
+
+  claim every shape in @shapes {
+    every exit in shape.exits {
+      exit.to < @shapes.size and exit.leads(shape.outline, @shapes[exit.to].outline)
+    }
+  }
 
 // Tells what fits on one track. A vehicle that's barred from it counts as too long.
 pub type Gauge {
@@ -114,14 +132,17 @@ pub fn Atlas.find(self, arrangement: Arrangement) -> ShapeId? { @ids.get(outline
 
 // Returns the arrangement's shape, which is added if it's new.
 pub fn Atlas.add(edit self, arrangement: Arrangement) -> ShapeId {
+  claim result < @shapes.size and @shapes[result].outline == outline_of(arrangement)
+  claim (old @shapes).is_prefix_of(@shapes)
+
   if @find(arrangement) is some(known) { return known }
 
   outline = outline_of(arrangement)
-  var worked = List<Line>()
-  @each_move(outline, move => worked.push(line_of(move)))
+  worked = @moves_from(outline).map(move => line_of(move))
   lines = Set.of(worked).keys().sorted_by(line => -worked.count(other => other == line))
 
   id = ShapeId(@shapes.size)
+  proof packed.blanking_twice(arrangement.vehicles)
   @ids[outline] = id
   @shapes.push(Shape { outline, lines })
   id
@@ -143,47 +164,97 @@ pub inline fn Atlas.chart(edit self, id: ShapeId) {
 // Each inlet is an exit, undone.
 fn Atlas.add_moves(edit self, id: ShapeId) {
   outline = @shapes[id].outline
-  var undoings = List<Move>(), inlets = List<Inlet>()
-  @each_move(outline, move => undoings.push(move.undone()))
-  for move in undoings {
-    before = outline.after(move.undone())
-    from = @add(before)
-    inlets.push(Inlet {
-      from,
-      line: @shapes[id].place_of(line_of(move)),
-      from_line: @shapes[from].place_of(line_of(move)),
-      move,
-      swap: before.swap_for(move),
-      old_positions: Arrangement { ..before, vehicles: positions }.after(move).vehicles,
-      may_not_fit: @fit(outline, move.target) is :sometimes,
-      may_be_blocked: @has_barred_routes and not @is_straight_to_spur(before, move),
-    })
+  var inlets = List<Inlet>()
+  for move in @moves_from(outline) {
+    invariant id < @shapes.size and @shapes[id].outline == outline
+    invariant every inlet in inlets { comes_from_one_of(@shapes, inlet, outline) }
+
+    next = outline.after(move)
+    proof if outline.is_valid() {
+      packed.exchange_is_undone(outline, move, next)
+      packed.exchange_stays_blank(outline, move, next)
+    }
+
+    from = @add(next)
+    inlets.push(@inlet(from, move.undone(), id))
   }
 
   by_line = inlets.sorted_indexes((a, b) => a.line < b.line)
   @shapes[id].exits.reserve_exact(inlets.size)
   for i, inlet in inlets {
-    move = inlet.move.undone()
-    after = outline.after(move)
-    size = after.size(move.target)
-    if inlet.may_be_blocked or (size > 4 and @fit(after, move.target) is :sometimes) {
+    invariant id < @shapes.size and @shapes[id].outline == outline
+    invariant every other in inlets { comes_from_one_of(@shapes, other, outline) }
+
+    (before, source) = (@shapes[inlet.from].outline, inlet.move.source)
+    if inlet.may_be_blocked or (before.size(source) > 4 and @fit(before, source) is :sometimes) {
       @shapes[id].has_slow_checks = true
     }
 
-    @shapes[id].exits.push(Exit {
-      swap: outline.swap_for(move),
-      to: inlet.from,
-      line: inlet.line,
-      to_line: if @has_barred_routes { no_line } else { inlet.from_line },
-      target: u8(move.target),
-      target_shift: u8(4 * after.start(move.target)),
-      padding: u16.wrap(~packed.low_nibbles(size)),
-      undone_by: u16(by_line.find(i) else panic("sorting loses nothing")),
-    })
+    place = u16(by_line.find(i) else panic("sorting loses nothing"))
+    exit = @exit(inlet, place, before, outline)
+    @shapes[id].exits.push(exit)
   }
 
   @shapes[id].inlets = by_line.map(i => inlets[i])
   @most_exits = max(@most_exits, inlets.size)
+}
+
+fn Atlas.inlet(self, from: ShapeId, move: Move, to: ShapeId) -> Inlet {
+  claim result.from == from and result.move == move
+  claim if from < @shapes.size
+      and to < @shapes.size
+      and (not @shapes[to].outline.is_valid()
+        or is_link(@shapes[from].outline, move, @shapes[to].outline)) {
+    result.leads(@shapes[from].outline, @shapes[to].outline)
+  }
+
+  (before, outline) = (@shapes[from].outline, @shapes[to].outline)
+  swap = before.swap_for(move)
+  numbered = Arrangement { ..before, vehicles: positions }
+  renumbered = numbered.after(move)
+  proof if is_link(before, move, outline) {
+    swap_carries_all(swap, move, before, outline)
+    positions_count_up()
+    packed.numbers_show_sources(swap, move, numbered, renumbered)
+  }
+
+  Inlet {
+    from,
+    line: @shapes[to].place_of(line_of(move)),
+    from_line: @shapes[from].place_of(line_of(move)),
+    move,
+    swap,
+    old_positions: renumbered.vehicles,
+    may_not_fit: @fit(outline, move.target) is :sometimes,
+    may_be_blocked: @has_barred_routes and not @is_straight_to_spur(before, move),
+  }
+}
+
+// Returns the exit that undoes an inlet, which leads from `before` to `outline`.
+fn Atlas.exit(self, inlet: Inlet, place: u16, before: Arrangement, outline: Arrangement) -> Exit {
+  claim result.to == inlet.from
+  claim if not outline.is_valid() or is_link(before, inlet.move, outline) {
+    result.leads(outline, before)
+  }
+
+  move = inlet.move.undone()
+  swap = outline.swap_for(move)
+  proof if is_link(before, inlet.move, outline) {
+    packed.exchange_is_undone(before, inlet.move, outline)
+    swap_carries_all(swap, move, outline, before)
+  }
+
+  Exit {
+    move: proof_only(move),
+    swap,
+    to: inlet.from,
+    line: inlet.line,
+    to_line: if @has_barred_routes { no_line } else { inlet.from_line },
+    target: u8(move.target),
+    target_shift: u8(4 * before.start(move.target)),
+    padding: u16.wrap(~packed.low_nibbles(before.size(move.target))),
+    undone_by: place,
+  }
 }
 
 // Writes what's a fair move from each of the spots, other than along the line that it was reached
@@ -255,11 +326,22 @@ pub inline fn Gauge.takes(self, string: u64, byte_count: Int) -> Bool {
   total <= @length
 }
 
-// Visits the moves from a shape, which include every fair move from each of its arrangements.
-fn Atlas.each_move(self, outline: Arrangement, visit: fn(Move)) {
+// Lists the moves from a shape, which include every fair move from each of its arrangements.
+fn Atlas.moves_from(self, outline: Arrangement) -> List<Move> {
+  claim if outline.is_valid() {
+    every move in result { outline.can_cut(move) }
+  }
+
+  var found = List<Move>()
   @outline_rules.each_move(outline, move => {
-    if @fit(outline.after(move), move.target) is not :impossible { visit(move) }
+    invariant if outline.is_valid() {
+      every other in found { outline.can_cut(other) }
+    }
+
+    if @fit(outline.after(move), move.target) is not :impossible { found.push(move) }
   })
+
+  found
 }
 
 // Whether a track can hold what a shape puts on it, whichever wagons those are.
@@ -363,4 +445,43 @@ fn Atlas.shape_bound(self) -> Int {
   }
 
   with_engine[total]
+}
+
+// The rest of this file says what an atlas's claims mean.
+
+spec fn is_blank(outline: Arrangement) -> Bool {
+  packed.blanked(outline.vehicles) == outline.vehicles
+}
+
+// For each arrangement of one shape, the swap makes the move, and gives one of the other shape.
+spec fn carries(swap: Swap, move: Move, from: Arrangement, to: Arrangement) -> Bool {
+  opaque
+  every word: u64 {
+    if packed.blanked(word) == from.vehicles {
+      Arrangement { ..from, vehicles: word }.leads_to(move, Arrangement {
+        ..to,
+        vehicles: swap.apply(word),
+      }) and packed.blanked(swap.apply(word)) == to.vehicles
+    }
+  }
+}
+
+spec fn Inlet.leads(self, from: Arrangement, to: Arrangement) -> Bool {
+  opaque
+  if to.is_valid() {
+    carries(@swap, @move, from, to) and @swap.takes_from(@old_positions)
+  }
+}
+
+// It also says where to find the first four vehicles on the move's target afterward.
+spec fn Exit.leads(self, from: Arrangement, to: Arrangement) -> Bool {
+  opaque
+  if from.is_valid() {
+    carries(@swap, @move, from, to)
+      and @target == @move.target
+      and @target_shift == 4 * packed.sum_below(to.sizes, @move.target)
+      and every i in 0..4 {
+        packed.nibble(u64(@padding), i) == if i < to.size(@move.target) { 0 } else { 15 }
+      }
+  }
 }

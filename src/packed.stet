@@ -149,6 +149,8 @@ inline fn resized(sizes: u64, move: Move) -> u64 {
 
 // Returns what a move does to `vehicles`, for any arrangement that has these sizes.
 pub fn Arrangement.swap_for(self, move: Move) -> Swap {
+  claim if @can_cut(move) { result.is_for(@sizes, move) }
+
   (low, middle, high) = @exchange(move)
   Swap.of(low, middle, high)
 }
@@ -197,6 +199,11 @@ type Bits = u8 where it < 64
 
 inline fn Swap.of(low: Nibble, middle: Nibble, high: Nibble) -> Swap {
   require low <= middle <= high
+  claim every word: u64 {
+    every i in 0..16 {
+      nibble(result.apply(word), i) == nibble(word, came_from(i, low, middle, high))
+    }
+  } by bits
 
   Swap {
     lower: low_nibbles(middle) ^ low_nibbles(low),
@@ -319,3 +326,10 @@ pub spec fn Arrangement.rake_after(self, move: Move, track: TrackId) -> [Int] {
 }
 
 spec fn vehicles_in(layout: [yard.Rake]) -> Int { layout.sum(rake => rake.size) }
+
+// Nibble i of `sources` says where the swap gets each word's nibble i from.
+pub spec fn Swap.takes_from(self, sources: u64) -> Bool {
+  every word: u64 {
+    every i in 0..16 { item(@apply(word), i) == item(word, item(sources, i)) }
+  }
+}

@@ -93,7 +93,7 @@ proof fn tracks_are_apart(sizes: u64, a: TrackId, b: TrackId) {
   if b < a { sums_grow(sizes, b + 1, a) }
 }
 
-spec fn is_exchanged(before: Arrangement, move: Move, after: Arrangement) -> Bool {
+pub spec fn is_exchanged(before: Arrangement, move: Move, after: Arrangement) -> Bool {
   (low, middle, high) = strings_for(before.sizes, move)
   is_resized(before.sizes, move, after.sizes) and every i in 0..16 {
     item(after.vehicles, i) == item(before.vehicles, came_from(i, low, middle, high))
@@ -239,3 +239,83 @@ pub proof fn exchange_has_one_result(
   same_nibbles_are_equal(a.vehicles, b.vehicles)
   same_nibbles_are_equal(a.sizes, b.sizes)
 }
+
+pub spec fn Swap.is_for(self, sizes: u64, move: Move) -> Bool {
+  (low, middle, high) = strings_for(sizes, move)
+  every word: u64 {
+    every i in 0..16 {
+      item(@apply(word), i) == item(word, came_from(i, low, middle, high))
+    }
+  }
+}
+
+// A swap treats every word alike, so one that's been exchanged shows what it does to any other.
+pub proof fn swap_follows_example(
+  swap: Swap,
+  move: Move,
+  from: Arrangement,
+  to: Arrangement,
+  word: u64,
+) {
+  require from.can_cut(move), is_exchanged(from, move, to), swap.is_for(from.sizes, move)
+  claim Arrangement { ..from, vehicles: word }.leads_to(move, Arrangement {
+    ..to,
+    vehicles: swap.apply(word),
+  })
+
+  claim if blanked(word) == from.vehicles { blanked(swap.apply(word)) == to.vehicles }
+
+  exchange_moves_the_cut(Arrangement { ..from, vehicles: word }, move, Arrangement {
+    ..to,
+    vehicles: swap.apply(word),
+  })
+
+  tracks_are_apart(from.sizes, move.source, move.target)
+  if blanked(word) == from.vehicles {
+    prove every i in 0..16 { item(blanked(swap.apply(word)), i) == item(to.vehicles, i) } by {
+      (low, middle, high) = strings_for(from.sizes, move)
+      source = came_from(i, low, middle, high)
+      prove 0 <= source < 16
+      prove item(swap.apply(word), i) == item(word, source)
+      prove item(to.vehicles, i) == item(from.vehicles, source)
+      prove nibble(from.vehicles, source) == min(nibble(word, source), 1)
+    }
+
+    same_nibbles_are_equal(blanked(swap.apply(word)), to.vehicles)
+  }
+}
+
+// Exchanging an outline's nibbles leaves it an outline.
+pub proof fn exchange_stays_blank(from: Arrangement, move: Move, to: Arrangement) {
+  require is_exchanged(from, move, to), blanked(from.vehicles) == from.vehicles
+  claim blanked(to.vehicles) == to.vehicles
+
+  prove every i in 0..16 { item(blanked(to.vehicles), i) == item(to.vehicles, i) }
+
+  same_nibbles_are_equal(blanked(to.vehicles), to.vehicles)
+}
+
+// Making a move on a word that numbers its nibbles shows where each one comes from.
+pub proof fn numbers_show_sources(
+  swap: Swap,
+  move: Move,
+  numbered: Arrangement,
+  moved: Arrangement,
+) {
+  require numbered.can_cut(move),
+    is_exchanged(numbered, move, moved),
+    swap.is_for(numbered.sizes, move)
+  require every i in 0..16 { item(numbered.vehicles, i) == i }
+  claim swap.takes_from(moved.vehicles)
+
+  tracks_are_apart(numbered.sizes, move.source, move.target)
+  (low, middle, high) = strings_for(numbered.sizes, move)
+  prove every i in 0..16 { 0 <= came_from(i, low, middle, high) < 16 }
+  prove every i in 0..16 { item(moved.vehicles, i) == came_from(i, low, middle, high) } by {
+    source = came_from(i, low, middle, high)
+    prove item(moved.vehicles, i) == item(numbered.vehicles, source)
+    prove 0 <= source < 16
+  }
+}
+
+pub proof fn blanking_twice(word: u64) { claim blanked(blanked(word)) == blanked(word) by bits }
