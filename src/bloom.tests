@@ -1,17 +1,10 @@
 test "it suspects every word that was added" (added: List<u64>, others: List<u64>, slots: u8) {
-  var filter = List.filled(1 + Int(slots), u64(0)), suspects = List<Int>()
+  var filter = List.filled(1 + Int(slots), u64(0))
   add(edit filter, added.map(word => ~word))
   words = added + others
-  each_suspect(
-    filter,
-    words + List.filled(16, u64(0)),
-    0,
-    words.size,
-    word => ~word,
-    i => suspects.push(i),
-  )
+  found = suspects(filter, words + List.filled(16, u64(0)), 0, words.size, word => ~word)
   for i, word in words {
-    expect suspects.has(i) == (i < added.size or may_have(filter, ~word))
+    expect found.has(i) == (i < added.size or may_have(filter, ~word))
   }
 }
 

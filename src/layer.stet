@@ -164,7 +164,10 @@ pub inline fn Block.each_member(self, atlas: Atlas, group: Group, visit: fn(Memb
 }
 
 pub fn Block.member_at(self, atlas: Atlas, at: Size) -> Member {
-  shape = @groups[@groups.partition_point(group => group.end <= at)].shape
+  @member_of(atlas, @groups[@groups.partition_point(group => group.end <= at)].shape, at)
+}
+
+inline fn Block.member_of(self, atlas: Atlas, shape: ShapeId, at: Size) -> Member {
   Member {
     arrangement: Arrangement { ..atlas.shapes[shape].outline, vehicles: @words[at] },
     tag: @tag_at(at),

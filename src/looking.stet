@@ -4,30 +4,50 @@ part of layer
 
 // Gives each group a filter with a slot for every few words, unless that's been done.
 pub fn Layer.make_filters(edit self, words_per_slot: Int) {
+  claim @has_filters
+  claim if not old @has_filters {
+    every block in @blocks { block.is_filtered() }
+  }
+
   if @has_filters { return }
 
   @has_filters = true
-  @blocks.parallel_each((_, edit block) => {
-    var slots = 0
-    for edit group in block.groups {
-      group.filter_start = slots
-      slots += group.size().ceil_div(words_per_slot)
-      group.filter_end = slots
-    }
+  @blocks.parallel_each((at, edit block) => {
+    invariant every i in 0..at { @blocks[i].is_filtered() }
 
-    block.filters = List.filled(slots, 0)
-    for group in block.groups {
-      bloom.add(
-        edit block.filters[group.filter_start..group.filter_end],
-        block.words[group.start..group.end],
-      )
-    }
+    block.make_filters(words_per_slot)
   })
+}
+
+fn Block.make_filters(edit self, words_per_slot: Int) {
+  claim @is_filtered() and @words == old @words
+
+  var slots = 0
+  for edit group in @groups {
+    group.filter_start = slots
+    slots += group.size().ceil_div(words_per_slot)
+    group.filter_end = slots
+  }
+
+  @filters = List.filled(slots, 0)
+  for at, group in @groups {
+    invariant every i in 0..at { has_filter(@filters, @words, @groups[i]) }
+
+    spec earlier = @filters
+    bloom.add(edit @filters[group.filter_start..group.filter_end], @words[group.start..group.end])
+    prove bloom.only_gains(earlier, @filters)
+    prove every i in 0..at { has_filter(@filters, @words, @groups[i]) } by {
+      stays_filtered(earlier, @filters, @words, @groups[i])
+    }
+  }
 }
 
 // Returns a bit for each spot that the filters don't rule out.
 pub simd fn Layer.suspect_mask(self, spots: [Spot]) -> u64 {
   require 1 <= spots.size <= 64
+  claim every i, spot in spots {
+    if not @has_filters or @may_hold(spot.shape, spot.word) { has_bit(result, i) }
+  }
 
   if not @has_filters { return u64.max_value() >> (64 - spots.size) }
 
@@ -37,6 +57,10 @@ pub simd fn Layer.suspect_mask(self, spots: [Spot]) -> u64 {
 
   var mask: u64 = 0
   for i, spot in spots {
+    invariant every j in 0..i {
+      if @may_hold(spots[j].shape, spots[j].word) { has_bit(mask, j) }
+    }
+
     @with_group(spot.shape, (block, group) => {
       mask |= u64(bloom.may_have(block.filter(group), spot.word)) << i
     })
@@ -69,17 +93,16 @@ pub fn Layer.find(self, atlas: Atlas, arrangement: Arrangement) -> Member? {
 
 // Returns the block's members that another layer's filters don't rule out.
 pub simd fn Block.suspects(self, atlas: Atlas, other: Layer) -> List<Member> {
+  claim every group in @groups { has_suspects(result, atlas, self, group, other) }
+
   var found = List<Member>()
-  for group in @groups {
+  for at, group in @groups {
+    invariant every i in 0..at { has_suspects(found, atlas, self, @groups[i], other) }
+
     other.with_group(group.shape, (their_block, theirs) => {
-      bloom.each_suspect(
-        their_block.filter(theirs),
-        @words,
-        group.start,
-        group.end,
-        word => word,
-        i => { found.push(@member_at(atlas, i)) },
-      )
+      positions =
+        bloom.suspects(their_block.filter(theirs), @words, group.start, group.end, word => word)
+      found.append(positions.map(i => @member_of(atlas, group.shape, i)))
     })
   }
 
@@ -110,19 +133,18 @@ simd fn Layer.next_suspects(self, atlas: Atlas, other: Layer, targets: [Target])
         exchange = inlet.swap
         for bin in 0..@bin_count() {
           @arrivals(atlas, inlet, bin, (block, start, end) => {
-            bloom.each_suspect(
+            for i in bloom.suspects(
               their_block.filter(theirs),
               block.words,
               start,
               end,
               word => exchange.apply(word),
-              i => {
-                parent = block.member_at(atlas, i)
-                if atlas.lets_in(inlet, parent.arrangement) {
-                  found.push(Member { ..parent, arrangement: parent.arrangement.after(inlet.move) })
-                }
-              },
-            )
+            ) {
+              parent = block.member_of(atlas, inlet.from, i)
+              if atlas.lets_in(inlet, parent.arrangement) {
+                found.push(Member { ..parent, arrangement: parent.arrangement.after(inlet.move) })
+              }
+            }
           })
         }
       }
@@ -152,4 +174,57 @@ simd fn scan(words: [u64], wanted: u64) -> Int {
 
 inline fn Block.filter(self, group: Group) -> [u64] {
   @filters[group.filter_start..group.filter_end]
+}
+
+// The rest of this file states what the claims above mean.
+
+// Every word gets through its group's filter.
+spec fn Block.is_filtered(self) -> Bool {
+  every group in @groups { has_filter(@filters, @words, group) }
+}
+
+spec fn has_filter(filters: [u64], words: [u64], group: Group) -> Bool {
+  group.end <= words.size
+    and every at in group.start..group.end { passes(filters, group, words[at]) }
+}
+
+spec fn passes(filters: [u64], group: Group, word: u64) -> Bool {
+  group.filter_start <= group.filter_end <= filters.size
+    and bloom.lets_through(filters[group.filter_start..group.filter_end], word)
+}
+
+// The layer has a group of this shape, whose filter lets the word through.
+spec fn Layer.may_hold(self, shape: ShapeId, word: u64) -> Bool {
+  @group_of(shape) is some((block, group)) and passes(block.filters, group, word)
+}
+
+spec fn Layer.group_of(self, shape: ShapeId) -> (Block, Group)? {
+  place = try try @places.get(shape)
+  block = try @blocks.get(place.block)
+  (block, try block.groups.get(place.group))
+}
+
+proof fn stays_filtered(before: [u64], after: [u64], words: [u64], group: Group) {
+  require has_filter(before, words, group), bloom.only_gains(before, after)
+  claim has_filter(after, words, group)
+}
+
+spec fn has_suspects(
+  found: [Member],
+  atlas: Atlas,
+  block: Block,
+  group: Group,
+  other: Layer,
+) -> Bool {
+  every at in group.start..min(group.end, block.words.size) {
+    if other.may_hold(group.shape, block.words[at]) {
+      lists(found, atlas, group.shape, block.words[at])
+    }
+  }
+}
+
+spec fn lists(found: [Member], atlas: Atlas, shape: ShapeId, word: u64) -> Bool {
+  shape < atlas.shapes.size and any member in found {
+    member.arrangement == Arrangement { ..atlas.shapes[shape].outline, vehicles: word }
+  }
 }
