@@ -1,6 +1,6 @@
 // All of the arrangements that are the same number of moves from a search's origins, grouped by
 // shape. The shape gives the sizes, so an arrangement takes only its word of vehicles.
-part looking, splitting, spreading
+part looking, splitting, spreading, proofs/looking
 
 import masks
 import parallel

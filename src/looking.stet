@@ -117,41 +117,151 @@ pub fn Layer.neighbors_in(
   other: Layer,
   confirm: pure fn(Arrangement) -> Bool,
 ) -> List<Member> {
+  // It misses nothing that the other layer's filters let through and that's confirmed.
+  claim every shape: ShapeId, next: Arrangement {
+    if @is_near(atlas, shape) and @may_meet_at(atlas, other, shape, next) and confirm(next) {
+      names(result, next)
+    }
+  }
+
   targets = @targets(atlas)
-  parallel
-    .map(share_out(targets), job => {
-      @next_suspects(atlas, other, job).filter(suspect => confirm(suspect.arrangement))
-    })
-    .flatten()
+  jobs = share_out(targets)
+  confirmed = parallel.map(jobs, job => {
+    @next_suspects(atlas, other, job).filter(suspect => confirm(suspect.arrangement))
+  })
+
+  proof joining_keeps_names(confirmed)
+  prove every target in targets {
+    any job in jobs { job.has(target) }
+  }
+
+  prove every j in 0..jobs.size {
+    every target in jobs[j] {
+      every next: Arrangement {
+        if @may_meet_at(atlas, other, target.shape, next) and confirm(next) {
+          names(confirmed[j], next)
+        }
+      }
+    }
+  }
+
+  prove every target in targets {
+    every next: Arrangement {
+      if @may_meet_at(atlas, other, target.shape, next) and confirm(next) {
+        names(confirmed.flat_map(part => part), next)
+      }
+    }
+  }
+
+  confirmed.flatten()
 }
 
 simd fn Layer.next_suspects(self, atlas: Atlas, other: Layer, targets: [Target]) -> List<Member> {
+  claim every target in targets {
+    every next: Arrangement {
+      if @may_meet_at(atlas, other, target.shape, next) { names(result, next) }
+    }
+  }
+
   var found = List<Member>()
-  for target in targets {
-    other.with_group(target.shape, (their_block, theirs) => {
-      for inlet in atlas.shapes[target.shape].inlets {
-        exchange = inlet.swap
-        for bin in 0..@bin_count() {
-          @arrivals(atlas, inlet, bin, (block, start, end) => {
-            for i in bloom.suspects(
-              their_block.filter(theirs),
-              block.words,
-              start,
-              end,
-              word => exchange.apply(word),
-            ) {
-              parent = block.member_of(atlas, inlet.from, i)
-              if atlas.lets_in(inlet, parent.arrangement) {
-                found.push(Member { ..parent, arrangement: parent.arrangement.after(inlet.move) })
-              }
-            }
-          })
-        }
+  for done, target in targets {
+    invariant every t in 0..done {
+      every next: Arrangement {
+        if @may_meet_at(atlas, other, targets[t].shape, next) { names(found, next) }
       }
+    }
+
+    other.with_group(target.shape, (their_block, theirs) => {
+      @add_suspects(
+        atlas,
+        atlas.shapes[target.shape].inlets,
+        their_block.filter(theirs),
+        edit found,
+      )
     })
   }
 
   found
+}
+
+// Adds what the inlets bring from this layer, unless the filter rules it out.
+inline fn Layer.add_suspects(
+  self,
+  atlas: Atlas,
+  inlets: [Inlet],
+  filter: [u64],
+  edit found: List<Member>,
+) {
+  claim (old found).is_prefix_of(found)
+  claim every inlet in inlets {
+    every bin in 0..@bin_count() { @has_followed(atlas, inlet, bin, filter, found) }
+  }
+
+  for done, inlet in inlets {
+    invariant (old found).is_prefix_of(found)
+    invariant every i in 0..done {
+      every bin in 0..@bin_count() { @has_followed(atlas, inlets[i], bin, filter, found) }
+    }
+
+    for bin in 0..@bin_count() {
+      invariant (old found).is_prefix_of(found)
+      invariant every i in 0..done {
+        every b in 0..@bin_count() { @has_followed(atlas, inlets[i], b, filter, found) }
+      }
+
+      invariant every b in 0..bin { @has_followed(atlas, inlet, b, filter, found) }
+
+      @follow(atlas, inlet, bin, filter, edit found)
+    }
+  }
+}
+
+// Does that for one inlet and one bin.
+inline fn Layer.follow(
+  self,
+  atlas: Atlas,
+  inlet: Inlet,
+  bin: Int,
+  filter: [u64],
+  edit found: List<Member>,
+) {
+  claim (old found).is_prefix_of(found)
+  claim @has_followed(atlas, inlet, bin, filter, found)
+
+  @arrivals(atlas, inlet, bin, (block, start, end) => {
+    block.follow(atlas, inlet, start, end, filter, edit found)
+  })
+}
+
+// Does that for one range of words.
+inline fn Block.follow(
+  self,
+  atlas: Atlas,
+  inlet: Inlet,
+  start: Size,
+  end: Size,
+  filter: [u64],
+  edit found: List<Member>,
+) {
+  claim (old found).is_prefix_of(found)
+  claim every at in start..min(end, @words.size) {
+    has_followed_word(atlas, inlet, @words[at], filter, found)
+  }
+
+  exchange = inlet.swap
+  positions = bloom.suspects(filter, @words, start, end, word => exchange.apply(word))
+  for done, at in positions {
+    invariant (old found).is_prefix_of(found)
+    invariant every i in 0..done {
+      positions[i] < @words.size
+        and has_followed_word(atlas, inlet, @words[positions[i]], filter, found)
+    }
+
+    parent = @member_of(atlas, inlet.from, at)
+    if atlas.lets_in(inlet, parent.arrangement) {
+      found.push(Member { ..parent, arrangement: parent.arrangement.after(inlet.move) })
+    }
+  }
 }
 
 // Returns where a group's word is in its block.
@@ -204,11 +314,6 @@ spec fn Layer.group_of(self, shape: ShapeId) -> (Block, Group)? {
   (block, try block.groups.get(place.group))
 }
 
-proof fn stays_filtered(before: [u64], after: [u64], words: [u64], group: Group) {
-  require has_filter(before, words, group), bloom.only_gains(before, after)
-  claim has_filter(after, words, group)
-}
-
 spec fn has_suspects(
   found: [Member],
   atlas: Atlas,
@@ -226,5 +331,40 @@ spec fn has_suspects(
 spec fn lists(found: [Member], atlas: Atlas, shape: ShapeId, word: u64) -> Bool {
   shape < atlas.shapes.size and any member in found {
     member.arrangement == Arrangement { ..atlas.shapes[shape].outline, vehicles: word }
+  }
+}
+
+spec fn names(found: [Member], arrangement: Arrangement) -> Bool {
+  any member in found { member.arrangement == arrangement }
+}
+
+// The inlet's move is fair for this word, and leads to `next`.
+spec fn brings(atlas: Atlas, inlet: Inlet, word: u64, next: Arrangement) -> Bool {
+  opaque
+  shape = atlas.shapes.get(inlet.from) else return false
+  before = Arrangement { ..shape.outline, vehicles: word }
+  atlas.lets_in(inlet, before) returns _
+    and atlas.lets_in(inlet, before)
+    and before.after(inlet.move) returns _
+    and before.after(inlet.move) == next
+}
+
+// One of the shape's inlets brings `next` from this layer, and the other layer may hold it.
+spec fn Layer.may_meet_at(
+  self,
+  atlas: Atlas,
+  other: Layer,
+  shape: ShapeId,
+  next: Arrangement,
+) -> Bool {
+  opaque
+  shape < atlas.shapes.size and any inlet in atlas.shapes[shape].inlets {
+    any bin in 0..@bin_count() {
+      any word: u64 {
+        @sends(atlas, inlet, bin, word)
+          and brings(atlas, inlet, word, next)
+          and other.may_hold(shape, inlet.swap.apply(word))
+      }
+    }
   }
 }

@@ -239,8 +239,12 @@ fn ShapeSweep.any_at_depth(self, atlas: Atlas, depth: Size, spots: [Spot]) -> Bo
 // The items are few and slow, and an early one often passes, which doesn't suit
 // `parallel.find_where`.
 fn any_in_parallel<T: Any>(items: [T], test: pure fn(T) -> Bool) -> Bool {
+  claim result == items.any(test)
+
   var start = 0
   while start < items.size {
+    invariant 0 <= start <= items.size and every i in 0..start { not test(items[i]) }
+
     round = items[start..].first_items(max(4, start / 2))
     if parallel.map(round, test).has(true) { return true }
     start += round.size

@@ -44,10 +44,36 @@ pub fn Layer.most_neighbors(self, atlas: Atlas) -> Int { work_of(@targets(atlas)
 
 // Lists the shapes that are a move away.
 fn Layer.targets(self, atlas: Atlas) -> List<Target> {
+  claim every shape: ShapeId {
+    if @is_near(atlas, shape) {
+      any target in result { target.shape == shape }
+    }
+  }
+
   var work = List.filled(atlas.shapes.size, 0), shapes = List<ShapeId>()
-  for block in @blocks {
-    for group in block.groups {
-      for inlet in atlas.shapes[group.shape].inlets {
+  for b, block in @blocks {
+    invariant every id in 0..work.size { work[id] == 0 or shapes.has(ShapeId(id)) }
+    invariant every i in 0..b {
+      every group in @blocks[i].groups { lists_neighbors(shapes, atlas, group) }
+    }
+
+    for g, group in block.groups {
+      invariant every id in 0..work.size { work[id] == 0 or shapes.has(ShapeId(id)) }
+      invariant every i in 0..b {
+        every other in @blocks[i].groups { lists_neighbors(shapes, atlas, other) }
+      }
+
+      invariant every i in 0..g { lists_neighbors(shapes, atlas, block.groups[i]) }
+
+      for n, inlet in atlas.shapes[group.shape].inlets {
+        invariant every id in 0..work.size { work[id] == 0 or shapes.has(ShapeId(id)) }
+        invariant every i in 0..b {
+          every other in @blocks[i].groups { lists_neighbors(shapes, atlas, other) }
+        }
+
+        invariant every i in 0..g { lists_neighbors(shapes, atlas, block.groups[i]) }
+        invariant every i in 0..n { shapes.has(atlas.shapes[group.shape].inlets[i].from) }
+
         if work[inlet.from] == 0 { shapes.push(inlet.from) }
         work[inlet.from] += group.size()
       }
@@ -59,9 +85,14 @@ fn Layer.targets(self, atlas: Atlas) -> List<Target> {
 
 // Divides the targets into jobs, each of which makes a block.
 fn share_out(targets: [Target]) -> List<[Target]> {
+  claim result.flat_map(job => job) == targets
+
   share = (work_of(targets) / blocks_wanted).clamp(min_block_work, max_block_work)
   var jobs = List<[Target]>(), first = 0, work = 0
   for i, target in targets {
+    invariant 0 <= first <= i and (i < targets.size or first == i)
+    invariant jobs.flat_map(job => job) == targets[..first]
+
     work += target.work
     if work >= share or i + 1 == targets.size {
       jobs.push(targets[first..=i])
@@ -134,4 +165,34 @@ inline fn Layer.arrivals(self, atlas: Atlas, inlet: Inlet, bin: Int, visit: fn(B
       visit(block, bounds[inlet.from_line + 1], bounds[group.runs])
     }
   })
+}
+
+// The rest of this file states what the claims above mean.
+
+// The shape is a move from one that the layer has.
+spec fn Layer.is_near(self, atlas: Atlas, shape: ShapeId) -> Bool {
+  any block in @blocks {
+    any group in block.groups {
+      atlas.shapes.get(group.shape) is some(own) and any inlet in own.inlets { inlet.from == shape }
+    }
+  }
+}
+
+// The word is in this bin of the shape that the inlet comes from, and isn't in the run that's
+// spared from going back along the inlet's line.
+spec fn Layer.sends(self, atlas: Atlas, inlet: Inlet, bin: Int, word: u64) -> Bool {
+  opaque
+  (block, group) = @group_of(inlet.from) else return false
+  first = group.first_run + bin * group.runs
+  any at in 0..block.words.size {
+    block.words[at] == word
+      and block.is_between(at, first, first + group.runs)
+      and (@is_first
+        or atlas.has_barred_routes
+        or not block.is_between(at, first + inlet.from_line, first + inlet.from_line + 1))
+  }
+}
+
+spec fn Block.is_between(self, at: Int, first_run: Int, end_run: Int) -> Bool {
+  0 <= first_run <= end_run < @bounds.size and @bounds[first_run] <= at < @bounds[end_run]
 }
