@@ -1,6 +1,6 @@
 // All of the arrangements that are the same number of moves from a search's origins, grouped by
 // shape. The shape gives the sizes, so an arrangement takes only its word of vehicles.
-part looking, splitting, spreading, proofs/looking
+part looking, splitting, spreading, proofs/looking, proofs/splitting
 
 import masks
 import parallel
@@ -224,10 +224,6 @@ inline fn Block.bin_bounds(self, group: Group, bin: Int) -> [Size] {
 inline fn Block.bin_words(self, group: Group, bin: Int) -> [u64] {
   bounds = @bin_bounds(group, bin)
   @words[bounds[0]..bounds[group.runs]]
-}
-
-inline fn Block.tags_in(self, start: Size, end: Size) -> [u16] {
-  if @tags.is_empty() { @tags[..] } else { @tags[start..end] }
 }
 
 inline fn Block.tag_at(self, at: Size) -> u16 {

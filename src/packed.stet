@@ -241,7 +241,18 @@ inline fn first_zero(word: u64) -> Nibble {
 
 // Returns the position of the first vehicle of a kind, which has to be in the word.
 pub inline fn position_of(vehicles: u64, kind: KindId) -> Nibble {
-  first_zero(vehicles ^ (u64(kind) * (ones >> 4)))
+  claim result == first_position(vehicles, kind)
+
+  at = first_zero(vehicles ^ (u64(kind) * (ones >> 4)))
+  proof {
+    zeroes_just_the_kind(vehicles, kind)
+    prove at == 15 or item(vehicles, at) == kind
+    first = first_position(vehicles, kind)
+    prove first == 15 or nibble(vehicles, first) == kind
+    prove first >= at
+  }
+
+  at
 }
 
 // Turns every nibble that isn't 0 into a 1.
@@ -332,4 +343,16 @@ pub spec fn Swap.takes_from(self, sources: u64) -> Bool {
   every word: u64 {
     every i in 0..16 { item(@apply(word), i) == item(word, item(sources, i)) }
   }
+}
+
+pub spec fn has_kind(word: u64, kind: KindId) -> Bool {
+  any at in 0..15 { item(word, at) == kind }
+}
+
+// It's 15 if the kind isn't there.
+pub spec fn first_position(word: u64, kind: KindId) -> Int {
+  claim 0 <= result <= 15 and (result == 15 or item(word, result) == kind)
+  claim every at in 0..result { item(word, at) != kind }
+
+  range_list(0, 15).find_where(at => item(word, at) == kind) else 15
 }

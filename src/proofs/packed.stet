@@ -319,3 +319,9 @@ pub proof fn numbers_show_sources(
 }
 
 pub proof fn blanking_twice(word: u64) { claim blanked(blanked(word)) == blanked(word) by bits }
+
+proof fn zeroes_just_the_kind(word: u64, kind: KindId) {
+  claim every i in 0..15 {
+    (nibble(word ^ (u64(kind) * (ones >> 4)), i) == 0) == (nibble(word, i) == kind)
+  } by bits
+}
