@@ -7,7 +7,7 @@ import parallel
 import ./atlas { Atlas, Inlet, ShapeId, Spot }
 import ./bloom
 import ./packed { Arrangement }
-import ./sieve { Sieve, row }
+import ./sieve { Sieve, arrives_fairly, row }
 import ./yard { KindId }
 
 pub type Layer {
@@ -147,13 +147,6 @@ pub inline fn Layer.with_group(self, shape: ShapeId, visit: fn(Block, Group)) {
     block = @blocks[place.block]
     visit(block, block.groups[place.group])
   }
-}
-
-inline fn Layer.with_bin(self, shape: ShapeId, bin: Int, visit: fn([u64], Size, Size)) {
-  @with_group(shape, (block, group) => {
-    bounds = block.bin_bounds(group, bin)
-    visit(block.words, bounds[0], bounds[group.runs])
-  })
 }
 
 pub inline fn Block.each_member(self, atlas: Atlas, group: Group, visit: fn(Member)) {

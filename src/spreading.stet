@@ -23,20 +23,35 @@ pub fn Layer.next(edit self, edit atlas: Atlas, edit previous: Layer, room: Int)
     previous.split(kind)
   }
 
-  jobs = share_out(targets)
-  var blocks = List<Block>(), left = room
-  while blocks.size < jobs.size and left >= 0 {
-    for block in take parallel.map(
-      wave(jobs[blocks.size..], left),
-      job => @next_block(atlas, previous, job),
-    ) {
-      left -= block.size()
-      blocks.push(block)
-    }
+  blocks = try @next_blocks(atlas, previous, share_out(targets), room)
+  Layer { ..Layer.of_blocks(atlas, blocks, @has_tags), marks: @marks }
+}
+
+// Returns a block for each job, or none if they have more than `room` arrangements in all.
+fn Layer.next_blocks(
+  self,
+  atlas: Atlas,
+  previous: Layer,
+  jobs: [[Target]],
+  room: Int,
+) -> List<Block>? {
+  // Whatever arrives in one of these shapes is kept, unless it's been reached before.
+  claim if result is some(made) {
+    made.size == jobs.size
+      and every i, job in jobs { @is_spread_into(made[i], atlas, previous, job) }
   }
 
-  if left < 0 { return none }
-  Layer { ..Layer.of_blocks(atlas, blocks, @has_tags), marks: @marks }
+  var blocks = List<Block>(), left = room
+  while blocks.size < jobs.size and left >= 0 {
+    invariant blocks.size <= jobs.size
+      and every i, block in blocks { @is_spread_into(block, atlas, previous, jobs[i]) }
+
+    more = parallel.map(wave(jobs[blocks.size..], left), job => @next_block(atlas, previous, job))
+    left -= more.sum(block => Int(block.size()))
+    blocks.append(more)
+  }
+
+  if left < 0 { none } else { blocks }
 }
 
 // The next layer can't be larger than this.
@@ -117,40 +132,167 @@ fn wave(jobs: [[Target]], room: Int) -> [[Target]] {
 fn work_of(targets: [Target]) -> Int { targets.sum(target => target.work) }
 
 simd fn Layer.next_block(self, atlas: Atlas, previous: Layer, targets: [Target]) -> Block {
+  claim @is_spread_into(result, atlas, previous, targets)
+
   var made = Block {}, sieve = Sieve.new(@has_tags), line_ends: [Size; 32] = [0; 32]
   made.words.reserve(work_of(targets) + row)
   if @has_tags { made.tags.reserve(work_of(targets) + row) }
-  for target in targets {
-    shape = atlas.shapes[target.shape]
-    for bin in 0..@bin_count() {
-      sieve.clear()
-      previous.with_bin(target.shape, bin, (words, start, end) => sieve.add(words, start, end))
-      @with_bin(target.shape, bin, (words, start, end) => sieve.add(words, start, end))
-      known = sieve.size
-      for inlet in shape.inlets {
-        first = sieve.size
-        @arrivals(atlas, inlet, @bin_before(inlet, bin), (block, start, end) => {
-          sieve.add_moved(inlet, block.words, block.tags, start, end)
-        })
+  for done, target in targets {
+    invariant made.bounds.last() == made.words.size
+    invariant @is_spread_into(made, atlas, previous, targets[..done])
 
-        if (inlet.may_not_fit | inlet.may_be_blocked) & (sieve.size > first) {
-          sieve.drop_unfair(first, atlas, shape.outline, inlet)
-        }
-
-        line_ends[inlet.line] = sieve.size
-      }
-
-      edit ends = line_ends[..shape.lines.size]
-      if sieve.size > known { sieve.sift(known, edit ends) }
-      for end in ends { made.bounds.push(made.words.size + end - known) }
-      sieve.pour(known, edit made.words, edit made.tags)
-    }
-
-    made.close_group(target.shape, @bin_count(), shape.lines.size)
+    @add_group(atlas, previous, target.shape, edit sieve, edit line_ends, edit made)
   }
 
   made.close()
   made
+}
+
+// Adds a shape's group, a bin at a time.
+inline fn Layer.add_group(
+  self,
+  atlas: Atlas,
+  previous: Layer,
+  shape: ShapeId,
+  edit sieve: Sieve,
+  edit line_ends: [Size; 32],
+  edit made: Block,
+) {
+  proved require made.bounds.last() == made.words.size
+  claim made.bounds.last() == made.words.size
+  claim (old made).words.is_prefix_of(made.words) and (old made).groups.is_prefix_of(made.groups)
+  claim every word: u64 {
+    if @is_new(atlas, previous, shape, word) { made.has(shape, word) }
+  }
+
+  runs = atlas.shapes[shape].lines.size
+  for bin in 0..@bin_count() {
+    invariant made.bounds.last() == made.words.size and made.groups == (old made).groups
+    invariant (old made).words.is_prefix_of(made.words)
+      and (old made).bounds.is_prefix_of(made.bounds)
+    invariant made.bounds.size == (old made).bounds.size + bin * runs
+    invariant every b in 0..bin {
+      every word: u64 {
+        if @is_new_in_bin(atlas, previous, shape, b, word) {
+          is_between(made.words, word, (old made).words.size, made.words.size)
+        }
+      }
+    }
+
+    @add_bin(atlas, previous, shape, bin, edit sieve, edit line_ends[..runs], edit made)
+  }
+
+  made.close_group(shape, @bin_count(), runs)
+}
+
+// Adds one bin, which has a run for each of the shape's lines.
+inline fn Layer.add_bin(
+  self,
+  atlas: Atlas,
+  previous: Layer,
+  shape: ShapeId,
+  bin: Int,
+  edit sieve: Sieve,
+  edit ends: [Size],
+  edit made: Block,
+) {
+  proved require made.bounds.last() == made.words.size
+  claim made.bounds.last() == made.words.size and made.groups == (old made).groups
+  claim (old made).words.is_prefix_of(made.words) and (old made).bounds.is_prefix_of(made.bounds)
+  claim made.bounds.size == (old made).bounds.size + ends.size
+  claim every word: u64 {
+    if @is_new_in_bin(atlas, previous, shape, bin, word) {
+      is_between(made.words, word, (old made).words.size, made.words.size)
+    }
+  }
+
+  sieve.clear()
+  previous.add_known(shape, bin, edit sieve)
+  @add_known(shape, bin, edit sieve)
+  known = sieve.size
+  spec known_words = sieve.held()
+  (outline, inlets) = (atlas.shapes[shape].outline, atlas.shapes[shape].inlets[..])
+  for done, inlet in inlets {
+    invariant known_words.is_prefix_of(sieve.held())
+    invariant every i in 0..done {
+      every word: u64 {
+        if @delivers(atlas, outline, inlets[i], bin, word) { sieve.held().has(word) }
+      }
+    }
+
+    @add_arrivals(atlas, outline, inlet, bin, edit sieve)
+    ends[inlet.line] = sieve.size
+  }
+
+  prove every word: u64 {
+    if @is_new_in_bin(atlas, previous, shape, bin, word) {
+      sieve.held().has(word) and not known_words.has(word)
+    }
+  }
+
+  if sieve.size > known { sieve.sift(known, edit ends) } else { ends.fill(known) }
+  prove known_words.is_prefix_of(sieve.held())
+  prove every word: u64 {
+    if @is_new_in_bin(atlas, previous, shape, bin, word) { sieve.held().has(word) }
+  }
+
+  prove every word: u64 {
+    if @is_new_in_bin(atlas, previous, shape, bin, word) {
+      is_between(sieve.held(), word, known, sieve.size)
+    }
+  }
+
+  for i, end in ends {
+    invariant (old made).bounds.is_prefix_of(made.bounds)
+      and made.bounds.size == (old made).bounds.size + i
+    invariant made.bounds.last() == made.words.size + (ends.get(i - 1) else known) - known
+
+    made.bounds.push(made.words.size + end - known)
+  }
+
+  sieve.pour(known, edit made.words, edit made.tags)
+}
+
+inline fn Layer.add_known(self, shape: ShapeId, bin: Int, edit sieve: Sieve) {
+  claim every word in sieve.held() {
+    (old sieve).held().has(word) or @has_in_bin(shape, bin, word)
+  }
+
+  @with_group(shape, (block, group) => {
+    bounds = block.bin_bounds(group, bin)
+    sieve.add(block.words, bounds[0], bounds[group.runs])
+  })
+}
+
+// Adds what an inlet brings to one bin of its shape, which has this outline.
+inline fn Layer.add_arrivals(
+  self,
+  atlas: Atlas,
+  outline: Arrangement,
+  inlet: Inlet,
+  bin: Int,
+  edit sieve: Sieve,
+) {
+  claim (old sieve).held().is_prefix_of(sieve.held())
+  claim every word: u64 {
+    if @delivers(atlas, outline, inlet, bin, word) { sieve.held().has(word) }
+  }
+
+  first = sieve.size
+  from_bin = @bin_before(inlet, bin)
+  @arrivals(atlas, inlet, from_bin, (block, start, end) => {
+    sieve.add_moved(inlet, block.words, block.tags, start, end)
+  })
+
+  prove every word: u64 {
+    if @sends(atlas, inlet, from_bin, word) {
+      is_between(sieve.held(), inlet.swap.apply(word), first, sieve.size)
+    }
+  }
+
+  if (inlet.may_not_fit | inlet.may_be_blocked) & (sieve.size > first) {
+    sieve.drop_unfair(first, atlas, outline, inlet)
+  }
 }
 
 // Visits the ranges of a bin that are worth moving through an inlet. Those that were reached along
@@ -195,4 +337,70 @@ spec fn Layer.sends(self, atlas: Atlas, inlet: Inlet, bin: Int, word: u64) -> Bo
 
 spec fn Block.is_between(self, at: Int, first_run: Int, end_run: Int) -> Bool {
   0 <= first_run <= end_run < @bounds.size and @bounds[first_run] <= at < @bounds[end_run]
+}
+
+// The block has all that's new in each of the shapes.
+spec fn Layer.is_spread_into(
+  self,
+  block: Block,
+  atlas: Atlas,
+  previous: Layer,
+  targets: [Target],
+) -> Bool {
+  every target in targets {
+    every word: u64 {
+      if @is_new(atlas, previous, target.shape, word) { block.has(target.shape, word) }
+    }
+  }
+}
+
+// An inlet of the shape brings this word, which neither this layer nor the previous one has.
+spec fn Layer.is_new(self, atlas: Atlas, previous: Layer, shape: ShapeId, word: u64) -> Bool {
+  opaque
+  any bin in 0..@bin_count() { @is_new_in_bin(atlas, previous, shape, bin, word) }
+}
+
+spec fn Layer.is_new_in_bin(
+  self,
+  atlas: Atlas,
+  previous: Layer,
+  shape: ShapeId,
+  bin: Int,
+  word: u64,
+) -> Bool {
+  opaque
+  own = atlas.shapes.get(shape) else return false
+  not @has_in_bin(shape, bin, word)
+    and not previous.has_in_bin(shape, bin, word)
+    and any inlet in own.inlets { @delivers(atlas, own.outline, inlet, bin, word) }
+}
+
+spec fn Layer.delivers(
+  self,
+  atlas: Atlas,
+  outline: Arrangement,
+  inlet: Inlet,
+  bin: Int,
+  word: u64,
+) -> Bool {
+  opaque
+  arrives_fairly(atlas, outline, inlet, word)
+    and @bin_before(inlet, bin) returns _
+    and any parent: u64 {
+      @sends(atlas, inlet, @bin_before(inlet, bin), parent) and inlet.swap.apply(parent) == word
+    }
+}
+
+spec fn Layer.has_in_bin(self, shape: ShapeId, bin: Int, word: u64) -> Bool {
+  (block, group) = @group_of(shape) else return false
+  first = group.first_run + bin * group.runs
+  any at in 0..block.words.size {
+    block.words[at] == word and block.is_between(at, first, first + group.runs)
+  }
+}
+
+spec fn Block.has(self, shape: ShapeId, word: u64) -> Bool {
+  any group in @groups {
+    group.shape == shape and is_between(@words, word, group.start, group.end)
+  }
 }
