@@ -115,6 +115,16 @@ pub fn play(plan: Yard, before: Layout, move: Move) -> Step {
   Step { move, job, cut: line[first..end], via, after }
 }
 
+// A search that goes back from the goal relies on this, and so does one that keeps only two layers.
+pub proof fn fair_moves_can_be_undone(plan: Yard, before: Layout, step: Step) {
+  require all_fit(plan, before), is_fair(plan, before, step)
+  claim any back: Step {
+    back.move == step.move.undone() and back.after == before and is_fair(plan, step.after, back)
+  }
+
+  undoing_is_fair(plan, before, step)
+}
+
 fn check_stock(plan: Yard, layout: Layout) {
   claim succeeds == is_stocked(plan, layout)
 
