@@ -1,7 +1,9 @@
 // Lists the fair moves from a packed arrangement. This is the search's inner loop.
 //
 // Every move can be undone by one move, so the same code serves to search back from the goal.
-import ./packed { Arrangement }
+part proofs/moves
+
+import ./packed { Arrangement, item, sum_below }
 import ./yard { Heading, Length, Move, TrackId, Yard }
 
 // Bit t stands for track t.
@@ -41,19 +43,17 @@ pub fn Rules.of(plan: Yard) -> Rules {
 
 // Calls `visit` once for each fair move. Two moves may lead to the same arrangement.
 pub inline fn Rules.each_move(self, from: Arrangement, visit: fn(Move)) {
-  engine_at = from.engine_at()
-  var own = 0
-  for track in 1..@track_count { own += Int(from.start(track) <= engine_at) }
-
-  var length_before = [0; 16]
-  for at in 0..@vehicle_count {
-    length_before[at + 1] = length_before[at] + @kind_length[from.kind_at(at)]
+  claim every move: Move {
+    if @allows(from, move) { offer(move, _) called }
   }
 
-  scene = Scene { from, own, empty: @passable(from), length_before }
+  scene = @scene(from)
   @each_move_toward(scene, :west, visit)
   @each_move_toward(scene, :east, visit)
 }
+
+// Every move is visited by this, so that claims can say which ones are.
+inline fn offer(move: Move, visit: fn(Move)) { visit(move) }
 
 // Of the moves that lead somewhere good, this returns the first that has the shortest cut, which is
 // the least work for whoever plays the card.
@@ -84,14 +84,34 @@ pub fn Rules.has_route(self, from: Arrangement, move: Move) -> Bool {
 
 // Returns the through tracks that are empty.
 inline fn Rules.passable(self, from: Arrangement) -> TrackSet {
-  var empty: TrackSet = 0
-  each_track(@through, track => { empty |= TrackSet(from.size(track) == 0) << track })
+  claim every track in 0..16 {
+    if has(@through, track) and from.size(track) == 0 { has(result, track) }
+  }
+
+  var empty: TrackSet = 0, left = @through
+  while left != 0 {
+    invariant every other in 0..16 {
+      if has(@through, other) and from.size(other) == 0 { has(empty, other) or has(left, other) }
+    }
+
+    track = take_first(edit left)
+    empty |= TrackSet(from.size(track) == 0) << track
+  }
+
   empty
 }
 
 // The engine pushes all that's ahead of it, whatever the move. This returns the through tracks that
 // any of those vehicles is barred from.
 inline fn Rules.closed_ahead(self, from: Arrangement, own: TrackId, heading: Heading) -> TrackSet {
+  claim if has_engine_on(from, own) {
+    every track in 0..16 {
+      if has(result, track) {
+        has(@through, track) and not @admits_ahead(from, own, heading, track)
+      }
+    }
+  }
+
   start = from.start(own)
   (first, end) = match heading {
     :west => (start, from.engine_at() + 1)
@@ -99,7 +119,15 @@ inline fn Rules.closed_ahead(self, from: Arrangement, own: TrackId, heading: Hea
   }
 
   var closed: TrackSet = 0
-  for at in first..end { closed |= @barred_from[from.kind_at(at)] }
+  for at in first..end {
+    invariant every track in 0..16 {
+      if has(closed, track) { not @admits(from, first, at, track) }
+    }
+
+    proof sets_combine(closed, @barred_from[item(from.vehicles, at)])
+    closed |= @barred_from[from.kind_at(at)]
+  }
+
   closed & @through
 }
 
@@ -111,16 +139,66 @@ type Scene {
   length_before: [Int; 16],  // the total length of the vehicles before each position
 }
 
+inline fn Rules.scene(self, from: Arrangement) -> Scene {
+  claim result.from == from and if @is_playable(from) { @is_set(result) }
+
+  engine_at = from.engine_at()
+  var own = 0
+  for track in 1..@track_count {
+    invariant 0 <= own < track
+    invariant if from.is_valid() {
+      sum_below(from.sizes, own) <= engine_at
+        and (own + 1 == track or engine_at < sum_below(from.sizes, own + 1))
+    }
+
+    proof packed.sums_grow(from.sizes, own + 1, track)
+    own += Int(from.start(track) <= engine_at)
+  }
+
+  var length_before = [0; 16]
+  for at in 0..@vehicle_count {
+    invariant every i in 0..=at { length_before[i] == @length_below(from, i) }
+
+    length_before[at + 1] = length_before[at] + @kind_length[from.kind_at(at)]
+  }
+
+  Scene { from, own, empty: @passable(from), length_before }
+}
+
 inline fn Rules.each_move_toward(self, scene: Scene, heading: Heading, visit: fn(Move)) {
+  claim every move: Move {
+    if @is_set(scene) and @allows_toward(scene.from, scene.own, heading, move) {
+      offer(move, _) called
+    }
+  }
+
   (from, own) = (scene.from, scene.own)
+  proof if @next_to(own, heading) == 0 { dead_end_allows_nothing(self, from, own, heading) }
   if @next_to(own, heading) == 0 { return }
 
   closed = @closed_ahead(from, own, heading)
   open = scene.empty & ~closed
-  each_track(@reach(own, heading, open) & ~closed & ~only(own), far => {
+  var left = @reach(own, heading, open) & ~closed & ~only(own)
+  prove every move: Move {
+    if @is_set(scene) and @allows_toward(from, own, heading, move) {
+      has(left, far_end(own, move)) and @can_take(from, move, open)
+    }
+  } by {
+    allowed_move_is_open(self, scene, heading, move, closed)
+  }
+
+  while left != 0 {
+    invariant not has(left, own)
+    invariant every move: Move {
+      if @is_set(scene) and @allows_toward(from, own, heading, move) {
+        has(left, far_end(own, move)) or offer(move, _) called
+      }
+    }
+
+    far = take_first(edit left)
     @each_cut(scene, own, heading, far, open, visit)             // runs, and trips to set out
     @each_cut(scene, far, heading.opposite(), own, open, visit)  // trips to pick up
-  })
+  }
 }
 
 // Visits longer and longer cuts from the source, until one can't go to the target.
@@ -133,34 +211,94 @@ inline fn Rules.each_cut(
   open: TrackSet,
   visit: fn(Move),
 ) {
+  claim every move: Move {
+    if @is_set(scene)
+        and goes(move, source, heading, target)
+        and @can_take(scene.from, move, open) {
+      offer(move, _) called
+    }
+  }
+
   from = scene.from
   start = from.start(target)
   load = scene.length_before[start + from.size(target)] - scene.length_before[start]
   var room: Int = @track_length[target] - load, still_open = open
+  proof packed.tracks_are_apart(from.sizes, source, target)
   for skipped in 0..from.size(source) {
+    invariant if @is_set(scene) { room == @room_after(from, source, heading, target, skipped) }
+    invariant if @is_set(scene) {
+      every track in 0..16 {
+        if has(open, track) and @admits_cut(from, source, heading, skipped, track) {
+          has(still_open, track)
+        }
+      }
+    }
+
+    invariant every move: Move {
+      if goes(move, source, heading, target) and 1 <= move.count <= skipped {
+        offer(move, _) called
+      }
+    }
+
     kind = from.kind_from_end(source, heading, skipped)
     room -= @kind_length[kind]
     barred = @barred_from[kind]
+    prove if @is_set(scene) {
+      kind == item(
+        from.vehicles,
+        cut_start(from, source, heading, skipped + 1) + if heading is :west { skipped } else { 0 },
+      )
+    }
+
+    prove if @is_set(scene) {
+      every track in 0..16 {
+        @admits_cut(from, source, heading, skipped + 1, track)
+          == (@admits_cut(from, source, heading, skipped, track) and not has(barred, track))
+      }
+    }
+
+    proof sets_combine(still_open, barred)
+    spec next = Move { source, heading, target, count: skipped + 1 }
+    prove every move: Move {
+      if goes(move, source, heading, target)
+          and move.count > skipped
+          and @can_take(from, move, open) {
+        @can_take(from, next, open)
+      }
+    } by {
+      shorter_cut_can_go(self, from, move, next, open)
+    }
+
     if room < 0 or has(barred, target) { return }
     if still_open & barred != 0 {
       still_open &= ~barred
       if not has(@reach(source, heading, still_open), target) { return }
     }
 
-    visit(Move { source, heading, target, count: skipped + 1 })
+    offer(Move { source, heading, target, count: skipped + 1 }, visit)
   }
 }
 
 // Returns the tracks that a train can get to without reversing, if it may pass over those in
 // `open`.
 inline fn Rules.reach(self, from: TrackId, heading: Heading, open: TrackSet) -> TrackSet {
+  claim every to in 0..16 {
+    if @has_path(from, heading, open, to) { has(result, to) }
+  }
+
   var found = @next_to(from, heading), untried = open
   while found & untried != 0 {
+    invariant @leads_into(from, heading, found)
+    invariant every track in 0..16 {
+      if has(open, track) and not has(untried, track) { @leads_into(track, heading, found) }
+    }
+
     track = (found & untried).trailing_zeros()
     untried ^= only(track)
     found |= @next_to(track, heading)
   }
 
+  proof paths_stay_inside(self, from, heading, open, found)
   found
 }
 
@@ -172,10 +310,12 @@ inline fn only(track: TrackId) -> TrackSet { TrackSet(1) << track }
 
 inline fn has(tracks: TrackSet, track: TrackId) -> Bool { tracks & only(track) != 0 }
 
-inline fn each_track(tracks: TrackSet, visit: fn(TrackId)) {
-  var left = tracks
-  while left != 0 {
-    visit(left.trailing_zeros())
-    left &= left - 1
-  }
+inline fn take_first(edit tracks: TrackSet) -> TrackId {
+  claim every track in 0..16 {
+    has(old tracks, track) == (has(tracks, track) or track == result)
+  } by bits
+
+  first = tracks.trailing_zeros()
+  tracks &= tracks - 1
+  first
 }

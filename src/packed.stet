@@ -103,7 +103,11 @@ pub fn Arrangement.is_start(self, home: TrackId?) -> Bool {
 }
 
 // The engine's kind is 0, and it comes before the zeros that pad the word.
-pub inline fn Arrangement.engine_at(self) -> Nibble { first_zero(@vehicles) }
+pub inline fn Arrangement.engine_at(self) -> Nibble {
+  claim result == first_position(@vehicles, yard.engine)
+
+  first_zero(@vehicles)
+}
 
 // Uncouples the cut from one string and couples it to another. It doesn't ask whether that's fair.
 pub inline fn Arrangement.after(self, move: Move) -> Arrangement {
@@ -286,7 +290,7 @@ pub spec fn Arrangement.rake(self, track: TrackId) -> [Int] {
   range_list(0, nibble(@sizes, track)).map(i => item(@vehicles, sum_below(@sizes, track) + i))
 }
 
-pub spec fn item(word: u64, at: Int) -> Int {
+pub spec fn item(word: u64, at: Int) -> Nibble {
   if 0 <= at < 16 { nibble(word, at) } else { 0 }
 }
 

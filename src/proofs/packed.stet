@@ -81,7 +81,7 @@ proof fn starts_shift(before: u64, move: Move, after: u64, track: Int) {
   if track > 0 { starts_shift(before, move, after, track - 1) }
 }
 
-proof fn tracks_are_apart(sizes: u64, a: TrackId, b: TrackId) {
+pub proof fn tracks_are_apart(sizes: u64, a: TrackId, b: TrackId) {
   claim sum_below(sizes, a + 1) == sum_below(sizes, a) + nibble(sizes, a) <= sum_below(sizes, 16)
   claim sum_below(sizes, b + 1) == sum_below(sizes, b) + nibble(sizes, b) <= sum_below(sizes, 16)
   claim if a < b { sum_below(sizes, a + 1) <= sum_below(sizes, b) }
