@@ -1,10 +1,11 @@
 // Lists the fair moves from a packed arrangement. This is the search's inner loop.
 //
 // Every move can be undone by one move, so the same code serves to search back from the goal.
-part proofs/moves
+part proofs/moves, proofs/fair_moves
 
 import ./packed { Arrangement, item, sum_below }
-import ./yard { Heading, Length, Move, TrackId, Yard }
+import ./referee { Step }
+import ./yard { Heading, KindId, Layout, Length, Move, TrackId, Yard }
 
 // Bit t stands for track t.
 type TrackSet = u16
@@ -22,23 +23,51 @@ pub type Rules {
 }
 
 pub fn Rules.of(plan: Yard) -> Rules {
-  vehicle_count = plan.kinds.sum(kind => Int(kind.count))
-  var rules = Rules { track_count: plan.tracks.size, vehicle_count }
-  for id, track in plan.tracks {
-    rules.track_length[id] = track.length
-    if plan.is_through(id) { rules.through |= only(id) }
-    for next in track.leads_to {
-      rules.to_east[id] |= only(next)
-      rules.to_west[next] |= only(id)
-    }
+  claim result.describes(plan)
+
+  tracks = plan.tracks
+  var rules = Rules {
+    track_count: tracks.size,
+    vehicle_count: plan.kinds.sum(kind => Int(kind.count)),
+    through: tracks_where(id => id < tracks.size and plan.is_through(id)),
+  }
+
+  prove every id in 0..tracks.size { has(rules.through, id) == not referee.is_spur(plan, id) } by {
+    through_is_not_spur(plan, id)
+  }
+
+  for id in 0..yard.max_tracks {
+    invariant every i in 0..id { rules.describes_track(plan, i) }
+
+    rules.track_length[id] = tracks.get(id)?.length else 1
+    rules.to_east[id] = tracks_where(next => id < tracks.size and plan.joins(id, :east, next))
+    rules.to_west[id] = tracks_where(next => next < tracks.size and plan.joins(id, :west, next))
   }
 
   for id, kind in plan.kinds {
+    invariant every i in 0..id { rules.describes_kind(plan, i) }
+
     rules.kind_length[id] = kind.length
-    for track in kind.barred_from { rules.barred_from[id] |= only(track) }
+    rules.barred_from[id] = tracks_where(track => kind.barred_from.has(track))
   }
 
   rules
+}
+
+// Whatever the referee's rules call fair is allowed, so `each_move` leaves out no fair move.
+pub proof fn fair_moves_are_allowed(
+  rules: Rules,
+  plan: Yard,
+  layout: Layout,
+  from: Arrangement,
+  step: Step,
+) {
+  require rules.describes(plan), from.stands_for(layout), layout.size == plan.tracks.size
+  require has_one_engine(layout), sum_below(from.sizes, 16) <= rules.vehicle_count
+  require referee.is_fair(plan, layout, step)
+  claim rules.allows(from, step.move)
+
+  fair_move_is_allowed(rules, plan, layout, from, step)
 }
 
 // Calls `visit` once for each fair move. Two moves may lead to the same arrangement.
@@ -309,6 +338,19 @@ inline fn Rules.next_to(self, track: TrackId, heading: Heading) -> TrackSet {
 inline fn only(track: TrackId) -> TrackSet { TrackSet(1) << track }
 
 inline fn has(tracks: TrackSet, track: TrackId) -> Bool { tracks & only(track) != 0 }
+
+inline fn tracks_where(test: fn(TrackId) -> Bool) -> TrackSet {
+  claim every track in 0..16 { has(result, track) == test(track) }
+
+  var tracks: TrackSet = 0
+  for id in 0..16 {
+    invariant every track in 0..16 { has(tracks, track) == (track < id and test(track)) }
+
+    if test(id) { tracks |= only(id) }
+  }
+
+  tracks
+}
 
 inline fn take_first(edit tracks: TrackSet) -> TrackId {
   claim every track in 0..16 {

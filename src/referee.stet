@@ -173,7 +173,7 @@ fn find_route(plan: Yard, layout: Layout, move: Move, train: [KindId]) -> List<T
 
 // The rest of this file states the rules for the claims above.
 
-spec fn is_fair(plan: Yard, before: Layout, step: Step) -> Bool {
+pub spec fn is_fair(plan: Yard, before: Layout, step: Step) -> Bool {
   step.after.size == before.size
     and step.move.source < before.size
     and step.move.target < before.size
@@ -215,7 +215,7 @@ spec fn does_its_job(before: Layout, step: Step) -> Bool {
 }
 
 // All that travels. On a trip, that's the engine and everything ahead of it, with the cut coupled.
-spec fn train_of(before: Layout, step: Step) -> [KindId] {
+pub spec fn train_of(before: Layout, step: Step) -> [KindId] {
   match step.job {
     :run => step.cut
     :set_out => from_engine(before[step.move.source], step.move.heading)
@@ -235,7 +235,7 @@ spec fn may_call(plan: Yard, before: Layout, step: Step) -> Bool {
   is_spur(plan, far) or is_open(plan, far, train_of(before, step))
 }
 
-spec fn is_spur(plan: Yard, track: Int) -> Bool {
+pub spec fn is_spur(plan: Yard, track: Int) -> Bool {
   (every next in 0..yard.max_tracks { not are_joined(plan, track, :east, next) })
     or (every next in 0..plan.tracks.size { not are_joined(plan, track, :west, next) })
 }
@@ -264,7 +264,7 @@ spec fn is_clear_path(
   }
 }
 
-spec fn are_joined(plan: Yard, from: Int, heading: Heading, to: Int) -> Bool {
+pub spec fn are_joined(plan: Yard, from: Int, heading: Heading, to: Int) -> Bool {
   (west, east) = if heading is :east { (from, to) } else { (to, from) }
   plan.tracks.get(west) is some(track) and track.leads_to.any(next => next == east)
 }
@@ -279,7 +279,7 @@ spec fn fits(plan: Yard, track: Int, rake: [KindId]) -> Bool {
     and rake.sum(kind => Int(plan.kinds[kind].length)) <= plan.tracks[track].length
 }
 
-spec fn is_open(plan: Yard, track: Int, vehicles: [KindId]) -> Bool {
+pub spec fn is_open(plan: Yard, track: Int, vehicles: [KindId]) -> Bool {
   every kind in vehicles {
     kind < plan.kinds.size and every barred in plan.kinds[kind].barred_from { barred != track }
   }
