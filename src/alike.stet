@@ -10,9 +10,28 @@ import ./yard { Goal, Kind, KindId, Layout, Yard }
 pub type Merged { pub readonly plan: Yard, stand_in: List<KindId> }
 
 pub fn Merged.of(plan: Yard, goal: Goal) -> Merged {
+  // A kind is only merged into one that shunts alike, and never if it's the engine or in the goal.
+  claim result.stand_in.size == plan.kinds.size and every id, other in result.stand_in {
+    other == id
+      or (is_unnamed(plan, goal, id)
+        and is_unnamed(plan, goal, other)
+        and are_alike(plan.kinds[id], plan.kinds[other]))
+  }
+
+  // Only the counts change.
+  claim result.plan.tracks == plan.tracks and has_same_kinds(result.plan, plan)
+
   var merged = Merged { plan, stand_in: List.filled_by(plan.kinds.size, id => id) }
   unnamed = wagon_kinds(plan).filter(id => plan.spare_count(goal, id) == plan.kinds[id].count)
   for id in unnamed {
+    invariant merged.plan.tracks == plan.tracks and has_same_kinds(merged.plan, plan)
+    invariant merged.stand_in.size == plan.kinds.size and every i, other in merged.stand_in {
+      other == i
+        or (is_unnamed(plan, goal, i)
+          and is_unnamed(plan, goal, other)
+          and are_alike(plan.kinds[i], plan.kinds[other]))
+    }
+
     first = unnamed.first_where(other => shunt_alike(plan.kinds[other], plan.kinds[id]))
       else panic("a kind is like itself")
     merged.stand_in[id] = first
@@ -47,8 +66,22 @@ pub fn Merged.unpack(
 // Returns the same puzzle with its wagons' parts recast at random. A kind only takes the place of
 // one that shunts alike and is as many, so the same moves solve it, and its par is the same.
 pub fn recast(plan: Yard, start: Layout, goal: Goal, edit rng: random.Rng) -> (Layout, Goal) {
+  cast = draw_cast(plan, edit rng)
+  (
+    start.map(rake => rake.map(id => cast[id])),
+    goal.map(wanted => wanted.map(rake => rake.map(id => cast[id]))),
+  )
+}
+
+// Returns the kind that takes each one's place.
+fn draw_cast(plan: Yard, edit rng: random.Rng) -> List<KindId> {
+  claim result.size == plan.kinds.size and result[0] == yard.engine and is_fair_cast(plan, result)
+
   var cast: List<KindId> = [yard.engine], unused = wagon_kinds(plan)
-  for kind in plan.kinds[1..] {
+  for done, kind in plan.kinds[1..] {
+    invariant cast.size == done + 1 and cast[0] == yard.engine and is_fair_cast(plan, cast)
+    invariant every id in unused { id < plan.kinds.size and not cast.has(id) }
+
     fitting =
       unused.filter(id => plan.kinds[id].count == kind.count and shunt_alike(plan.kinds[id], kind))
     chosen =
@@ -57,15 +90,45 @@ pub fn recast(plan: Yard, start: Layout, goal: Goal, edit rng: random.Rng) -> (L
     cast.push(chosen)
   }
 
-  (
-    start.map(rake => rake.map(id => cast[id])),
-    goal.map(wanted => wanted.map(rake => rake.map(id => cast[id]))),
-  )
+  cast
 }
 
 // No rule can tell two such wagons apart.
 fn shunt_alike(a: Kind, b: Kind) -> Bool {
+  claim result == are_alike(a, b)
+
   a.length == b.length and Set.of(a.barred_from) == Set.of(b.barred_from)
 }
 
 fn wagon_kinds(plan: Yard) -> List<KindId> { List.filled_by(plan.kinds.size - 1, i => i + 1) }
+
+// The rest of this file states what the claims above mean.
+
+spec fn are_alike(a: Kind, b: Kind) -> Bool {
+  a.length == b.length
+    and (every track in a.barred_from { b.barred_from.has(track) })
+    and every track in b.barred_from { a.barred_from.has(track) }
+}
+
+spec fn is_unnamed(plan: Yard, goal: Goal, id: Int) -> Bool {
+  1 <= id < plan.kinds.size and every wanted in goal {
+    if wanted is some(rake) {
+      every kind in rake { kind != id }
+    }
+  }
+}
+
+spec fn has_same_kinds(a: Yard, b: Yard) -> Bool {
+  a.kinds.size == b.kinds.size
+    and every id, kind in a.kinds { kind == Kind { ..b.kinds[id], count: kind.count } }
+}
+
+// Each kind's place is taken by a different one, which shunts alike and is as many.
+spec fn is_fair_cast(plan: Yard, cast: [KindId]) -> Bool {
+  cast.size <= plan.kinds.size and every id, other in cast {
+    other < plan.kinds.size
+      and are_alike(plan.kinds[id], plan.kinds[other])
+      and plan.kinds[id].count == plan.kinds[other].count
+      and not cast[..id].has(other)
+  }
+}

@@ -69,12 +69,21 @@ fn Scout.make_table(edit self, slot_bits: Int) {
 // Takes in the spots from `size` to `end`, dropping each that has come before.
 simd fn Scout.keep_firsts(edit self, end: Size) {
   require end < vacant
+  claim if old @size <= end {
+    keeps_all(old @spots, end, @spots, @size) and @spots[..old @size] == (old @spots)[..old @size]
+  }
 
   edit spots = @spots[..end]
   edit slots = @slots[..1 << @slot_bits]
   shift = 64 - @slot_bits
   var count = @size
+  spec offered = spots
   for i in @size..end {
+    invariant if @size <= end { @size <= count <= i and keeps_all(offered, i, spots, count) }
+    invariant if @size <= end {
+      spots[..@size] == offered[..@size] and spots[i..] == offered[i..]
+    }
+
     spot = spots[i]
     spots[count] = spot
     var slot = Int(hash(spot) >> shift)
@@ -95,4 +104,17 @@ inline fn hash(spot: Spot) -> u64 {
   spot.word *% 0x9e37_79b9_7f4a_7c15 +% u64(spot.shape) *% 0xd6e8_feb8_6659_fd93
 }
 
-inline fn differ(a: Spot, b: Spot) -> Bool { (a.word ^ b.word) | (a.shape ^ b.shape) != 0 }
+inline fn differ(a: Spot, b: Spot) -> Bool {
+  claim result == (a.word != b.word or a.shape != b.shape) by bits
+
+  (a.word ^ b.word) | (a.shape ^ b.shape) != 0
+}
+
+// Each of the first `offered` spots is among the first `kept`, though perhaps with another line.
+spec fn keeps_all(before: [Spot], offered: Int, after: [Spot], kept: Int) -> Bool {
+  0 <= kept <= after.size and offered <= before.size and every i in 0..offered {
+    any j in 0..kept {
+      after[j].word == before[i].word and after[j].shape == before[i].shape
+    }
+  }
+}

@@ -60,8 +60,15 @@ pub fn Yard.has_room(self, track: TrackId, vehicles: [KindId]) -> Bool {
 
 // Returns how many vehicles of this kind the goal leaves free to stand anywhere.
 pub fn Yard.spare_count(self, goal: Goal, kind: KindId) -> Int {
+  claim (result == @kinds[kind].count)
+    == every wanted in goal { wanted is not some(rake) or not rake.has(kind) }
+
   var spare: Int = @kinds[kind].count
-  for wanted in goal {
+  for done, wanted in goal {
+    invariant spare <= @kinds[kind].count
+    invariant (spare == @kinds[kind].count)
+      == every earlier in goal[..done] { earlier is not some(rake) or not rake.has(kind) }
+
     if wanted is some(rake) { spare -= rake.count(other => other == kind) }
   }
 
