@@ -22,6 +22,23 @@ test "the inlets let an arrangement make just its fair moves" (seed: u64, is_lar
   expect admitted == fair
 }
 
+test "a spot's neighbors are where its fair moves lead, however it was reached" (
+  seed: u64,
+  is_large: Bool,
+) {
+  var rng = random.new(seed)
+  (plan, layout) =
+    model.any_yard(edit rng, if is_large { 16 } else { 5 }, if is_large { 14 } else { 6 })
+  var atlas = Atlas.of(plan), spot = atlas.spot(Arrangement.of(layout))
+  for _ in 0..10 {
+    atlas.chart(spot.shape)
+    neighbors = atlas.neighbors(spot)
+    expect Set.of(neighbors.map(next => atlas.arrangement(next).layout(layout.size)))
+      == model.neighbors(plan, atlas.arrangement(spot).layout(layout.size))
+    spot = rng.choice(neighbors) else return
+  }
+}
+
 test "a yard has no more shapes than its bound" (seed: u64) {
   var rng = random.new(seed)
   (plan, _) = model.any_yard(edit rng, 4, 3)

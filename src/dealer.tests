@@ -193,6 +193,29 @@ test "a survey that changes its search partway has each row once, up to the limi
   expect found == expected and found.sum(tally => Int(tally.arrangements)) > 10_000
 }
 
+// Its frontiers take many chunks, and its tables grow many times.
+test "the two searches give the same survey of the whole Inglenook" {
+  parsed = description.parse(inglenook.utf8_lossy())
+  (plan, goal, home) = (Merged.of(parsed.yard, parsed.goal).plan, parsed.goal, parsed.home)
+  var by_sweep = List<Tally>(), by_shapes = List<Tally>()
+  survey_by_sweep(plan, goal, home, 1_000_000, tally => by_sweep.push(tally))
+  survey_by_shapes(Atlas.of(plan), goal, home, 1_000_000, tally => by_shapes.push(tally))
+  expect by_sweep == by_shapes
+}
+
+test "a goal that can't be met has no cards" {
+  parsed = description.parse("track a 1\ntrack b 1\nswitch a | b\nwagon van\ngoal b:")
+  (atlas, goal, order) = (Atlas.of(parsed.yard), parsed.goal, Order { par: 1, cards: 1 })
+  expect outcome(
+    1,
+    (edit draws) => pick_with<Sweep>(atlas, goal, none, no_limit, order, edit draws),
+  ) == :too_few(0)
+  expect outcome(
+    1,
+    (edit draws) => pick_with<ShapeSweep>(atlas, goal, none, no_limit, order, edit draws),
+  ) == :too_few(0)
+}
+
 test "a deal that outgrows its tags starts again, and is the same" {
   parsed = description.parse(inglenook.utf8_lossy())
   (plan, goal, home) = (Merged.of(parsed.yard, parsed.goal).plan, parsed.goal, parsed.home)

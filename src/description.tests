@@ -1,3 +1,6 @@
+import random
+import ./model
+
 const sample = """
   # A comment
   track lead 40
@@ -30,6 +33,42 @@ test "it reads every kind of line" {
     start: [[0, 1, 2], [1]],
     goal: [none, [1, 1]],
   }
+}
+
+fn written(file: Description) -> Text {
+  (tracks, kinds) = (file.yard.tracks, file.yard.kinds)
+  var text = "engine length {kinds[0].length}\n"
+  for track in tracks { text.add("track {track.name} {track.length}\n") }
+  for kind in kinds[1..] {
+    text.add("wagon {kind.name} count {kind.count} length {kind.length}\n")
+  }
+
+  for kind in kinds {
+    barred = kind.barred_from.map(id => tracks[id].name).join(" ")
+    if not barred.is_empty() { text.add("bar {kind.name} from {barred}\n") }
+  }
+
+  for id, track in tracks {
+    joined = track.leads_to.map(next => tracks[next].name).join(" ")
+    if not joined.is_empty() { text.add("switch {track.name} | {joined}\n") }
+    for (word, placed) in [("start", file.start.map(start => start[id])), ("goal", file.goal[id])] {
+      if placed is some(rake) {
+        text.add("{word} {track.name}: {rake.map(one => kinds[one].name).join(" ")}\n")
+      }
+    }
+  }
+
+  text
+}
+
+// The referee and the search both take the yard from here, so neither would notice a slip.
+test "it reads back any yard that's written out" (seed: u64) {
+  var rng = random.new(seed)
+  (plan, start) = model.any_yard(edit rng, 16, 14)
+  var goal = model.goal_like(edit rng, start)
+  goal[0] = start[0]
+  file = Description { yard: plan, home: none, start, goal }
+  expect parse(written(file)) == file
 }
 
 test "it reads a file that was saved on Windows" {

@@ -22,3 +22,9 @@ test "it gives up on a goal that has billions of dead ends" {
   parsed = description.parse("track a 20\ntrack b 20\n{wagons}bar w13 from a\ngoal b:")
   expect list(parsed.yard, parsed.goal, 1000) is none
 }
+
+test "a goal that leaves too little room for the other vehicles has no arrangements" {
+  parsed = description.parse("track a 1\ntrack b 1\nwagon van\ngoal b:")
+  expect list(parsed.yard, parsed.goal, 1) == []
+  expect list(parsed.yard, parsed.goal, 0) is none
+}

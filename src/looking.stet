@@ -125,7 +125,7 @@ pub fn Layer.neighbors_in(
   }
 
   targets = @targets(atlas)
-  jobs = share_out(targets)
+  jobs = share_out(atlas, targets)
   confirmed = parallel.map(jobs, job => {
     @next_suspects(atlas, other, job).filter(suspect => confirm(suspect.arrangement))
   })

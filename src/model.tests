@@ -89,7 +89,8 @@ pub fn any_yard(edit rng: random.Rng, max_tracks: Int, max_wagons: Int) -> (Yard
   var tracks = List.filled_by(rng.between(2, max_tracks), i => Track { name: "t{i}", length: 1 })
   for id in 1..tracks.size {
     other = rng.below(id)
-    if rng.chance(0.7) { tracks[other].leads_to.push(id) } else { tracks[id].leads_to.push(other) }
+    (west, east) = if rng.chance(0.7) { (other, id) } else { (id, other) }
+    _ = tracks[west].leads_to.push_unique(east)
     extra = rng.below(tracks.size)
     if extra != id and rng.chance(0.3) { _ = tracks[id].leads_to.push_unique(extra) }
   }
@@ -115,7 +116,33 @@ pub fn any_yard(edit rng: random.Rng, max_tracks: Int, max_wagons: Int) -> (Yard
     }
   }
 
-  (Yard { tracks, kinds }, layout)
+  var plan = Yard { tracks, kinds }
+  while plan.tracks.size < max_tracks and rng.chance(0.4) {
+    add_bridge(edit rng, edit plan)
+    layout.push([])
+  }
+
+  if rng.chance(0.3) { stretch(edit plan) }
+  (plan, layout)
+}
+
+// Puts an empty track between two that were joined, and bars a vehicle from it. A train's route
+// then depends on what's in it, which is rare otherwise.
+fn add_bridge(edit rng: random.Rng, edit plan: Yard) {
+  bridge = plan.tracks.size
+  joined = List.filled_by(bridge, id => id).filter(id => not plan.tracks[id].leads_to.is_empty())
+  west = rng.choice(joined) else panic("the tracks are joined")
+  east = replace(edit plan.tracks[west].leads_to[0], bridge)
+  plan.tracks.push(Track { name: "t{bridge}", length: rng.between(1, 3), leads_to: [east] })
+  plan.kinds[rng.below(plan.kinds.size)].barred_from.push(bridge)
+}
+
+// Changes the unit of length, so that the longest track or vehicle is about as long as one can be.
+fn stretch(edit plan: Yard) {
+  lengths = plan.tracks.map(track => track.length) + plan.kinds.map(kind => kind.length)
+  factor = 1_000_000_000 / (lengths.max() else panic("there's an engine"))
+  for edit track in plan.tracks { track.length *= factor }
+  for edit kind in plan.kinds { kind.length *= factor }
 }
 
 // Returns the fewest moves to each layout that can be reached from one of the origins.

@@ -19,6 +19,7 @@ pub fn any_dials(edit rng: random.Rng) -> Dials {
     tag_bits: if rng.chance(0.5) { 12 - batch_bits } else { 16 },
     words_per_slot: rng.between(2, 30),
     bin_work: rng.choice([0, 5, 1000]) else 0,
+    block_work: rng.choice([0, 20, 4096]) else 0,
     scout_density: rng.below(30),
     few_shapes: rng.below(200),
     quick_scan: rng.below(3),

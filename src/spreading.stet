@@ -5,9 +5,7 @@
 // seen. Each shape's repeats are dropped by themselves, in a table that fits in the cache.
 part of layer
 
-// A block has at least this much work, so that it's worth a thread, and at most the larger amount,
-// unless it's a single shape.
-const min_block_work = 4096
+// A block has at most this much work, unless it's a single shape.
 const max_block_work = 1 << 20
 const blocks_wanted = 16
 
@@ -23,7 +21,7 @@ pub fn Layer.next(edit self, edit atlas: Atlas, edit previous: Layer, room: Int)
     previous.split(kind)
   }
 
-  blocks = try @next_blocks(atlas, previous, share_out(targets), room)
+  blocks = try @next_blocks(atlas, previous, share_out(atlas, targets), room)
   Layer { ..Layer.of_blocks(atlas, blocks, @has_tags), marks: @marks }
 }
 
@@ -99,10 +97,10 @@ fn Layer.targets(self, atlas: Atlas) -> List<Target> {
 }
 
 // Divides the targets into jobs, each of which makes a block.
-fn share_out(targets: [Target]) -> List<[Target]> {
+fn share_out(atlas: Atlas, targets: [Target]) -> List<[Target]> {
   claim result.flat_map(job => job) == targets
 
-  share = (work_of(targets) / blocks_wanted).clamp(min_block_work, max_block_work)
+  share = (work_of(targets) / blocks_wanted).clamp(atlas.dials.block_work, max_block_work)
   var jobs = List<[Target]>(), first = 0, work = 0
   for i, target in targets {
     invariant 0 <= first <= i and (i < targets.size or first == i)
