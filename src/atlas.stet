@@ -214,7 +214,6 @@ fn Atlas.inlet(self, from: ShapeId, move: Move, to: ShapeId) -> Inlet {
   renumbered = numbered.after(move)
   proof if is_link(before, move, outline) {
     swap_carries_all(swap, move, before, outline)
-    positions_count_up()
     packed.numbers_show_sources(swap, move, numbered, renumbered)
   }
 

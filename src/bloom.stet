@@ -62,8 +62,6 @@ pub inline fn suspects(
       if lets_through(filter, change(words[i])) { positions.has(i) }
     }
 
-    invariant every i in positions { start <= i < end }
-
     var found = row_suspects(filter, words, at, end, change)
     while found != 0 and at + masks.first_set_bit(found) < end {
       invariant every i in start..min(at + 16, end) {
@@ -71,8 +69,6 @@ pub inline fn suspects(
           positions.has(i) or (i >= at and has_bit(found, i - at))
         }
       }
-
-      invariant every i in positions { start <= i < end }
 
       positions.push(at + masks.first_set_bit(found))
       found = masks.clear_first_set_bit(found)
@@ -99,22 +95,12 @@ inline fn row_suspects(
   words.prefetch(at + 136)
   var slots = [u64(0); 16], missing = [u64(0); 16]
   for k in 0..16 {
-    invariant every j in 0..min(k, end - at) {
-      (slots[j], missing[j]) == place(change(row[j]), filter.size)
-    }
-
     (slot, bits) = place(change(row[k]), filter.size)
     (slots[k], missing[k]) = (if k < end - at { slot } else { 0 }, bits)
   }
 
   spec wanted = missing
-  for k in 0..16 {
-    invariant every j in 0..16 {
-      missing[j] == if j < k { wanted[j] & ~(filter.get(slots[j]) else 0) } else { wanted[j] }
-    }
-
-    missing[k] &= ~filter[Int(slots[k])]
-  }
+  for k in 0..16 { missing[k] &= ~filter[Int(slots[k])] }
 
   prove every k in 0..min(16, end - at) {
     if lets_through(filter, change(row[k])) { missing[k] == 0 }

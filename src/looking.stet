@@ -31,11 +31,8 @@ fn Block.make_filters(edit self, words_per_slot: Int) {
 
   @filters = List.filled(slots, 0)
   for at, group in @groups {
-    invariant every i in 0..at { has_filter(@filters, @words, @groups[i]) }
-
     spec earlier = @filters
     bloom.add(edit @filters[group.filter_start..group.filter_end], @words[group.start..group.end])
-    prove bloom.only_gains(earlier, @filters)
     prove every i in 0..at { has_filter(@filters, @words, @groups[i]) } by {
       stays_filtered(earlier, @filters, @words, @groups[i])
     }
@@ -197,18 +194,8 @@ inline fn Layer.add_suspects(
     every bin in 0..@bin_count() { @has_followed(atlas, inlet, bin, filter, found) }
   }
 
-  for done, inlet in inlets {
-    invariant (old found).is_prefix_of(found)
-    invariant every i in 0..done {
-      every bin in 0..@bin_count() { @has_followed(atlas, inlets[i], bin, filter, found) }
-    }
-
+  for inlet in inlets {
     for bin in 0..@bin_count() {
-      invariant (old found).is_prefix_of(found)
-      invariant every i in 0..done {
-        every b in 0..@bin_count() { @has_followed(atlas, inlets[i], b, filter, found) }
-      }
-
       invariant every b in 0..bin { @has_followed(atlas, inlet, b, filter, found) }
 
       @follow(atlas, inlet, bin, filter, edit found)

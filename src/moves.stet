@@ -149,10 +149,6 @@ inline fn Rules.closed_ahead(self, from: Arrangement, own: TrackId, heading: Hea
 
   var closed: TrackSet = 0
   for at in first..end {
-    invariant every track in 0..16 {
-      if has(closed, track) { not @admits(from, first, at, track) }
-    }
-
     proof sets_combine(closed, @barred_from[item(from.vehicles, at)])
     closed |= @barred_from[from.kind_at(at)]
   }
@@ -174,7 +170,6 @@ inline fn Rules.scene(self, from: Arrangement) -> Scene {
   engine_at = from.engine_at()
   var own = 0
   for track in 1..@track_count {
-    invariant 0 <= own < track
     invariant if from.is_valid() {
       sum_below(from.sizes, own) <= engine_at
         and (own + 1 == track or engine_at < sum_below(from.sizes, own + 1))

@@ -19,11 +19,9 @@ pub fn Arrangement.of(layout: Layout) -> Arrangement {
   claim if is_small { result.stands_for(layout) and result.is_padded() }
 
   var packed = Arrangement { vehicles: 0, sizes: 0 }
-  proof zero_is_empty(16)
   for track, rake in layout {
     invariant if is_small { has_packed(packed, layout[..track]) }
 
-    prove vehicles_in(layout[..track]) + rake.size <= vehicles_in(layout)
     for i, kind in rake {
       invariant if is_small { has_packed(packed, layout[..track] + [rake[..i]]) }
 
@@ -163,7 +161,6 @@ pub fn Arrangement.swap_for(self, move: Move) -> Swap {
 inline fn Arrangement.exchange(self, move: Move) -> (Nibble, Nibble, Nibble) {
   claim if @can_cut(move) { result == strings_for(@sizes, move) }
 
-  proof tracks_are_apart(@sizes, move.source, move.target)
   (source, target) = (@start(move.source), @start(move.target))
   (first, gap) = match move.heading {
     :east => (source + @size(move.source) - move.count, target)

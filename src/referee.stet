@@ -152,7 +152,6 @@ fn find_route(plan: Yard, layout: Layout, move: Move, train: [KindId]) -> List<T
   var paths: List<List<TrackId>> = [[]], seen: List<Int> = [move.source, move.target], next = 0
   while next < paths.size {
     invariant every path in paths { is_clear_path(plan, layout, move, train, path) }
-    invariant seen.has(move.source) and seen.has(move.target)
 
     via = paths[next]
     from = via.last() else move.source

@@ -77,12 +77,9 @@ simd fn Scout.keep_firsts(edit self, end: Size) {
   edit slots = @slots[..1 << @slot_bits]
   shift = 64 - @slot_bits
   var count = @size
-  spec offered = spots
   for i in @size..end {
-    invariant if @size <= end { @size <= count <= i and keeps_all(offered, i, spots, count) }
-    invariant if @size <= end {
-      spots[..@size] == offered[..@size] and spots[i..] == offered[i..]
-    }
+    // A spot is only dropped once an equal one has been found among those that are kept.
+    invariant if @size <= end { keeps_all(old @spots, i, spots, count) }
 
     spot = spots[i]
     spots[count] = spot

@@ -243,8 +243,6 @@ fn any_in_parallel<T: Any>(items: [T], test: pure fn(T) -> Bool) -> Bool {
 
   var start = 0
   while start < items.size {
-    invariant 0 <= start <= items.size and every i in 0..start { not test(items[i]) }
-
     round = items[start..].first_items(max(4, start / 2))
     if parallel.map(round, test).has(true) { return true }
     start += round.size

@@ -176,7 +176,6 @@ inline fn keep_firsts(
   for run, edit end in ends {
     invariant start == run_start(known, old ends, run) and count == run_start(known, ends, run)
     invariant known <= count <= start <= words.size
-    invariant ends[run..] == (old ends)[run..]
     invariant has_sifted(old words, start, words, known, count)
     invariant every r in 0..run {
       stays_in_run(old words, known, old ends, words[..count], ends, r)

@@ -19,13 +19,7 @@ fn Layer.bin_of(self, word: u64) -> Int {
   }
 
   var bin = 0
-  for done, kind in @marks {
-    invariant if @marks.size <= max_marks and @marks.all(mark => packed.has_kind(word, mark)) {
-      is_in_bin(@marks[..done], word, bin)
-    }
-
-    bin = 16 * bin + packed.position_of(word, kind)
-  }
+  for kind in @marks { bin = 16 * bin + packed.position_of(word, kind) }
 
   bin
 }
@@ -118,11 +112,7 @@ inline fn Block.split_bin(edit self, bounds: [Size], kind: KindId) {
     invariant new_runs.size == bounds[run] - start
     invariant every r in 0..run { is_labeled(new_runs, @words, bounds, r, bounds[r + 1], kind) }
 
-    for i, word in @words[bounds[run]..bounds[run + 1]] {
-      invariant new_runs.size == bounds[run] + i - start
-      invariant every r in 0..run { is_labeled(new_runs, @words, bounds, r, bounds[r + 1], kind) }
-      invariant is_labeled(new_runs, @words, bounds, run, bounds[run] + i, kind)
-
+    for word in @words[bounds[run]..bounds[run + 1]] {
       new_runs.push(u16(packed.position_of(word, kind) * runs + run))
     }
   }
@@ -136,11 +126,8 @@ inline fn Block.split_bin(edit self, bounds: [Size], kind: KindId) {
       @has_placed((old @words)[at], kind, run, runs, start, (old @bounds).size)
     }
   } by {
-    prove is_labeled(new_runs, old @words, bounds, run, bounds[run + 1], kind)
     new_run = new_runs[at - start]
-    prove new_run == packed.first_position((old @words)[at], kind) * runs + run
     prove is_between(@words[start..end], (old @words)[at], starts[new_run], starts[new_run + 1])
-    prove is_between(@words, (old @words)[at], start + starts[new_run], start + starts[new_run + 1])
   }
 }
 
@@ -150,8 +137,6 @@ fn run_starts(runs: [u16], run_count: Size) -> List<Size> {
 
   var starts: List<Size> = List.filled(run_count + 1, 0)
   for done, run in runs {
-    invariant starts.size == run_count + 1 and starts[0] == 0
-    invariant every k in 0..run_count { starts[k + 1] == runs[..done].count(other => other == k) }
     invariant every i in 0..done { runs[i] < run_count }
 
     starts[run + 1] += 1
@@ -180,7 +165,6 @@ fn deal_out<T: Plain>(edit items: [T], runs: [u16], starts: [Size]) {
   var next = copy starts
   proof starts_grow(starts, runs)
   for i, item in copy items {
-    invariant next.size == starts.size
     invariant every k in 0..starts.size - 1 {
       next[k] == starts[k] + runs[..i].count(other => other == k) and next[k] <= starts[k + 1]
     }

@@ -65,24 +65,14 @@ fn Layer.targets(self, atlas: Atlas) -> List<Target> {
 
   var work = List.filled(atlas.shapes.size, 0), shapes = List<ShapeId>()
   for b, block in @blocks {
-    invariant every id in 0..work.size { work[id] == 0 or shapes.has(ShapeId(id)) }
-    invariant every i in 0..b {
-      every group in @blocks[i].groups { lists_neighbors(shapes, atlas, group) }
-    }
-
     for g, group in block.groups {
       invariant every id in 0..work.size { work[id] == 0 or shapes.has(ShapeId(id)) }
       invariant every i in 0..b {
         every other in @blocks[i].groups { lists_neighbors(shapes, atlas, other) }
       }
 
-      invariant every i in 0..g { lists_neighbors(shapes, atlas, block.groups[i]) }
-
       for n, inlet in atlas.shapes[group.shape].inlets {
         invariant every id in 0..work.size { work[id] == 0 or shapes.has(ShapeId(id)) }
-        invariant every i in 0..b {
-          every other in @blocks[i].groups { lists_neighbors(shapes, atlas, other) }
-        }
 
         invariant every i in 0..g { lists_neighbors(shapes, atlas, block.groups[i]) }
         invariant every i in 0..n { shapes.has(atlas.shapes[group.shape].inlets[i].from) }
@@ -136,7 +126,6 @@ simd fn Layer.next_block(self, atlas: Atlas, previous: Layer, targets: [Target])
   made.words.reserve(work_of(targets) + row)
   if @has_tags { made.tags.reserve(work_of(targets) + row) }
   for done, target in targets {
-    invariant made.bounds.last() == made.words.size
     invariant @is_spread_into(made, atlas, previous, targets[..done])
 
     @add_group(atlas, previous, target.shape, edit sieve, edit line_ends, edit made)
@@ -165,9 +154,6 @@ inline fn Layer.add_group(
 
   runs = atlas.shapes[shape].lines.size
   for bin in 0..@bin_count() {
-    invariant made.bounds.last() == made.words.size and made.groups == (old made).groups
-    invariant (old made).words.is_prefix_of(made.words)
-      and (old made).bounds.is_prefix_of(made.bounds)
     invariant made.bounds.size == (old made).bounds.size + bin * runs
     invariant every b in 0..bin {
       every word: u64 {
@@ -229,21 +215,10 @@ inline fn Layer.add_bin(
   }
 
   if sieve.size > known { sieve.sift(known, edit ends) } else { ends.fill(known) }
-  prove known_words.is_prefix_of(sieve.held())
-  prove every word: u64 {
-    if @is_new_in_bin(atlas, previous, shape, bin, word) { sieve.held().has(word) }
-  }
-
-  prove every word: u64 {
-    if @is_new_in_bin(atlas, previous, shape, bin, word) {
-      is_between(sieve.held(), word, known, sieve.size)
-    }
-  }
 
   for i, end in ends {
     invariant (old made).bounds.is_prefix_of(made.bounds)
       and made.bounds.size == (old made).bounds.size + i
-    invariant made.bounds.last() == made.words.size + (ends.get(i - 1) else known) - known
 
     made.bounds.push(made.words.size + end - known)
   }

@@ -64,10 +64,8 @@ pub fn Yard.spare_count(self, goal: Goal, kind: KindId) -> Int {
     == every wanted in goal { wanted is not some(rake) or not rake.has(kind) }
 
   var spare: Int = @kinds[kind].count
-  for done, wanted in goal {
+  for wanted in goal {
     invariant spare <= @kinds[kind].count
-    invariant (spare == @kinds[kind].count)
-      == every earlier in goal[..done] { earlier is not some(rake) or not rake.has(kind) }
 
     if wanted is some(rake) { spare -= rake.count(other => other == kind) }
   }

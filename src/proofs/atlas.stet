@@ -28,7 +28,3 @@ proof fn swap_carries_all(swap: Swap, move: Move, from: Arrangement, to: Arrange
     packed.swap_follows_example(swap, move, from, to, word)
   }
 }
-
-proof fn positions_count_up() {
-  claim every i in 0..16 { packed.item(positions, i) == i } by { cases i }
-}

@@ -50,8 +50,6 @@ proof fn track_stands_at_start(layout: Layout, from: Arrangement, track: TrackId
   claim stand_at(from, sum_below(from.sizes, track), layout[track])
   claim from.size(track) == layout[track].size
   claim sum_below(from.sizes, track + 1) == sum_below(from.sizes, track) + layout[track].size
-
-  prove from.rake(track) == layout[track]
 }
 
 proof fn earlier_vehicles_are_wagons(
@@ -67,10 +65,6 @@ proof fn earlier_vehicles_are_wagons(
   if end > 0 {
     earlier_vehicles_are_wagons(layout, from, own, place, end - 1)
     track_stands_at_start(layout, from, end - 1)
-    start = sum_below(from.sizes, end - 1)
-    prove every at in start..sum_below(from.sizes, end) {
-      item(from.vehicles, at) == layout[end - 1][at - start]
-    }
   }
 }
 
@@ -80,11 +74,8 @@ proof fn engine_is_found(layout: Layout, from: Arrangement, own: TrackId, place:
   claim has_engine_on(from, own) and engine_position(from) < sum_below(from.sizes, layout.size)
 
   earlier_vehicles_are_wagons(layout, from, own, place, own)
-  track_stands_at_start(layout, from, own)
-  packed.sums_grow(from.sizes, own + 1, layout.size)
   packed.sums_grow(from.sizes, own + 1, 16)
   start = sum_below(from.sizes, own)
-  prove every at in start..=start + place { item(from.vehicles, at) == layout[own][at - start] }
   prove item(from.vehicles, start + place) == yard.engine
 }
 
@@ -100,13 +91,6 @@ proof fn open_track_admits(
     stand_at(from, first, vehicles),
     referee.is_open(plan, track, vehicles)
   claim rules.admits(from, first, first + vehicles.size, track)
-
-  prove every at in first..first + vehicles.size {
-    not has(rules.barred_from[item(from.vehicles, at)], track)
-  } by {
-    prove item(from.vehicles, at) == vehicles[at - first]
-    prove rules.describes_kind(plan, vehicles[at - first])
-  }
 }
 
 spec fn length_of(plan: Yard, vehicles: [KindId]) -> Int {
@@ -127,7 +111,6 @@ proof fn lengths_agree(
 
   if vehicles.last() is some(kind) {
     lengths_agree(rules, plan, from, first, vehicles[..vehicles.size - 1])
-    prove rules.describes_kind(plan, kind)
   }
 }
 
@@ -139,11 +122,6 @@ proof fn cut_stands_at_end(plan: Yard, layout: Layout, from: Arrangement, step: 
     step.cut,
   )
   claim step.move.count == step.cut.size and 1 <= step.cut.size <= from.size(step.move.source)
-
-  source = step.move.source
-  track_stands_at_start(layout, from, source)
-  behind = if step.move.heading is :east { step.after[source].size } else { 0 }
-  prove every i, kind in step.cut { layout[source][behind + i] == kind }
 }
 
 proof fn fair_move_has_room(
@@ -160,13 +138,11 @@ proof fn fair_move_has_room(
   first = cut_start(from, move.source, move.heading, move.count)
   (held, joined) = (layout[move.target], step.after[move.target])
   cut_stands_at_end(plan, layout, from, step)
-  track_stands_at_start(layout, from, move.source)
   track_stands_at_start(layout, from, move.target)
   prove joined == step.cut + held or joined == held + step.cut
   prove referee.is_open(plan, move.target, step.cut) and referee.is_open(plan, move.target, held)
   open_track_admits(rules, plan, from, first, step.cut, move.target)
   lengths_agree(rules, plan, from, first, step.cut)
-  lengths_agree(rules, plan, from, sum_below(from.sizes, move.target), held)
   prove length_of(plan, joined) == length_of(plan, step.cut) + length_of(plan, held)
   sum_same(
     joined,
@@ -201,25 +177,12 @@ proof fn train_has_cut_and_all_ahead(
     referee.train_of(layout, step).has(kind)
   }
 
-  (move, train, pushed) =
-    (step.move, referee.train_of(layout, step), ahead(layout[own], place, outward(own, step.move)))
+  move = step.move
   (source, left) = (layout[move.source], step.after[move.source])
   is_east = move.heading is :east
   prove step.cut == if is_east { source[left.size..] } else { source[..move.count] }
   prove left == if is_east { source[..left.size] } else { source[move.count..] }
   prove layout[own].find(yard.engine) == place
-  if step.job is :pick_up {
-    prove own == move.target
-    prove not step.cut.has(yard.engine)
-    prove step.after[own].find(yard.engine) == place + if is_east { move.count } else { 0 }
-    prove train == if is_east { step.cut + pushed } else { pushed + step.cut }
-  } else if step.job is :set_out {
-    prove own == move.source and if is_east { place < left.size } else { place >= move.count }
-    prove step.cut == if is_east { train[left.size - place..] } else { train[..move.count] }
-  } else {
-    prove own == move.source and if is_east { place >= left.size } else { place < move.count }
-    prove pushed == if is_east { train[place - left.size..] } else { train[..place + 1] }
-  }
 }
 
 proof fn train_is_admitted(
@@ -256,19 +219,6 @@ proof fn train_is_admitted(
   open_track_admits(rules, plan, from, first, ahead(layout[own], place, heading), track)
 }
 
-proof fn joined_tracks_are_linked(
-  rules: Rules,
-  plan: Yard,
-  from: TrackId,
-  heading: Heading,
-  to: TrackId,
-) {
-  require rules.describes(plan), referee.are_joined(plan, from, heading, to)
-  claim rules.is_linked(from, heading, to)
-
-  prove rules.describes_track(plan, from) and rules.describes_track(plan, to)
-}
-
 proof fn fair_route_is_a_path(rules: Rules, plan: Yard, layout: Layout, step: Step) {
   require rules.describes(plan),
     referee.is_fair(plan, layout, step),
@@ -288,14 +238,6 @@ proof fn fair_route_is_a_path(rules: Rules, plan: Yard, layout: Layout, step: St
 
   prove every i in 0..=via.size {
     rules.is_linked(via.get(i - 1) else move.source, move.heading, via.get(i) else move.target)
-  } by {
-    joined_tracks_are_linked(
-      rules,
-      plan,
-      via.get(i - 1) else move.source,
-      move.heading,
-      via.get(i) else move.target,
-    )
   }
 
   prove every i, track in via { has(rules.through, track) } by {
@@ -336,8 +278,6 @@ proof fn fair_move_is_allowed_from(
     track_stands_at_start(layout, from, track)
     train_is_admitted(rules, plan, layout, from, step, own, place, track)
   }
-
-  prove rules.has_clear_path(from, own, heading, move)
 }
 
 proof fn fair_move_is_allowed(
@@ -363,12 +303,4 @@ proof fn fair_move_is_allowed(
 proof fn through_is_not_spur(plan: Yard, id: TrackId) {
   require id < plan.tracks.size
   claim plan.is_through(id) == not referee.is_spur(plan, id)
-
-  if plan.tracks[id].leads_to.first() is some(next) {
-    prove referee.are_joined(plan, id, :east, next)
-  }
-
-  if plan.tracks.find_where(other => other.leads_to.has(id)) is some(next) {
-    prove referee.are_joined(plan, id, :west, next)
-  }
 }

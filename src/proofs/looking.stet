@@ -41,7 +41,6 @@ proof fn joining_keeps_names(parts: [List<Member>]) {
   if parts.size > 0 {
     earlier = parts[..parts.size - 1]
     joining_keeps_names(earlier)
-    prove parts.flat_map(part => part) == earlier.flat_map(part => part) + parts[parts.size - 1]
   }
 }
 

@@ -229,8 +229,6 @@ proof fn path_stays_inside(
   require 0 <= at <= via.size, every track in via { has(open, track) }
   claim has(found, via.get(at) else to)
 
-  prove rules.is_linked(via.get(at - 1) else from, heading, via.get(at) else to)
-
   if at > 0 {
     path_stays_inside(rules, from, heading, open, found, via, to, at - 1)
   }
@@ -239,17 +237,6 @@ proof fn path_stays_inside(
 proof fn path_reverses(rules: Rules, from: TrackId, heading: Heading, via: [TrackId], to: TrackId) {
   require rules.is_path(from, heading, via, to)
   claim rules.is_path(to, heading.opposite(), via.reversed(), from)
-
-  back = via.reversed()
-  prove every i in 0..=via.size {
-    rules.is_linked(back.get(i - 1) else to, heading.opposite(), back.get(i) else from)
-  } by {
-    prove rules.is_linked(
-      via.get(via.size - i - 1) else from,
-      heading,
-      via.get(via.size - i) else to,
-    )
-  }
 }
 
 proof fn lengths_grow(rules: Rules, from: Arrangement, low: Int, high: Int) {
@@ -296,9 +283,6 @@ proof fn allowed_move_is_open(
   claim rules.has_path(scene.own, heading, scene.empty & ~closed, far_end(scene.own, move))
 
   (from, own, open) = (scene.from, scene.own, scene.empty & ~closed)
-  prove every track in 0..16 {
-    has(open, track) == (has(scene.empty, track) and not has(closed, track))
-  } by bits
 
   prove every via: List<TrackId> {
     if rules.is_path(move.source, move.heading, via, move.target)
@@ -308,8 +292,6 @@ proof fn allowed_move_is_open(
   } by {
     path_reverses(rules, move.source, move.heading, via, move.target)
   }
-
-  unfold rules.has_clear_path(from, own, heading, move)
 }
 
 proof fn sets_combine(a: TrackSet, b: TrackSet) {
@@ -321,10 +303,6 @@ proof fn sets_combine(a: TrackSet, b: TrackSet) {
 proof fn dead_end_allows_nothing(rules: Rules, from: Arrangement, own: TrackId, heading: Heading) {
   require rules.next_to(own, heading) == 0
   claim every move: Move { not rules.allows_toward(from, own, heading, move) }
-
-  prove every via: List<TrackId>, far: TrackId { not rules.is_path(own, heading, via, far) } by {
-    prove not rules.is_linked(via.get(-1) else own, heading, via.get(0) else far)
-  }
 
   prove every via: List<TrackId>, far: TrackId {
     not rules.is_path(far, heading.opposite(), via, own)

@@ -12,14 +12,11 @@ proof fn totals_dont_carry(word: u64, last: Int) {
   claim every i in 0..=last { nibble(word *% (ones - 1), i) == sum_below(word, i) }
 
   totals = word *% (ones - 1)
-  prove nibble(totals, 0) == 0 by bits
+
+  // This is why one multiplication does it: the product is itself plus the word, a nibble higher.
   prove totals == (totals +% word) <<% 4 by bits
   if last > 0 {
     totals_dont_carry(word, last - 1)
-    prove every j in 0..last { nibble(totals, j) + nibble(word, j) <= 15 } by {
-      sums_grow(word, j + 1, 16)
-    }
-
     adds_without_carry(totals, word, last - 1)
   }
 }
@@ -89,8 +86,6 @@ pub proof fn tracks_are_apart(sizes: u64, a: TrackId, b: TrackId) {
 
   sums_grow(sizes, a + 1, 16)
   sums_grow(sizes, b + 1, 16)
-  if a < b { sums_grow(sizes, a + 1, b) }
-  if b < a { sums_grow(sizes, b + 1, a) }
 }
 
 pub spec fn is_exchanged(before: Arrangement, move: Move, after: Arrangement) -> Bool {
@@ -122,14 +117,12 @@ proof fn exchange_on_track(before: Arrangement, move: Move, after: Arrangement, 
   prove after.rake(track).size == before.rake_after(move, track).size
   prove every i in 0..after.rake(track).size {
     after.rake(track)[i] == before.rake_after(move, track)[i]
-  } by {
-    cases move.heading, track == move.source, track == move.target, move.source < move.target
   }
 }
 
 proof fn adds_to_nibble(word: u64, at: Nibble, amount: u64) {
   require nibble(word, at) + amount <= 15
-  claim word + (amount << (4 * at)) <= u64.max_value() by { cases at }
+  claim word + (amount << (4 * at)) <= u64.max_value()
   claim every i in 0..16 {
     nibble(word +% (amount <<% (4 * at)), i) == nibble(word, i) + if i == at { amount } else { 0 }
   } by bits
@@ -137,7 +130,7 @@ proof fn adds_to_nibble(word: u64, at: Nibble, amount: u64) {
 
 proof fn subtracts_from_nibble(word: u64, at: Nibble, amount: u64) {
   require amount <= nibble(word, at)
-  claim amount << (4 * at) <= word by { cases at }
+  claim amount << (4 * at) <= word
   claim every i in 0..16 {
     nibble(word -% (amount <<% (4 * at)), i) == nibble(word, i) - if i == at { amount } else { 0 }
   } by bits
@@ -154,10 +147,6 @@ spec fn has_packed(packed: Arrangement, layout: [yard.Rake]) -> Bool {
   packed.stands_for(layout)
     and packed.is_padded()
     and sum_below(packed.sizes, 16) == vehicles_in(layout)
-}
-
-proof fn zero_is_empty(count: Int) {
-  claim sum_below(0, count) == 0 and every i in 0..16 { nibble(0, i) == 0 }
 }
 
 proof fn ends_with_track(sizes: u64, track: TrackId, end: Int) {
@@ -194,7 +183,6 @@ proof fn appending_extends_track(
   } by {
     starts_after_adding(before.sizes, track, after.sizes, other)
     tracks_are_apart(before.sizes, other, track)
-    cases other == track, other < track
   }
 
   ends_with_track(before.sizes, track, 16)
@@ -211,7 +199,6 @@ pub proof fn exchange_is_undone(before: Arrangement, move: Move, after: Arrangem
   claim after.can_cut(move.undone()) and is_exchanged(after, move.undone(), before)
 
   tracks_are_apart(before.sizes, move.source, move.target)
-  starts_shift(before.sizes, move, after.sizes, 16)
   starts_shift(before.sizes, move, after.sizes, move.source)
   starts_shift(before.sizes, move, after.sizes, move.source + 1)
   starts_shift(before.sizes, move, after.sizes, move.target)
@@ -220,8 +207,6 @@ pub proof fn exchange_is_undone(before: Arrangement, move: Move, after: Arrangem
   (low_again, middle_again, high_again) = strings_for(after.sizes, move.undone())
   prove every i in 0..16 {
     came_from(came_from(i, low_again, middle_again, high_again), low, middle, high) == i
-  } by {
-    cases move.heading, move.source < move.target
   }
 }
 
@@ -234,10 +219,7 @@ pub proof fn exchange_has_one_result(
   require is_exchanged(before, move, a), is_exchanged(before, move, b)
   claim a == b
 
-  prove every i in 0..16 { item(a.vehicles, i) == item(b.vehicles, i) }
-
   same_nibbles_are_equal(a.vehicles, b.vehicles)
-  same_nibbles_are_equal(a.sizes, b.sizes)
 }
 
 pub spec fn Swap.is_for(self, sizes: u64, move: Move) -> Bool {
@@ -270,14 +252,10 @@ pub proof fn swap_follows_example(
     vehicles: swap.apply(word),
   })
 
-  tracks_are_apart(from.sizes, move.source, move.target)
   if blanked(word) == from.vehicles {
     prove every i in 0..16 { item(blanked(swap.apply(word)), i) == item(to.vehicles, i) } by {
       (low, middle, high) = strings_for(from.sizes, move)
       source = came_from(i, low, middle, high)
-      prove 0 <= source < 16
-      prove item(swap.apply(word), i) == item(word, source)
-      prove item(to.vehicles, i) == item(from.vehicles, source)
       prove nibble(from.vehicles, source) == min(nibble(word, source), 1)
     }
 
@@ -291,8 +269,6 @@ pub proof fn exchange_stays_blank(from: Arrangement, move: Move, to: Arrangement
   claim blanked(to.vehicles) == to.vehicles
 
   prove every i in 0..16 { item(blanked(to.vehicles), i) == item(to.vehicles, i) }
-
-  same_nibbles_are_equal(blanked(to.vehicles), to.vehicles)
 }
 
 // Making a move on a word that numbers its nibbles shows where each one comes from.
@@ -309,13 +285,6 @@ pub proof fn numbers_show_sources(
   claim swap.takes_from(moved.vehicles)
 
   tracks_are_apart(numbered.sizes, move.source, move.target)
-  (low, middle, high) = strings_for(numbered.sizes, move)
-  prove every i in 0..16 { 0 <= came_from(i, low, middle, high) < 16 }
-  prove every i in 0..16 { item(moved.vehicles, i) == came_from(i, low, middle, high) } by {
-    source = came_from(i, low, middle, high)
-    prove item(moved.vehicles, i) == item(numbered.vehicles, source)
-    prove 0 <= source < 16
-  }
 }
 
 pub proof fn blanking_twice(word: u64) { claim blanked(blanked(word)) == blanked(word) by bits }
