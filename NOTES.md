@@ -16,9 +16,10 @@
 1. No track ever holds more than its length.
 2. Wagons move only when they're coupled to the engine.
 3. No wagon passes through another, and none is lost or gained.
-4. No wagon enters a track that it's barred from.
+4. No vehicle enters a track that it's barred from, even to pass over it or to go back again.
 5. A card's answer leads from its start to its goal, in exactly its par.
 6. Nobody can beat a card's par, even by swapping interchangeable wagons.
+7. A dealt card has the par that was ordered, begins at home, and has just the yard's own vehicles.
 
 ## Other rules
 - A move always goes to another track, even on an oval.

@@ -63,29 +63,58 @@ A spur, which has a switch at only one end, can be worked from outside: only wha
 to fit and be allowed there. Any other track has to allow the whole of a train that calls or passes.
 
 ## What's proved, and what's tested
+Every printed answer is checked. That **its par is the fewest moves possible isn't proved as a whole**:
+many of the parts that it rests on are, and the rest is tested.
+
+### Checked on every answer
 Before an answer is printed, a referee (src/referee.stet) plays it through, and the program stops if
-the referee objects. So these rules are checked on every answer, and it's **proved** that the referee
-passes none that breaks them:
-- At the start and after each move, no track holds more than its length, or a vehicle that's barred.
-- A move changes only two tracks, and the engine is on one of them.
-- The vehicles that change tracks go from the end of one to the near end of the other, in order, over
-  tracks that are joined, empty and open to them. So none is lost, or passes through another.
+the referee objects. It's **proved** that the referee passes none that breaks these rules:
+- At the start and after each move, the layout has just the yard's own vehicles, and no track holds
+  more than its length, or a vehicle that's barred.
+- A move changes only two tracks. The vehicles that change tracks go from the end of one to the near
+  end of the other, in order, over tracks that are joined and empty. So none passes through another.
+- The engine goes with them in a run, stays behind when it sets them out, and is there when they
+  arrive if it picks them up.
+- The whole train is allowed on each track that it passes over, and on a through track that it calls
+  at. That includes the engine and the wagons that go back with it.
 - The last move meets the goal.
 
-Four small parts of the search are proved too: exchanging two strings of half-bytes, finding the
-engine's half-byte, blanking out the wagons' kinds to give a shape, and, in the plain search, telling
-from the stored marks which neighbor is a move nearer.
+A deal also checks that it has as many cards as were ordered, and that each one's answer has the par
+that was ordered and begins at home. It's proved that no card is printed without passing, that a card
+has the file's goal unless it's shuffled, and that `solve`'s card has the file's start and goal.
 
-The rest is **only tested**, including that **the par is the fewest moves possible**, that an answer
-is found whenever there is one, that bars also hold for the part of a train that goes back with the
-engine, and the reading and printing. Moves, pars and counts are compared with a plain model
-(src/model.tests) on random yards. test/full_size.py checks the whole Inglenook against a separate
-search, and a survey of over 20 million arrangements against a count by formula.
+### Proved of the search
+The referee can't see a par that's too high, which is what comes of losing a move or an arrangement.
+So most of these proofs say that nothing is lost. They cover the calls that return.
 
-That the fast search gives the same answers, cards and counts as the plain one is **only tested** too.
-They're compared on random yards (src/plain.tests), with the sizes in src/dials.stet turned down so
-that small yards act like large ones. test/packs.py checks the runs below against the untuned program's
-output, to the byte.
+| Part | What's proved | Where the proof stops |
+|-|-|-|
+| Rules | Every fair move from a legal layout can be undone by a fair move. | |
+| Moves | The search's list of moves has every one that's fair by the referee's rules, given a layout with one engine and no more vehicles than the yard. | That it has no unfair one. |
+| Packing | Packing and unpacking keep each track's vehicles. A packed move, with its running totals, does what moving them between lists does, and undoing it gives back the same words. | That the search only ever holds 15 vehicles or fewer, which these assume. |
+| Atlas | The shifts and masks that it keeps for a move make that move on every arrangement of the shape, and give one of the shape that it names. | That a shape has all of its moves, and the quick tests of whether one fits and has a route. |
+| Sieve, scout | Dropping repeats loses no arrangement. | That every repeat is dropped, and how a scout makes its moves. |
+| Bins | A move takes a bin to the bin that the search expects. Splitting a bin puts each word in the right new one. | The loop over a layer's bins, and the choice of wagons to split by. |
+| Next layer | Whatever a move brings to a bin is kept, if it passes the quick tests and isn't in that bin of the last two layers. | Finding a shape's group in a layer, and that it's safe not to go back along the line that an arrangement came by. |
+| Filters | A new filter has every word of its group, and the searches for suspects report every word that a filter has. | That it stays so when bins are split, and confirming a suspect. |
+| Look ahead | It tries each move that the atlas has into each neighboring shape, and keeps all that pass the quick tests and the filter, and are confirmed. | As for the next layer. |
+| Like wagons | Wagons are only searched as one if they have the same length and bars and the goal names neither. `--shuffle` only draws a wagon for the place of one with the same length, bars and count. | Putting those choices into the start and the goal. |
+| Plain search | Its marks tell which neighbor is a move nearer. | All the rest of it. |
+
+### Only tested
+That leaves the last column, and the code that joins these parts: listing the ways to meet a goal,
+telling when two searches have met, and choosing cards. So these are **only tested**: that the par is
+the fewest, that an answer is found whenever there is one, that a deal never repeats a card, a
+survey's counts, that the fast search prints what the plain one would, and the reading and printing.
+- Moves, pars and counts are compared with a plain model (src/model.tests) on small random yards.
+- The fast search is compared with the plain one on random yards (src/plain.tests), with the sizes in
+  src/dials.stet turned down so that small yards act like large ones.
+- test/pars.stet finds the par of every card in the deals below by a separate search, and carries out
+  each answer from its printed words. It does the same for a large yard with bars on its through
+  tracks, and for one that takes the plain search. It shares only the reading of the yard's file.
+- test/full_size.py checks the whole Inglenook against another search, and a survey of over 20 million
+  arrangements against a count by formula.
+- test/packs.py checks the runs below against the untuned program's output, to the byte.
 
 ## Speed and size
 These are on four cores. `PROGRAM=tmp/main test/packs.py 10` times ten rounds of them.
@@ -110,6 +139,7 @@ each track has, and where the engine is. So the search works a shape at a time, 
 | looking, bloom | Find where two searches meet. |
 | shape_sweep, ordering, scout | The fast search, for `solve` and `deal`. |
 | sweep, seen | The plain search, with one hash table of all that it has reached. |
+| proofs/ | Lemmas for the claims in the other files. None of it runs. |
 
 The plain search is still used in a yard that has over 131,072 shapes, or whose wagons are nearly all
 alike. In a roomy yard that's under that number, a job of about a second or less can take a few times
