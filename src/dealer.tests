@@ -225,3 +225,21 @@ test "a deal that outgrows its tags starts again, and is the same" {
     (edit draws) => pick(Atlas.of(plan, dials), goal, home, no_limit, order, edit draws),
   ) == outcome(1, (edit draws) => plain.pick(plan, dials, goal, home, no_limit, order, edit draws))
 }
+
+// Each spur takes only its own wagon. So of the billions of ways to fill the store, just the 40,320
+// that have the other eight wagons meet the goal.
+test "a yard whose spurs each take one wagon is dealt, whichever track comes first" {
+  spurs = List.filled_by(6, i => "s{i}")
+  var tracks = spurs.map(spur => "track {spur} 90\n"), wagons = ""
+  tracks.insert(each(0, spurs.size), "track store 700\n")
+  for i in 0..14 {
+    others = spurs.filter(spur => spur != "s{i}")
+    wagons.add("wagon w{i} length {70 + i}\nbar w{i} from {others.join(" ")}\n")
+  }
+
+  lead = "track lead 300\nswitch lead | store {spurs.join(" ")}\ngoal lead: engine\n"
+  parsed = description.parse("{tracks.join("")}{wagons}{lead}")
+  var rng = random.new(1)
+  cards = deal(parsed.yard, parsed.goal, none, 1_000_000, Order { par: 2, cards: 1 }, edit rng)
+  expect cards.map(card => card.par()) == [2]
+}

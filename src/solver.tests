@@ -110,3 +110,11 @@ test "reaching the limit isn't mistaken for there being no answer" {
   puzzle = "{fork}wagon a\nwagon b\nstart lead: engine\nstart up: a b\ngoal down: b a"
   expect par_of(puzzle, limit: 5) fails search.OverLimit {}
 }
+
+test "a goal that leaves a wagon nowhere to stand has no answer, even in a large yard" {
+  wagons = List.filled_by(14, i => "wagon w{i} length {i + 1}\n").join("")
+  train = List.filled_by(14, i => "w{i}").join(" ")
+  tracks = "track a 200\ntrack b 200\ntrack c 200\nswitch a | b c\n"
+  puzzle = "{tracks}{wagons}bar w0 from b c\nstart a: engine {train}\ngoal a: engine"
+  expect par_of(puzzle, limit: 100_000) is none
+}
