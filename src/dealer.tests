@@ -50,6 +50,19 @@ test "a survey has the model's counts" (seed: u64) {
   expect by_shapes == tallies
 }
 
+test "a survey reaches its limit just when the model has more arrangements than that" (seed: u64) {
+  var rng = random.new(seed)
+  setting = any_setting(edit rng)
+  (plan, goal) = (setting.plan, setting.goal)
+  total = Set.of(setting.pars.map((start, _) => model.puzzle_key(plan, goal, start))).size
+  survey(plan, goal, none, total, _ => {})
+  expect survey(plan, goal, none, total - 1, _ => {}) fails OverLimit {}
+
+  atlas = Atlas.of(Merged.of(plan, goal).plan)
+  survey_by_shapes(atlas, goal, none, total, _ => {})
+  expect survey_by_shapes(atlas, goal, none, total - 1, _ => {}) fails OverLimit {}
+}
+
 test "cards are different puzzles at the model's par, unless there are too few" (seed: u64) {
   var rng = random.new(seed)
   setting = any_setting(edit rng)

@@ -11,6 +11,7 @@ test "it lists and recognizes just the layouts that meet the goal" (seed: u64) {
 
   found = list(plan, goal, 1_000_000) else panic("the budget is ample")
   expect found.map(end => end.layout(goal.size)).sorted() == expected.sorted()
+  expect list(plan, goal, expected.size) == found
   expect list(plan, goal, expected.size - 1) is none
   for other in layouts {
     expect (first_in([Arrangement.of(other)], goal) is not none) == model.meets(other, goal)
