@@ -27,21 +27,16 @@ pub fn first_in(candidates: [Arrangement], goal: Goal) -> Arrangement? {
   candidates.first_where(candidate => wanted.is_met_by(candidate))
 }
 
-// Lists them all, or returns none if there are more than `budget`. Each attempt that leaves a
-// vehicle with nowhere to go counts as one too, so that the budget also limits the time.
+// Lists them all, or returns none if there are more than `budget`. It never follows a dead end, so
+// the budget also limits the time. The cards that a seed deals depend on this list's order.
 pub fn list(plan: Yard, goal: Goal, budget: Int) -> List<Arrangement>? {
-  var lister = Lister { plan, goal, budget }
-  for id, kind in plan.kinds {
-    lister.spare.push(plan.spare_count(goal, id))
-    lister.spare_length += lister.spare[id] * kind.length
-  }
+  var lister = Lister { plan, goal, budget, least_loads: List.filled(goal.size, []) }
+  for id in 0..plan.kinds.size { lister.spare.grow_by(plan.spare_count(goal, id), id) }
+  for track in reverse 0..goal.size { lister.find_least_loads(track) }
 
-  for track, wanted in reverse goal {
-    free = if wanted is none { Int(plan.tracks[track].length) } else { 0 }
-    lister.room_from[track] = lister.room_from[track + 1] + free
-  }
-
-  lister.begin_track(Arrangement { vehicles: 0, sizes: 0 }, 0) catch OverBudget { .. } {
+  everything = (1 << lister.spare.size) - 1
+  if not lister.can_place(0, everything) { return List<Arrangement>() }
+  lister.begin_track(Arrangement { vehicles: 0, sizes: 0 }, 0, everything) catch OverBudget { .. } {
     return none
   }
 
@@ -50,50 +45,78 @@ pub fn list(plan: Yard, goal: Goal, budget: Int) -> List<Arrangement>? {
 
 type OverBudget {}
 
+// Bit i stands for a lister's spare vehicle i.
+type SpareSet = Int where 0 <= it < 1 << (yard.max_wagons + 1)
+
 // It fills the tracks in order, each from west to east.
 type Lister {
   plan: read Yard,
   goal: read Goal,
   budget: Int,
-  spare: List<Int> = [],  // how many of each kind are still to be placed
-  spare_length: Int = 0,
-  // on the free tracks, from this one on
-  room_from: [Int; yard.max_tracks + 1] = [0; yard.max_tracks + 1],
+  spare: List<KindId> = [],  // the vehicles that the goal leaves free, sorted by kind
+
+  // For each track and each SpareSet, the least length of those vehicles that the track has to
+  // take, for the rest to have places on later tracks. It's over the track's room if none will do.
+  least_loads: List<List<Int>>,
   found: List<Arrangement> = [],
 }
 
-fn Lister.begin_track(edit self, partial: Arrangement, track: Int) {
-  if @spare_length > @room_from[track] { return @spend() }
+// Those of the next track have to be known.
+fn Lister.find_least_loads(edit self, track: TrackId) {
+  for left in 0..1 << @spare.size {
+    var least = 0
+    if not @can_place(track + 1, left) {
+      least = @room(track) + 1
+      for i, kind in @spare {
+        rest = @after_placing(track, left, i) else continue
+        least = min(least, @plan.kinds[kind].length + @least_loads[track][rest])
+      }
+    }
+
+    @least_loads[track].push(least)
+  }
+}
+
+// Returns whether these vehicles can all stand on this track and the later ones.
+fn Lister.can_place(self, track: Int, left: SpareSet) -> Bool {
+  if track == @goal.size { left == 0 } else { @least_loads[track][left] <= @room(track) }
+}
+
+// A track that the goal names has no room for spare vehicles.
+fn Lister.room(self, track: TrackId) -> Int {
+  if @goal[track] is none { @plan.tracks[track].length } else { 0 }
+}
+
+// Returns what's left once spare vehicle i is put on a track, or none if it can't be the next one
+// there. Vehicles of one kind are placed in their order, so that nothing is listed twice.
+inline fn Lister.after_placing(self, track: TrackId, left: SpareSet, i: Int) -> SpareSet? {
+  bit = 1 << i
+  if left & bit == 0 { return none }
+  if left & (bit >> 1) != 0 and @spare[i - 1] == @spare[i] { return none }
+  if @plan.admits(track, [@spare[i]]) { left - bit } else { none }
+}
+
+fn Lister.begin_track(edit self, partial: Arrangement, track: Int, left: SpareSet) {
   if track == @goal.size {
-    @spend()
+    if @found.size >= @budget { fail OverBudget {} }
     @found.push(partial)
   } else if @goal[track] is some(rake) {
     var filled = partial
     for kind in rake { filled = filled.appended(track, kind) }
-    @begin_track(filled, track + 1)
+    @begin_track(filled, track + 1, left)
   } else {
-    @extend_track(partial, track, @plan.tracks[track].length)
+    @extend_track(partial, track, @room(track), left)
   }
 }
 
-fn Lister.extend_track(edit self, partial: Arrangement, track: TrackId, room: Int) {
-  var is_dead_end = @spare_length > @room_from[track + 1]
-  if not is_dead_end { @begin_track(partial, track + 1) }
-  for id in 0..@spare.size {
-    length = @plan.kinds[id].length
-    if @spare[id] == 0 or length > room or not @plan.admits(track, [KindId(id)]) { continue }
-    is_dead_end = false
-    @spare[id] -= 1
-    @spare_length -= length
-    @extend_track(partial.appended(track, id), track, room - length)
-    @spare[id] += 1
-    @spare_length += length
+fn Lister.extend_track(edit self, partial: Arrangement, track: TrackId, room: Int, left: SpareSet) {
+  if @can_place(track + 1, left) { @begin_track(partial, track + 1, left) }
+  for i in 0..@spare.size {
+    rest = @after_placing(track, left, i) else continue
+    kind = @spare[i]
+    room_after = room - @plan.kinds[kind].length
+    if @least_loads[track][rest] <= room_after {
+      @extend_track(partial.appended(track, kind), track, room_after, rest)
+    }
   }
-
-  if is_dead_end { @spend() }
-}
-
-fn Lister.spend(edit self) {
-  if @budget <= 0 { fail OverBudget {} }
-  @budget -= 1
 }

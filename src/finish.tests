@@ -18,14 +18,14 @@ test "it lists and recognizes just the layouts that meet the goal" (seed: u64) {
   }
 }
 
-test "it gives up on a goal that has billions of dead ends" {
+test "a goal that has billions of dead ends, and nothing else, has no arrangements" {
   wagons = List.filled_by(14, i => "wagon w{i}\n").join("")
   parsed = description.parse("track a 20\ntrack b 20\n{wagons}bar w13 from a\ngoal b:")
-  expect list(parsed.yard, parsed.goal, 1000) is none
+  expect list(parsed.yard, parsed.goal, 1000) == []
 }
 
 test "a goal that leaves too little room for the other vehicles has no arrangements" {
   parsed = description.parse("track a 1\ntrack b 1\nwagon van\ngoal b:")
   expect list(parsed.yard, parsed.goal, 1) == []
-  expect list(parsed.yard, parsed.goal, 0) is none
+  expect list(parsed.yard, parsed.goal, 0) == []
 }
