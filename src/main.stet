@@ -147,4 +147,7 @@ fn survey(puzzle: Description, limit: Int) {
 
 fn print_row(par: Str, arrangements: Str, starts: Str) {
   Console.print("{par.pad_start(3)}{arrangements.pad_start(15)}{starts.pad_start(15)}")
+
+  // The survey may be stopped before its next row. Lost output is reported when the program exits.
+  _ = Stdout.flush()
 }
