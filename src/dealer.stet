@@ -79,7 +79,7 @@ pub fn deal(
   claim if succeeds {
     every card in result {
       card.steps.size == order.par
-        and referee.is_stocked(plan, card.start)
+        and card.is_right_for(plan)
         and (home is not some(track) or card.start.get(track) == [yard.engine])
         and (order.shuffle or card.goal == goal)
     }

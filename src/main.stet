@@ -87,6 +87,8 @@ fn load(file: cli.File) -> Description {
 
 fn solve(puzzle: Description, limit: Int) {
   claim before cards.card(_, _, card) { card.start == puzzle.start and card.goal == puzzle.goal }
+  claim before cards.card(plan, _, card) { plan == puzzle.yard and card.is_right_for(plan) }
+  claim before cards.moves(plan, _, answer) { cards.card(plan, _, answer) called }
 
   start = puzzle.start else fail Failure { trouble: :bad_input, message: "solve needs start lines" }
   answer = solver.solve(puzzle.yard, start, puzzle.goal, limit)
@@ -99,10 +101,12 @@ fn deal(puzzle: Description, request: Deal, limit: Int) {
   // Each card is what the command line and the file asked for.
   claim before cards.card(_, _, card) {
     card.steps.size == request.par
-      and referee.is_stocked(puzzle.yard, card.start)
       and (puzzle.home is not some(track) or card.start.get(track) == [yard.engine])
       and (request.shuffle or card.goal == puzzle.goal)
   }
+
+  claim before cards.card(plan, _, card) { plan == puzzle.yard and card.is_right_for(plan) }
+  claim before cards.moves(plan, _, answer) { plan == puzzle.yard and answer.is_right_for(plan) }
 
   // It prints all of the cards, or nothing.
   claim if succeeds { cards.card.calls.size == request.cards } else { Console.print never called }

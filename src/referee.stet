@@ -24,27 +24,10 @@ pub fn Answer.par(self) -> Int { @steps.size }
 // Plays the moves from the start, and fails unless all are fair and they end at the goal.
 pub fn replay(plan: Yard, start: Layout, goal: Goal, moves: [Move]) -> Answer {
   claim if succeeds {
-    result.start == start
-      and result.goal == goal
-      and result.steps.size == moves.size
-      and meets(layout_after(start, result.steps, moves.size), goal)
+    result.start == start and result.goal == goal and result.steps.size == moves.size
   }
 
-  claim if succeeds {
-    every i in 0..moves.size {
-      is_fair(plan, layout_after(start, result.steps, i), result.steps[i])
-    }
-  }
-
-  // No track is ever overfull or has a barred vehicle on it, from the start to the end.
-  claim if succeeds {
-    every i in 0..=moves.size { all_fit(plan, layout_after(start, result.steps, i)) }
-  }
-
-  // Nor is a vehicle ever lost, gained, or turned into another kind.
-  claim if succeeds {
-    every i in 0..=moves.size { is_stocked(plan, layout_after(start, result.steps, i)) }
-  }
+  claim if succeeds { result.is_right_for(plan) }
 
   check_stock(plan, start)
   for track, rake in start { check_fit(plan, track, rake) }
@@ -52,6 +35,8 @@ pub fn replay(plan: Yard, start: Layout, goal: Goal, moves: [Move]) -> Answer {
   var steps = List<Step>(), layout = start
   for at, move in moves {
     invariant steps.size == at and layout == layout_after(start, steps, at)
+    invariant every i in 0..at { is_fair(plan, layout_after(start, steps, i), steps[i]) }
+    invariant every i in 0..=at { all_fit(plan, layout_after(start, steps, i)) }
     invariant every i in 0..=at { is_stocked(plan, layout_after(start, steps, i)) }
 
     step = play(plan, layout, move)
@@ -171,6 +156,15 @@ fn find_route(plan: Yard, layout: Layout, move: Move, train: [KindId]) -> List<T
 }
 
 // The rest of this file states the rules for the claims above.
+
+// Every move is fair, and the last meets the goal. From the start to the end, no track is overfull
+// or has a barred vehicle on it, and no vehicle is lost, gained, or turned into another kind.
+pub spec fn Answer.is_right_for(self, plan: Yard) -> Bool {
+  meets(layout_after(@start, @steps, @steps.size), @goal)
+    and (every i in 0..@steps.size { is_fair(plan, layout_after(@start, @steps, i), @steps[i]) })
+    and (every i in 0..=@steps.size { all_fit(plan, layout_after(@start, @steps, i)) })
+    and every i in 0..=@steps.size { is_stocked(plan, layout_after(@start, @steps, i)) }
+}
 
 pub spec fn is_fair(plan: Yard, before: Layout, step: Step) -> Bool {
   step.after.size == before.size

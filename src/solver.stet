@@ -11,7 +11,9 @@ import ./yard { Goal, Layout, Move, Yard }
 
 // Returns none if the goal can't be reached. It fails rather than reach over `limit` arrangements.
 pub fn solve(plan: Yard, start: Layout, goal: Goal, limit: Int) -> Answer? {
-  claim if succeeds and result is some(answer) { answer.start == start and answer.goal == goal }
+  claim if succeeds and result is some(answer) {
+    answer.start == start and answer.goal == goal and answer.is_right_for(plan)
+  }
 
   merged = Merged.of(plan, goal)
   way = try find_way(Atlas.of(merged.plan), merged.pack(start), goal, limit)
@@ -19,7 +21,7 @@ pub fn solve(plan: Yard, start: Layout, goal: Goal, limit: Int) -> Answer? {
 }
 
 pub fn refereed(plan: Yard, start: Layout, goal: Goal, way: [Move]) -> Answer {
-  claim result.start == start and result.goal == goal and referee.is_stocked(plan, start)
+  claim result.start == start and result.goal == goal and result.is_right_for(plan)
 
   referee.replay(plan, start, goal, way) catch foul {
     panic("the referee refused the search's answer: {foul}")
