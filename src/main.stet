@@ -108,8 +108,17 @@ fn deal(puzzle: Description, request: Deal, limit: Int) {
   claim before cards.card(plan, _, card) { plan == puzzle.yard and card.is_right_for(plan) }
   claim before cards.moves(plan, _, answer) { plan == puzzle.yard and answer.is_right_for(plan) }
 
-  // It prints all of the cards, or nothing.
-  claim if succeeds { cards.card.calls.size == request.cards } else { Console.print never called }
+  // The answers come in the same order as their cards.
+  claim before cards.card(_, _, card) { was_dealt(card, cards.card.calls.size) }
+  claim before cards.moves(_, _, answer) { was_dealt(answer, cards.moves.calls.size) }
+
+  // It lays out every card and every answer, or prints nothing.
+  claim dealer.deal.calls.size <= 1
+  claim if succeeds {
+    cards.card.calls.size == request.cards and cards.moves.calls.size == request.cards
+  } else {
+    Console.print never called
+  }
 
   seed = request.seed else u64(Random.below(1_000_000_000))
   var rng = random.new(seed)
@@ -135,6 +144,10 @@ fn deal(puzzle: Description, request: Deal, limit: Int) {
   }
 
   Console.print("Dealt with --seed {seed}")
+}
+
+spec fn was_dealt(card: referee.Answer, at: Int) -> Bool {
+  any dealer.deal returned pack { pack.get(at) == card }
 }
 
 fn survey(puzzle: Description, limit: Int) {
