@@ -66,6 +66,8 @@ pub fn Merged.unpack(
 // Returns the same puzzle with its wagons' parts recast at random. A kind only takes the place of
 // one that shunts alike and is as many, so the same moves solve it, and its par is the same.
 pub fn recast(plan: Yard, start: Layout, goal: Goal, edit rng: random.Rng) -> (Layout, Goal) {
+  claim is_like_goal(plan, goal, result.1)
+
   cast = draw_cast(plan, edit rng)
   (
     start.map(rake => rake.map(id => cast[id])),
@@ -108,6 +110,26 @@ spec fn are_alike(a: Kind, b: Kind) -> Bool {
   a.length == b.length
     and (every track in a.barred_from { b.barred_from.has(track) })
     and every track in b.barred_from { a.barred_from.has(track) }
+}
+
+// The goals name the same tracks, and differ only in which of some like wagons has each place.
+pub spec fn is_like_goal(plan: Yard, a: Goal, b: Goal) -> Bool {
+  a.size == b.size and every track in 0..a.size {
+    if a[track] is some(rake) {
+      b[track] is some(other) and is_like_rake(plan, rake, other)
+    } else {
+      b[track] is none
+    }
+  }
+}
+
+spec fn is_like_rake(plan: Yard, a: [KindId], b: [KindId]) -> Bool {
+  a.size == b.size and every i in 0..a.size {
+    max(a[i], b[i]) < plan.kinds.size
+      and (a[i] == yard.engine) == (b[i] == yard.engine)
+      and are_alike(plan.kinds[a[i]], plan.kinds[b[i]])
+      and plan.kinds[a[i]].count == plan.kinds[b[i]].count
+  }
 }
 
 spec fn is_unnamed(plan: Yard, goal: Goal, id: Int) -> Bool {

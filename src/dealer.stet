@@ -81,7 +81,11 @@ pub fn deal(
       card.steps.size == order.par
         and card.is_right_for(plan)
         and (home is not some(track) or card.start.get(track) == [yard.engine])
-        and (order.shuffle or card.goal == goal)
+        and if order.shuffle {
+          alike.is_like_goal(plan, goal, card.goal)
+        } else {
+          card.goal == goal
+        }
     }
   }
 

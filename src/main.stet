@@ -4,6 +4,7 @@ import cores
 import io
 import random
 import system
+import ./alike
 import ./cards
 import ./dealer
 import ./description { Description }
@@ -102,7 +103,11 @@ fn deal(puzzle: Description, request: Deal, limit: Int) {
   claim before cards.card(_, _, card) {
     card.steps.size == request.par
       and (puzzle.home is not some(track) or card.start.get(track) == [yard.engine])
-      and (request.shuffle or card.goal == puzzle.goal)
+      and if request.shuffle {
+        alike.is_like_goal(puzzle.yard, puzzle.goal, card.goal)
+      } else {
+        card.goal == puzzle.goal
+      }
   }
 
   claim before cards.card(plan, _, card) { plan == puzzle.yard and card.is_right_for(plan) }
