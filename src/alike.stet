@@ -11,35 +11,52 @@ pub type Merged { pub readonly plan: Yard, stand_in: List<KindId> }
 
 pub fn Merged.of(plan: Yard, goal: Goal) -> Merged {
   // A kind is only merged into one that shunts alike, and never if it's the engine or in the goal.
-  claim result.stand_in.size == plan.kinds.size and every id, other in result.stand_in {
-    other == id
-      or (is_unnamed(plan, goal, id)
-        and is_unnamed(plan, goal, other)
-        and are_alike(plan.kinds[id], plan.kinds[other]))
-  }
+  claim result.stand_in.size == plan.kinds.size
+    and every id, other in result.stand_in { other == id or may_merge(plan, goal, id, other) }
 
-  // Only the counts change.
-  claim result.plan.tracks == plan.tracks and has_same_kinds(result.plan, plan)
-
-  var merged = Merged { plan, stand_in: List.filled_by(plan.kinds.size, id => id) }
-  unnamed = wagon_kinds(plan).filter(id => plan.spare_count(goal, id) == plan.kinds[id].count)
-  for id in unnamed {
-    invariant merged.plan.tracks == plan.tracks and has_same_kinds(merged.plan, plan)
-    invariant merged.stand_in.size == plan.kinds.size and every i, other in merged.stand_in {
-      other == i
-        or (is_unnamed(plan, goal, i)
-          and is_unnamed(plan, goal, other)
-          and are_alike(plan.kinds[i], plan.kinds[other]))
+  // All such kinds are merged, so that a deal doesn't take one card for two.
+  claim every a in 0..plan.kinds.size {
+    every b in 0..plan.kinds.size {
+      if may_merge(plan, goal, a, b) { result.stand_in[a] == result.stand_in[b] }
     }
-
-    first = unnamed.first_where(other => shunt_alike(plan.kinds[other], plan.kinds[id]))
-      else panic("a kind is like itself")
-    merged.stand_in[id] = first
-    merged.plan.kinds[id].count -= plan.kinds[id].count
-    merged.plan.kinds[first].count += plan.kinds[id].count
   }
 
-  merged
+  // Only the counts change, and each kind has just the vehicles that it stands in for.
+  claim result.plan.tracks == plan.tracks and has_same_kinds(result.plan, plan)
+  claim every id, kind in result.plan.kinds { kind.count == count_under(plan, result.stand_in, id) }
+
+  stand_in = List.filled_by(plan.kinds.size, id => stand_in_for(plan, goal, id))
+  var kinds = plan.kinds.map(kind => Kind { ..kind, count: 0 })
+  for id, kind in plan.kinds {
+    invariant kinds.size == plan.kinds.size
+    invariant every i, other in kinds { other.count == count_under(plan, stand_in[..id], i) }
+    invariant every i, other in kinds { other == Kind { ..plan.kinds[i], count: other.count } }
+
+    kinds[stand_in[id]].count += kind.count
+  }
+
+  Merged { plan: Yard { ..plan, kinds }, stand_in }
+}
+
+// Returns the first kind that this one can be merged with, or else the kind itself.
+fn stand_in_for(plan: Yard, goal: Goal, id: KindId) -> KindId {
+  claim result == id or may_merge(plan, goal, id, result)
+  claim every other in 0..result { not may_merge(plan, goal, id, other) }
+
+  if id == yard.engine or is_named(plan, goal, id) { return id }
+  for other in 1..id {
+    invariant every earlier in 0..other { not may_merge(plan, goal, id, earlier) }
+
+    if not is_named(plan, goal, other) and shunt_alike(plan.kinds[id], plan.kinds[other]) {
+      return other
+    }
+  }
+
+  id
+}
+
+fn is_named(plan: Yard, goal: Goal, id: KindId) -> Bool {
+  plan.spare_count(goal, id) != plan.kinds[id].count
 }
 
 // Packs a layout of the original yard as an arrangement of the merged one.
@@ -138,6 +155,18 @@ spec fn is_unnamed(plan: Yard, goal: Goal, id: Int) -> Bool {
       every kind in rake { kind != id }
     }
   }
+}
+
+spec fn may_merge(plan: Yard, goal: Goal, a: Int, b: Int) -> Bool {
+  is_unnamed(plan, goal, a)
+    and is_unnamed(plan, goal, b)
+    and are_alike(plan.kinds[a], plan.kinds[b])
+}
+
+// Counts the yard's vehicles that have this stand-in.
+spec fn count_under(plan: Yard, stand_in: [KindId], id: Int) -> Int {
+  range_list(0, stand_in.size)
+    .sum(i => if stand_in.get(i) == id { plan.kinds.get(i)?.count else 0 } else { 0 })
 }
 
 spec fn has_same_kinds(a: Yard, b: Yard) -> Bool {
