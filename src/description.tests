@@ -134,3 +134,8 @@ test "a damaged description is read or refused, and never panics" (at: u16, byte
   if byte is some(changed) { text[index] = changed } else { text.truncate(index) }
   _ = complaint(text.utf8_lossy())
 }
+
+test "a wagon can't have a name that a card uses for something else" {
+  name = each("(empty)", "(anything)")
+  expect complaint("track a 2\nwagon {name}\ngoal a:") == "2: {name} means something else on a card"
+}
