@@ -35,3 +35,21 @@ test wording {
   [0], [1, 2], :west, 2   => "1. Go east over x, y to e, pick up a b w: engine a b"
   [1, 2], [0], :east, 1   => "1. Go west over y, x to w, pick up b e: b engine"
 }
+
+// Returns the card for a task that's already done, unless its description is refused.
+fn card_for(wagon: Str, lines: Str) -> Text? {
+  parsed = description.parse("track a 2\ntrack b 2\nwagon {wagon}\n{lines}") catch _ { return none }
+  start = parsed.start else panic("it has a start")
+  card(parsed.yard, "Task", referee.replay(parsed.yard, start, parsed.goal, []))
+}
+
+test "a track with a wagon never reads like one without, whichever of a card's words names it" {
+  sample = card_for("van", "start a: engine van\ngoal b:") else panic("van is a good name")
+  for name in sample.words() {
+    text =
+      card_for(name, "start a: engine\nstart b: {name}\ngoal b: {name}\ntrack c 1") else continue
+    [_, .., with_wagon, without, _] =
+      text.lines().map(row => row.words().list()) else panic("it has rows")
+    expect with_wagon[2] != without[2] and with_wagon[3] != without[3]
+  }
+}
