@@ -34,3 +34,4 @@
   has reached, whether or not it's still kept. It's tested between batches of work, so a search may go
   past it before it stops. `survey` keeps the rows that it has already printed.
 - Lengths are whole numbers from 1 to 1,000,000,000, and names are case-sensitive.
+- A wagon can't be named `(empty)` or `(anything)`, which mean something else on a card.

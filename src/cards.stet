@@ -3,11 +3,15 @@ import unicode
 import ./referee { Answer, Step }
 import ./yard { KindId, Yard }
 
+// What a card shows in place of a track's vehicles.
+pub const empty = "(empty)"
+pub const anything = "(anything)"
+
 // Draws the task in a box, to be cut out.
 pub fn card(plan: Yard, title: Str, answer: Answer) -> Text {
   var rows: List<List<Text>> = [["Track", "Start (west to east)", "Goal"]]
   for id, track in plan.tracks {
-    goal: Text = if answer.goal[id] is some(rake) { names(plan, rake) } else { "(anything)" }
+    goal: Text = if answer.goal[id] is some(rake) { names(plan, rake) } else { anything }
     rows.push([track.name, names(plan, answer.start[id]), goal])
   }
 
@@ -60,5 +64,5 @@ fn instruction(plan: Yard, step: Step) -> Text {
 }
 
 fn names(plan: Yard, rake: [KindId]) -> Text {
-  if rake.is_empty() { "(empty)" } else { rake.map(kind => plan.kinds[kind].name).join(" ") }
+  if rake.is_empty() { empty } else { rake.map(kind => plan.kinds[kind].name).join(" ") }
 }

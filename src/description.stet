@@ -1,4 +1,5 @@
 // Reads the text that describes a yard. README.md has the format.
+import ./cards
 import ./yard { Goal, Kind, KindId, Layout, Length, Rake, Track, TrackId, Yard }
 
 pub data Description {
@@ -94,6 +95,10 @@ const wagon_usage = "expected: wagon NAME [count N] [length LENGTH]"
 
 fn Reader.add_wagon(edit self, name: Str, options: [Str]) {
   @check_name(name)
+  if name == cards.empty or name == cards.anything {
+    fail @mistake("{name} means something else on a card")
+  }
+
   if @yard.kinds.any(kind => kind.name == name) { fail @mistake("{name} is already a vehicle") }
   (count_word, length_word) = match options {
     [] => ("1", "1")
