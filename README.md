@@ -36,6 +36,7 @@ The last of those prints:
 A deal keeps the file's goal and finds starts for it. With `--shuffle`, wagons that have the same
 length, bars and count also trade places in the goal. The exit code is 1 if there's no answer or
 there are too few cards, 2 for a mistake in the command or the file, and 3 if `--limit` was reached.
+It's 101 if the output couldn't be written or a bug stopped the program, and 102 if memory ran out.
 
 ## Describing a yard
 Every track runs from west to east, and vehicles are listed in that order. A name is one word, and
@@ -145,6 +146,7 @@ The plain search is still used in a yard that has over 131,072 shapes, or whose 
 alike. In a roomy yard that's under that number, a job of about a second or less can take a few times
 as long as the plain search would, mostly because working out the shapes doesn't repay itself.
 
-A search stops at 100 million arrangements unless `--limit` says otherwise. That's 1 to 2 GB, or about
-5 GB with the plain search. Large yards reach it at high pars, as does `deal` or `survey` if the goal
-leaves many unlike wagons free.
+A search stops at 100 million arrangements unless `--limit` says otherwise. That's usually 1 to 2 GB,
+but it can be 4 GB if the goal can be met in tens of millions of ways, and over 6 GB with the plain
+search. Large yards reach it at high pars, as does `deal` or `survey` if the goal leaves many unlike
+wagons free.

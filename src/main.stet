@@ -15,7 +15,7 @@ import ./yard
 
 // Solves and sets shunting puzzles for a model railroad yard.
 data Options {
-  limit: Positive = 100_000_000,  // reach at most N arrangements, at up to 50 bytes each
+  limit: Positive = 100_000_000,  // give up after N arrangements, which can take 65 bytes each
   command: Command,
 }
 
