@@ -45,8 +45,6 @@ fn stand_in_for(plan: Yard, goal: Goal, id: KindId) -> KindId {
 
   if id == yard.engine or is_named(plan, goal, id) { return id }
   for other in 1..id {
-    invariant every earlier in 0..other { not may_merge(plan, goal, id, earlier) }
-
     if not is_named(plan, goal, other) and shunt_alike(plan.kinds[id], plan.kinds[other]) {
       return other
     }

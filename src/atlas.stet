@@ -166,7 +166,6 @@ fn Atlas.add_moves(edit self, id: ShapeId) {
   outline = @shapes[id].outline
   var inlets = List<Inlet>()
   for move in @moves_from(outline) {
-    invariant id < @shapes.size and @shapes[id].outline == outline
     invariant every inlet in inlets { comes_from_one_of(@shapes, inlet, outline) }
 
     next = outline.after(move)

@@ -195,11 +195,7 @@ inline fn Layer.add_suspects(
   }
 
   for inlet in inlets {
-    for bin in 0..@bin_count() {
-      invariant every b in 0..bin { @has_followed(atlas, inlet, b, filter, found) }
-
-      @follow(atlas, inlet, bin, filter, edit found)
-    }
+    for bin in 0..@bin_count() { @follow(atlas, inlet, bin, filter, edit found) }
   }
 }
 

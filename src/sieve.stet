@@ -184,7 +184,6 @@ inline fn keep_firsts(
     spec first_kept = count
     spec earlier = words
     for i in start..end {
-      invariant first_kept <= count <= i
       invariant words[..first_kept] == earlier[..first_kept]
       invariant has_sifted(old words, i, words, known, count)
       invariant every j in first_kept..count {

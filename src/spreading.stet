@@ -66,7 +66,6 @@ fn Layer.targets(self, atlas: Atlas) -> List<Target> {
   var work = List.filled(atlas.shapes.size, 0), shapes = List<ShapeId>()
   for b, block in @blocks {
     for g, group in block.groups {
-      invariant every id in 0..work.size { work[id] == 0 or shapes.has(ShapeId(id)) }
       invariant every i in 0..b {
         every other in @blocks[i].groups { lists_neighbors(shapes, atlas, other) }
       }
@@ -74,6 +73,7 @@ fn Layer.targets(self, atlas: Atlas) -> List<Target> {
       for n, inlet in atlas.shapes[group.shape].inlets {
         invariant every id in 0..work.size { work[id] == 0 or shapes.has(ShapeId(id)) }
 
+        // The neighbors of the block's earlier groups are listed, and this one's so far.
         invariant every i in 0..g { lists_neighbors(shapes, atlas, block.groups[i]) }
         invariant every i in 0..n { shapes.has(atlas.shapes[group.shape].inlets[i].from) }
 

@@ -143,7 +143,6 @@ proof fn fair_move_has_room(
   prove referee.is_open(plan, move.target, step.cut) and referee.is_open(plan, move.target, held)
   open_track_admits(rules, plan, from, first, step.cut, move.target)
   lengths_agree(rules, plan, from, first, step.cut)
-  prove length_of(plan, joined) == length_of(plan, step.cut) + length_of(plan, held)
   sum_same(
     joined,
     kind => Int(plan.kinds.get(kind)?.length else 1),
@@ -265,7 +264,6 @@ proof fn fair_move_is_allowed_from(
   train_has_cut_and_all_ahead(plan, layout, step, own, place)
   fair_move_has_room(rules, plan, layout, from, step)
   fair_route_is_a_path(rules, plan, layout, step)
-  prove rules.describes_track(plan, far)
   if has(rules.through, far) {
     train_is_admitted(rules, plan, layout, from, step, own, place, far)
   }
