@@ -81,8 +81,12 @@ the referee objects. It's **proved** that the referee passes none that breaks th
 - The last move meets the goal.
 
 A deal also checks that it has as many cards as were ordered, and that each one's answer has the par
-that was ordered and begins at home. It's proved that no card is printed without passing, that a card
-has the file's goal unless it's shuffled, and that `solve`'s card has the file's start and goal.
+that was ordered and begins at home. These are proved of the cards and answers that are laid out.
+Turning them into text and printing it is only tested.
+- Each has passed those checks, in the yard that was read from the file.
+- A deal has an answer for each card, in the same order.
+- `solve`'s card has the file's start and goal, and a dealt card has the file's goal. If it's shuffled,
+  each place in that goal has a wagon with the same length, bars and count as the file's.
 
 ### Proved of the search
 The referee can't see a par that's too high, which is what comes of losing a move or an arrangement.
@@ -96,10 +100,10 @@ So most of these proofs say that nothing is lost. They cover the calls that retu
 | Atlas | The shifts and masks that it keeps for a move make that move on every arrangement of the shape, and give one of the shape that it names. | That a shape has all of its moves, and the quick tests of whether one fits and has a route. |
 | Sieve, scout | Dropping repeats loses no arrangement. | That every repeat is dropped, and how a scout makes its moves. |
 | Bins | A move takes a bin to the bin that the search expects. Splitting a bin puts each word in the right new one. | The loop over a layer's bins, and the choice of wagons to split by. |
-| Next layer | Whatever a move brings to a bin is kept, if it passes the quick tests and isn't in that bin of the last two layers. | Finding a shape's group in a layer, and that it's safe not to go back along the line that an arrangement came by. |
+| Next layer | Whatever a move brings to a bin is kept, if it passes the quick tests and isn't in that bin of the last two layers. | Finding a shape's group in a layer, putting the blocks together, and that it's safe not to go back along the line that an arrangement came by. |
 | Filters | A new filter has every word of its group, and the searches for suspects report every word that a filter has. | That it stays so when bins are split, and confirming a suspect. |
 | Look ahead | It tries each move that the atlas has into each neighboring shape, and keeps all that pass the quick tests and the filter, and are confirmed. | As for the next layer. |
-| Like wagons | Wagons are only searched as one if they have the same length and bars and the goal names neither. `--shuffle` only draws a wagon for the place of one with the same length, bars and count. | Putting those choices into the start and the goal. |
+| Like wagons | Wagons with different names are searched as one just when they have the same length and bars and the goal names neither, and their counts add up. `--shuffle` only draws a wagon for the place of one with the same length, bars and count. | Putting those choices into the start, and making the same swaps in the start and the goal. |
 | Plain search | Its marks tell which neighbor is a move nearer. | All the rest of it. |
 
 ### Only tested
@@ -115,6 +119,7 @@ survey's counts, that the fast search prints what the plain one would, and the r
   tracks, and for one that takes the plain search. It shares only the reading of the yard's file.
 - test/full_size.py checks the whole Inglenook against another search, and a survey of over 20 million
   arrangements against a count by formula.
+- test/survey_rows.py checks that a survey doesn't hold its rows back.
 - test/packs.py checks the runs below against the untuned program's output, to the byte.
 
 ## Speed and size
