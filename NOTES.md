@@ -1,22 +1,7 @@
 # Notes
 
 ## Open questions about the spec
-- **What is one move?** The spec doesn't say. Here it's one run of the engine to another track, or
-  one trip there and back to set out or pick up wagons. A trip counts once, as it usually does in an
-  Inglenook puzzle. Someone who counts every change of direction will get higher numbers.
-- **How small is a small yard?** Half-bytes in 64-bit words give 14 wagons, one engine and 16
-  tracks. A larger yard is refused.
-- **Are there wyes or reversing loops?** Not here. Every switch joins east ends to west ends, so a
-  train is never turned round.
-- **Does a seed have to deal the same cards in later versions?** Here it does, so that a club can
-  reprint a pack. That makes a deal search exactly as far as the first version did, and keep its
-  order. If seeds may change, large deals could be made faster and smaller again.
-- **Does a track's length limit a train that only passes or calls?** Here it limits just what stands
-  there after a move. A train may pass over an empty track that's shorter than it is, or call at one.
-  If every train had to fit each track that it enters, some pars would be higher.
-- **Should a very loose goal be dealt in a large yard?** `deal` and `survey` begin by listing every way
-  to meet the goal. With nine unlike wagons left free, that can take 10 s and 4 GB even at par 3, and
-  with more it reaches the limit. Drawing a few of the ways would avoid that, but change the seeds.
+None.
 
 ## Rules that must always hold
 1. No track ever holds more than its length.
@@ -25,17 +10,34 @@
 4. No vehicle enters a track that it's barred from, even to pass over it or to go back again.
 5. A card's answer leads from its start to its goal, in exactly its par.
 6. Nobody can beat a card's par, even by swapping interchangeable wagons.
-7. A dealt card has the par that was ordered, begins at home, and has just the yard's own vehicles.
+7. A card from `deal` has the par that was ordered, begins at home, and has just the yard's own vehicles.
+8. However a player finishes a session's card, the yard then stands exactly as the next card begins.
+9. Every session card has an ordered par that nobody can beat, and an answer that keeps all the rules
+   of a move.
+10. No session asks for the same train twice, and it says that no goal is left only when none is.
 
 ## Other rules
+- A trip there and back, to set out or pick up wagons, is one move.
+- A track's length limits only what stands on it after a move. A train may pass over an empty track
+  that's shorter than it is, or call at one.
+- A yard with over 14 wagons or 16 tracks is refused.
+- There are no wyes or reversing loops, so a train is never turned round.
 - A move always goes to another track, even on an oval.
 - A train never ends a move across a switch.
 - Wagons on a spur are taken to stand at its mouth, which is why it can be worked from outside.
 - Two starts are the same card if they differ only in wagons that the goal never names and that have
   the same length and bars. A deal never repeats a card, and `survey` counts such starts once.
 - A deal prints all of the cards that were asked for, or none. Its par is at least 1.
-- A seed gives the same deal on any number of cores and in every version. The cards at a par aren't
-  equally likely.
+- A seed gives the same deal or session on any number of cores and in every later version. The cards at
+  a par needn't be equally likely.
+- A very loose goal may be slow to `deal` or `survey`, which begin by listing every way to meet it.
+- A session's train is all that stands on the tracks that the file's goal names, taken together.
+- The goal lines have to be a legal goal even for a session, which only uses them as a pattern. If they
+  don't list the engine, it ends each card on a track that they don't name.
+- Each card of a session searches as far as the highest par that was ordered, to learn which pars have
+  a new goal. If that reaches `--limit`, nothing is dealt, even if a lower par had one. So the limit
+  never changes which session a seed gives.
+- A session that's resumed from `Next start` doesn't know the earlier evening's other trains.
 - `solve` prints the same one of the shortest answers on any number of cores. A `--limit` that's barely
   enough may give another of the same par.
 - Reaching `--limit` is never reported as there being no answer. The limit counts all that a search
