@@ -395,7 +395,7 @@ fn outline_yard(plan: Yard) -> Yard {
   Yard { tracks: plan.tracks, kinds: [plan.kinds[yard.engine], wagon] }
 }
 
-inline fn outline_of(arrangement: Arrangement) -> Arrangement {
+pub inline fn outline_of(arrangement: Arrangement) -> Arrangement {
   Arrangement { ..arrangement, vehicles: packed.blanked(arrangement.vehicles) }
 }
 

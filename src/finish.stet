@@ -1,4 +1,5 @@
 // The arrangements that meet a goal. There may be many, since a goal can leave vehicles free.
+import ./atlas { outline_of }
 import ./packed { Arrangement }
 import ./yard { Goal, KindId, Rake, TrackId, Yard }
 
@@ -19,6 +20,20 @@ pub fn Wanted.has_sizes_of(self, candidate: Arrangement) -> Bool {
 pub fn Wanted.is_met_by(self, candidate: Arrangement) -> Bool {
   @has_sizes_of(candidate)
     and @named.all(track => candidate.string(track) == @strings.string(track))
+}
+
+// Returns the goal for outlines, in which any wagon does for any other.
+pub fn Wanted.outline(self) -> Wanted { Wanted { ..self, strings: outline_of(@strings) } }
+
+// Returns the arrangement with all but the named tracks cleared.
+pub fn Wanted.named_part(self, whole: Arrangement) -> Arrangement {
+  var kept = Arrangement { vehicles: 0, sizes: 0 }
+  for track in @named {
+    kept.vehicles |= whole.string(track) << (4 * kept.start(track))
+    kept.sizes |= u64(whole.size(track)) << (4 * track)
+  }
+
+  kept
 }
 
 // Returns the first of the candidates that meets the goal.

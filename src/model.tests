@@ -213,3 +213,15 @@ pub fn puzzle_key(plan: Yard, goal: Goal, start: Layout) -> List<List<Text>> {
     if is_named { kind.name } else { "{kind.length} {kind.barred_from.sorted()}" }
   }))
 }
+
+// Returns whether a session may ask for a layout, when it has stood in the earlier ones.
+pub fn is_new_goal(pattern: Goal, earlier: [Layout], layout: Layout) -> Bool {
+  var named = List<Int>()
+  for track, wanted in pattern {
+    places = wanted else continue
+    if layout[track].size != places.size or layout[track].find(0) != places.find(0) { return false }
+    named.push(track)
+  }
+
+  earlier.all(other => named.any(track => other[track] != layout[track]))
+}
