@@ -1,9 +1,10 @@
-// What the solver and the dealer need from a breadth-first search.
+// What the solver, the dealer and a session need from a breadth-first search.
 //
 // A frontier's order decides which cards a seed deals, and which of the shortest answers is
 // printed. sweep.stet defines that order, and every other search has to keep to it.
 import random
 import ./atlas { Atlas }
+import ./lottery { Lottery }
 import ./packed { Arrangement }
 import ./yard { Goal, Move, TrackId }
 
@@ -13,8 +14,9 @@ pub data OverLimit {}
 // A ShapeSweep can't keep so large a frontier in order. The job has to start again with a Sweep.
 pub data Outgrown {}
 
-// Once a solve's searches have met, nobody asks for their sizes or their frontiers.
-pub type Purpose = deal | solve
+// Once a solve's searches have met, nobody asks for their sizes or their frontiers. A session never
+// asks about a frontier's order.
+pub type Purpose = deal | solve | session
 
 // What came of solving a start during a deal. `par` is none if it's above the one that's wanted,
 // and `size` is how many arrangements the search from the start reached.
@@ -57,6 +59,9 @@ pub trait Search: Owned {
     count: Size,
     edit rng: random.Rng,
   ) -> List<Arrangement>
+
+  // Returns the lottery's winner, out of the whole frontier.
+  draw_goal(self, atlas: Atlas, lottery: Lottery) -> Arrangement?
 
   // Begins a search from a start toward this one, and may make some of the moves that
   // `solver.meet` would. It may settle the trial, unless that takes exactly `max_moves`.

@@ -8,6 +8,7 @@ import ./atlas { Atlas, Spot }
 import ./dials { Dials }
 import ./finish
 import ./layer { Block, Layer, Member }
+import ./lottery { Lottery }
 import ./packed { Arrangement }
 import ./scout { Scout }
 import ./search { Opening, Outgrown, OverLimit, Purpose, Search, Trial }
@@ -36,7 +37,8 @@ pub ShapeSweep is Search {
     })
 
     check_tags(atlas.dials, origins.size)
-    first = Layer.of(edit atlas, ordered, tag_shift(atlas.dials, origins.size))
+    shift: Int? = if purpose is :session { none } else { tag_shift(atlas.dials, origins.size) }
+    first = Layer.of(edit atlas, ordered, shift)
     ShapeSweep { purpose, origins: ordered, layers: [first], size: origins.size }
   }
 
@@ -131,6 +133,20 @@ pub ShapeSweep is Search {
     parallel.map(drawn, index => @nth(atlas, @depth(), starts, index))
   }
 
+  fn draw_goal(self, atlas: Atlas, lottery: Lottery) -> Arrangement? {
+    winners = parallel.map(@frontier().blocks, block => {
+      var candidates = List<Arrangement>()
+      for group in block.groups {
+        if not lottery.fits_pattern(atlas.shapes[group.shape].outline) { continue }
+        block.each_member(atlas, group, member => candidates.push(member.arrangement))
+      }
+
+      lottery.winner(candidates)
+    })
+
+    lottery.winner(winners.filter_map(winner => winner))
+  }
+
   fn open_trial(
     edit self,
     edit atlas: Atlas,
@@ -206,7 +222,7 @@ fn ShapeSweep.make_filters(edit self, atlas: Atlas) {
   for edit each_layer in @layers { each_layer.make_filters(words_per_slot) }
 }
 
-// A trial has none, since it's seldom asked about its order.
+// A session's search has none. Nor has a trial, since it's seldom asked about its order.
 fn ShapeSweep.has_tags(self) -> Bool { @layers[0].has_tags }
 
 fn ShapeSweep.is_in_frontier(self, atlas: Atlas, arrangement: Arrangement) -> Bool {

@@ -106,4 +106,4 @@ pub fn way_through<S: Search>(edit atlas: Atlas, outward: S, inward: S, last: Si
   undone(outward.way_back(atlas, middle)) + inward.way_back(atlas, middle)
 }
 
-fn undone(way: [Move]) -> List<Move> { way.reversed().map(move => move.undone()) }
+pub fn undone(way: [Move]) -> List<Move> { way.reversed().map(move => move.undone()) }

@@ -11,6 +11,7 @@ import random
 import ./atlas { Atlas }
 import ./dials { Dials }
 import ./finish
+import ./lottery { Lottery }
 import ./moves { Rules }
 import ./packed { Arrangement, Nibble }
 import ./search { Opening, OverLimit, Purpose, Search, Trial }
@@ -126,6 +127,11 @@ pub Sweep is Search {
     edit rng: random.Rng,
   ) -> List<Arrangement> {
     rng.sample(@frontier.filter(found => found.is_start(home) and not taken.has(found)), count)
+  }
+
+  fn draw_goal(self, _atlas: Atlas, lottery: Lottery) -> Arrangement? {
+    winners = parallel.map(@frontier.chunks(@batch_size).list(), batch => lottery.winner(batch))
+    lottery.winner(winners.filter_map(winner => winner))
   }
 
   fn open_trial(

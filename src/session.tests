@@ -1,0 +1,102 @@
+import ./description
+import ./model
+import ./plain
+
+const no_limit = Int.max_value()
+
+type Setting { plan: Yard, start: Layout, pattern: Goal, pars: Pars, seed: u64 }
+
+// The start needn't fit the pattern.
+fn any_setting(seed: u64) -> Setting {
+  var rng = random.new(seed)
+  (plan, start) = model.any_yard(edit rng, 4, 3)
+  other = rng.choice(model.distances(plan, [start]).keys()) else panic("it has the start")
+  low = rng.between(1, 4)
+  pars = Pars { low, high: low + rng.below(6) }
+  Setting { plan, start, pattern: model.goal_like(edit rng, other), pars, seed }
+}
+
+fn Setting.deal(self, cards: Int, limit: Int = no_limit) -> List<Answer> {
+  var rng = random.new(@seed)
+  deal(@plan, @start, @pattern, limit, Order { pars: @pars, cards }, edit rng)
+}
+
+// Deals as many cards as it can, up to `most`.
+fn Setting.deal_up_to(self, most: Int) -> List<Answer> {
+  @deal(most) catch NoGoalLeft { card } {
+    if card == 1 { List<Answer>() } else { @deal(card - 1) }
+  }
+}
+
+// Returns the model's goals for the next card, with their pars.
+fn Setting.goals_after(self, earlier: [Layout]) -> Map<Layout, Int> {
+  var goals = model.distances(@plan, earlier.last_items(1))
+  goals.retain((goal, par) => {
+    @pars.low <= par <= @pars.high and model.is_new_goal(@pattern, earlier, goal)
+  })
+
+  goals
+}
+
+test "each card has one of the model's goals at its par, until the model has none" (seed: u64) {
+  setting = any_setting(seed)
+  answers = setting.deal_up_to(8)
+  var earlier: List<Layout> = [setting.start]
+  for i, card in answers {
+    end = card.goal.map(rake => rake else panic("a goal gives every track"))
+    expect card.start == earlier[i] and setting.goals_after(earlier).get(end) == card.par()
+    earlier.push(end)
+  }
+
+  expect answers.size == 8 or setting.goals_after(earlier).is_empty()
+}
+
+test "a session needs just the limit that its largest card does" (seed: u64) {
+  setting = any_setting(seed)
+  answers = setting.deal_up_to(4)
+  sizes = answers.map(card => {
+    model.distances(setting.plan, [card.start]).count((_, par) => par <= setting.pars.high)
+  })
+
+  least = sizes.max() else return
+  expect setting.deal(answers.size, least) == answers
+  expect setting.deal(answers.size, least - 1) fails OverLimit {}
+}
+
+fn unless_over_limit(draw: fn() -> List<Drawn> fails OverLimit | Outgrown) -> List<Drawn>? {
+  draw() catch OverLimit { .. } { return none }
+}
+
+test "both searches draw the same goals and ways, card after card" (seed: u64) {
+  var rng = random.new(seed)
+  (plan, layout) = model.any_yard(edit rng, 5, rng.between(2, 14))
+  var atlas = Atlas.of(plan, plain.any_dials(edit rng)), start = Arrangement.of(layout)
+  var lottery = Lottery.new(model.goal_like(edit rng, layout))
+  (pars, limit) = (Pars { low: 1, high: rng.between(1, 9) }, rng.between(1, 3000))
+  for _ in 0..3 {
+    lottery.rule_out(start)
+    lottery.shuffle(edit rng)
+    expected =
+      unless_over_limit(() => draw_goals_with<Sweep>(edit atlas, start, lottery, pars, limit))
+    expect expected == unless_over_limit(
+      () => draw_goals_with<ShapeSweep>(edit atlas, start, lottery, pars, limit)
+    )
+    expect expected == unless_over_limit(() => draw_goals(edit atlas, start, lottery, pars, limit))
+    some([.., farthest]) = expected else return
+    start = farthest.goal
+  }
+}
+
+const inglenook: [u8] = embed "../yards/inglenook.yard"
+
+test "pars and trains vary with the seed" {
+  parsed = description.parse(inglenook.utf8_lossy())
+  start = parsed.start else panic("it has a start")
+  pars = Pars { low: 6, high: 8 }
+  firsts = List.filled_by(30, seed => {
+    Setting { plan: parsed.yard, start, pattern: parsed.goal, pars, seed: u64(seed) }.deal(1)[0]
+  })
+
+  expect Set.of(firsts.map(card => card.par())) == Set.of([6, 7, 8])
+  expect Set.of(firsts.map(card => card.goal[1])).size >= 20
+}
