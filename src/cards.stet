@@ -1,7 +1,7 @@
 // Lays out task cards and their answers as text.
 import unicode
 import ./referee { Answer, Step }
-import ./yard { KindId, Yard }
+import ./yard { Goal, KindId, Yard }
 
 // What a card shows in place of a track's vehicles.
 pub const empty = "(empty)"
@@ -40,6 +40,17 @@ pub fn moves(plan: Yard, title: Str, answer: Answer) -> Text {
   }
 
   "{title}\n{unicode.format_table(rows, [])}"
+}
+
+// Lists the lines that make a yard's file start at this goal, which has to give every track.
+pub fn next_start(plan: Yard, goal: Goal) -> Text {
+  var text = "Next start\n"
+  for id, track in plan.tracks {
+    rake = goal[id] else panic("a session's goal gives every track")
+    if not rake.is_empty() { text.add("start {track.name}: {names(plan, rake)}\n") }
+  }
+
+  text
 }
 
 fn instruction(plan: Yard, step: Step) -> Text {

@@ -10,6 +10,7 @@ import ./dealer
 import ./description { Description }
 import ./referee
 import ./search
+import ./session
 import ./solver
 import ./yard
 
@@ -20,9 +21,10 @@ data Options {
 }
 
 type Command =
-  | solve(yard: cli.File)       // find the fewest moves from the yard's start to its goal
-  | deal(yard: cli.File, Deal)  // deal task cards at a par, followed by their answers
-  | survey(yard: cli.File)      // count the cards that there are at each par
+  | solve(yard: cli.File)             // find the fewest moves from the yard's start to its goal
+  | deal(yard: cli.File, Deal)        // deal task cards at a par, followed by their answers
+  | session(yard: cli.File, Session)  // deal cards that each begin at the goal of the one before
+  | survey(yard: cli.File)            // count the cards that there are at each par
 
 data Deal {
   par: Positive,        // the fewest moves that each card takes
@@ -31,11 +33,21 @@ data Deal {
   seed: u64?,           // repeat the deal that printed this seed
 }
 
+data Session {
+  par: session.Pars,    // the fewest moves that each card takes, or a range such as 8-12
+  cards: Positive = 1,  // how many to deal
+  seed: u64?,           // repeat the session that printed this seed
+}
+
 type Positive = Int where it >= 1, "has to be at least 1"
 
 Options is cli.Cli { limit as "--limit N", command as "COMMAND" }
 
 Deal is cli.Cli {
+  par as "-p --par N", cards as "-n --cards N", seed as "--seed N"
+}
+
+Session is cli.Cli {
   par as "-p --par N", cards as "-n --cards N", seed as "--seed N"
 }
 
@@ -71,6 +83,7 @@ fn run(options: Options) {
   match options.command {
     :solve(file) => solve(load(file), options.limit)
     :deal(file, request) => deal(load(file), request, options.limit)
+    :session(file, request) => deal_session(load(file), request, options.limit)
     :survey(file) => survey(load(file), options.limit)
   }
 }
@@ -125,7 +138,7 @@ fn deal(puzzle: Description, request: Deal, limit: Int) {
     Console.print never called
   }
 
-  seed = request.seed else u64(Random.below(1_000_000_000))
+  seed = request.seed else fresh_seed()
   var rng = random.new(seed)
   order = dealer.Order { par: request.par, cards: request.cards, shuffle: request.shuffle }
   answers = dealer.deal(
@@ -140,19 +153,45 @@ fn deal(puzzle: Description, request: Deal, limit: Int) {
     fail Failure { trouble: :no_answer, message }
   }
 
-  for i, answer in answers {
-    Console.print(cards.card(puzzle.yard, "Card {i + 1}", answer))
-  }
-
-  for i, answer in answers {
-    Console.print(cards.moves(puzzle.yard, "Answer to card {i + 1}", answer))
-  }
-
+  print_pack(puzzle.yard, answers)
   Console.print("Dealt with --seed {seed}")
 }
 
 spec fn was_dealt(card: referee.Answer, at: Int) -> Bool {
   any dealer.deal returned pack { pack.get(at) == card }
+}
+
+fn deal_session(puzzle: Description, request: Session, limit: Int) {
+  start = puzzle.start
+    else fail Failure { trouble: :bad_input, message: "session needs start lines" }
+  seed = request.seed else fresh_seed()
+  var rng = random.new(seed)
+  order = session.Order { pars: request.par, cards: request.cards }
+  answers = session.deal(puzzle.yard, start, puzzle.goal, limit, order, edit rng) catch e {
+    fail match e {
+      session.NoGoalLeft(stuck) => Failure {
+        trouble: :no_answer,
+        message: "no goal is left for card {stuck.card}. Widen the range of --par, or try another seed",
+      }
+      search.OverLimit(_) => Failure {
+        trouble: :over_limit,
+        message: "a card's search needs more than {limit.with_commas()} arrangements. Raise --limit, or lower the highest par",
+      }
+    }
+  }
+
+  print_pack(puzzle.yard, answers)
+  Console.print(cards.next_start(puzzle.yard, answers[answers.size - 1].goal))
+  Console.print("Dealt with --seed {seed}")
+}
+
+fn fresh_seed() -> u64 { u64(Random.below(1_000_000_000)) }
+
+fn print_pack(plan: yard.Yard, answers: [referee.Answer]) {
+  for i, answer in answers { Console.print(cards.card(plan, "Card {i + 1}", answer)) }
+  for i, answer in answers {
+    Console.print(cards.moves(plan, "Answer to card {i + 1}", answer))
+  }
 }
 
 fn survey(puzzle: Description, limit: Int) {

@@ -29,14 +29,59 @@ const fork_yard = """
   goal down: van
   """
 
+const coal_yard = """
+  track lead 3
+  track main 3
+  track spur 2
+  switch lead | main spur
+  wagon coal count 2
+  wagon van
+  start lead: engine
+  start main: coal coal
+  start spur: van
+  goal lead: engine
+  goal main: van
+  """
+
+const barred_yard = """
+  track lead 3
+  track main 2
+  track spur 1
+  switch lead | main spur
+  wagon box
+  wagon van
+  bar box from spur
+  home main
+  goal lead: engine
+  goal main: box van
+  """
+
+// Its goal has no place for a wagon, so there's only one train.
+const idle_yard = """
+  track lead 3
+  track main 3
+  track spur 2
+  switch lead | main spur
+  wagon box
+  wagon van
+  start lead: engine
+  start main: box van
+  goal lead: engine
+  """
+
 const stuck_yard = "track a 2\ntrack b 2\nwagon van\nstart a: engine van\ngoal b: van"
 
 fn with_tool(scene: fn()) {
+  started = "{barred_yard}\nstart lead: engine\nstart main: box\nstart spur: van"
   files: List<(Str, [u8])> = [
     ("inglenook", inglenook),
     ("wharf", wharf),
     ("loop", loop_yard.bytes),
     ("fork", fork_yard.bytes),
+    ("coal", coal_yard.bytes),
+    ("barred", started.bytes),
+    ("barred_startless", barred_yard.bytes),
+    ("idle", idle_yard.bytes),
     ("stuck", stuck_yard.bytes),
     ("spur", "track a 2\ntrack b 1\nswitch a | b\nwagon van\nhome a\ngoal b: van".bytes),
     ("done", "track a 1\nstart a: engine\ngoal a: engine".bytes),
@@ -161,5 +206,178 @@ test "cards have the file's goal, unless they're shuffled" with scenarios {
     expect run_command("deal inglenook -p 4 -n 3 --seed 1").stdout.count(goal) == 3
     shuffled = run_command("deal inglenook -p 4 -n 3 --seed 1 --shuffle").stdout
     expect shuffled.count(goal) == 0 and shuffled.count(" Par 4 │") == 3
+  })
+}
+
+test "session prints the cards, their answers, the next start and the seed" with scenarios {
+  expected = """
+    ┌────────────────────────────────────────┐
+    │ Card 1                           Par 6 │
+    ├────────────────────────────────────────┤
+    │ Track  Start (west to east)  Goal      │
+    │ lead   engine                engine    │
+    │ main   coal coal             van       │
+    │ spur   van                   coal coal │
+    └────────────────────────────────────────┘
+
+    ┌───────────────────────────────────────┐
+    │ Card 2                          Par 6 │
+    ├───────────────────────────────────────┤
+    │ Track  Start (west to east)  Goal     │
+    │ lead   engine                engine   │
+    │ main   van                   coal     │
+    │ spur   coal coal             coal van │
+    └───────────────────────────────────────┘
+
+    Answer to card 1
+      1. Go east to spur, pick up van   lead: engine van
+      2. Go east to main, pick up coal  lead: engine van coal
+      3. Go east to spur, set out coal  lead: engine van
+      4. Go east to main, pick up coal  lead: engine van coal
+      5. Go east to spur, set out coal  lead: engine van
+      6. Go east to main, set out van   lead: engine
+
+    Answer to card 2
+      1. Go east to main, pick up van       lead: engine van
+      2. Go east to spur, pick up coal      lead: engine van coal
+      3. Go east to main, set out van coal  lead: engine
+      4. Go east to spur, pick up coal      lead: engine coal
+      5. Go east to main, pick up van       lead: engine coal van
+      6. Go east to spur, set out coal van  lead: engine
+
+    Next start
+    start lead: engine
+    start main: coal
+    start spur: coal van
+
+    Dealt with --seed 1
+    """
+  with_tool(() => {
+    expect run_command("session coal --par 6 --cards 2 --seed 1")
+      == CommandResult { stdout: "{expected}\n" }
+  })
+}
+
+test "a session ignores home, and only draws pars that have a new goal" with scenarios {
+  expected = """
+    ┌──────────────────────────────────────┐
+    │ Card 1                         Par 3 │
+    ├──────────────────────────────────────┤
+    │ Track  Start (west to east)  Goal    │
+    │ lead   engine                engine  │
+    │ main   box                   box van │
+    │ spur   van                   (empty) │
+    └──────────────────────────────────────┘
+
+    ┌──────────────────────────────────────┐
+    │ Card 2                         Par 5 │
+    ├──────────────────────────────────────┤
+    │ Track  Start (west to east)  Goal    │
+    │ lead   engine                engine  │
+    │ main   box van               van box │
+    │ spur   (empty)               (empty) │
+    └──────────────────────────────────────┘
+
+    Answer to card 1
+      1. Go east to main, pick up box      lead: engine box
+      2. Go east to spur, pick up van      lead: engine box van
+      3. Go east to main, set out box van  lead: engine
+
+    Answer to card 2
+      1. Go east to main, pick up box van  lead: engine box van
+      2. Go east to spur, set out van      lead: engine box
+      3. Go east to main, set out box      lead: engine
+      4. Go east to spur, pick up van      lead: engine van
+      5. Go east to main, set out van      lead: engine
+
+    Next start
+    start lead: engine
+    start main: van box
+
+    Dealt with --seed 7
+    """
+  with_tool(() => {
+    expect run_command("session barred -p 3-5 -n 2 --seed 7")
+      == CommandResult { stdout: "{expected}\n" }
+  })
+}
+
+test "unlike wagons can fill a session's pattern, which its start needn't fit" with scenarios {
+  expected = """
+    ┌──────────────────────────────────────────┐
+    │ Card 1                             Par 4 │
+    ├──────────────────────────────────────────┤
+    │ Track  Start (west to east)  Goal        │
+    │ lead   (empty)               coal engine │
+    │ dairy  coal van              van         │
+    │ main   engine                (empty)     │
+    │ loop   (empty)               (empty)     │
+    │ stub   (empty)               (empty)     │
+    │ quay   milk tank             milk tank   │
+    │ shed   coal                  coal        │
+    └──────────────────────────────────────────┘
+
+    Answer to card 1
+      1. Go west to dairy, pick up coal van  main: coal van engine
+      2. Go west to lead, set out coal       main: van engine
+      3. Go west to dairy, set out van       main: engine
+      4. Run west to lead alone              lead: coal engine
+
+    Next start
+    start lead: coal engine
+    start dairy: van
+    start quay: milk tank
+    start shed: coal
+
+    Dealt with --seed 3
+    """
+  with_tool(() => {
+    expect run_command("session wharf --par 4 --seed 3") == CommandResult { stdout: "{expected}\n" }
+  })
+}
+
+test "the printed seed repeats a session, and another seed doesn't" with scenarios {
+  with_tool(() => {
+    first = run_command("session inglenook -p 4-6 -n 3").stdout
+    (_, some(seed)) = first.trim_end().cut_last(' ') else panic("it ends with the seed")
+    expect run_command("session inglenook -p 4-6 -n 3 --seed {seed}").stdout == first
+
+    (one, _) = run_command("session inglenook -p 4-6 -n 3 --seed 1").stdout.cut_text("Dealt")
+    expect not run_command("session inglenook -p 4-6 -n 3 --seed 2").stdout.starts_with(one)
+  })
+}
+
+test "session prints nothing unless it has every card, and says why" with scenarios {
+  hint = "Widen the range of --par, or try another seed"
+  with_tool(() => {
+    expect run_command("session coal --par 6 --cards 3 --seed 1")
+      == refusal(1, "no goal is left for card 3. {hint}")
+    for options in ["--par 1-20 --seed 1", "-p 1-9223372036854775807 -n 9223372036854775807"] {
+      expect run_command("session idle {options}")
+        == refusal(1, "no goal is left for card 1. {hint}")
+    }
+
+    expect run_command("session stuck -p 1") == refusal(1, "no goal is left for card 1. {hint}")
+    expect run_command("session inglenook --par 14 --cards 3 --seed 1 --limit 20") == refusal(
+      3,
+      "a card's search needs more than 20 arrangements. Raise --limit, or lower the highest par",
+    )
+  })
+}
+
+test "session refuses a mistake in the file or the command" with scenarios {
+  with_tool(() => {
+    expect run_command("session barred_startless --par 3")
+      == refusal(2, "session needs start lines")
+    for par in ["5-3", "0", "-3", "3-"] {
+      expect run_command("session barred --par {par}") == refusal(
+        2,
+        "--par has to be a par of at least 1, or a range of them such as 8-12 (see --help)",
+      )
+    }
+
+    for options in ["", "-p 3 -n 0", "-p 3 --limit 0", "-p 3 --shuffle"] {
+      expect run_command("session barred {options}").exit_code == 2
+    }
   })
 }
