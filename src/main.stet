@@ -162,6 +162,28 @@ spec fn was_dealt(card: referee.Answer, at: Int) -> Bool {
 }
 
 fn deal_session(puzzle: Description, request: Session, limit: Int) {
+  // The cards are what the command line and the file asked for.
+  claim before print_pack(plan, pack) {
+    plan == puzzle.yard
+      and pack.size == request.cards
+      and puzzle.start is some(first)
+      and session.is_chain(first, pack)
+      and session.has_new_trains(puzzle.goal, first, pack)
+      and every card in pack { session.is_good_card(plan, puzzle.goal, request.par, card) }
+  }
+
+  // The next start is the last card's goal.
+  claim before cards.next_start(plan, goal) {
+    plan == puzzle.yard and any print_pack(_, pack) returned _ { pack.last()?.goal == goal }
+  }
+
+  // It lays out all of that once, or prints nothing.
+  claim if succeeds {
+    print_pack.calls.size == 1 and cards.next_start.calls.size == 1
+  }
+
+  claim if fails { Console.print never called }
+
   start = puzzle.start
     else fail Failure { trouble: :bad_input, message: "session needs start lines" }
   seed = request.seed else fresh_seed()
@@ -188,6 +210,16 @@ fn deal_session(puzzle: Description, request: Session, limit: Int) {
 fn fresh_seed() -> u64 { u64(Random.below(1_000_000_000)) }
 
 fn print_pack(plan: yard.Yard, answers: [referee.Answer]) {
+  claim before cards.card(shown, _, card) {
+    shown == plan and answers.get(cards.card.calls.size) == card
+  }
+
+  claim before cards.moves(shown, _, card) {
+    shown == plan and answers.get(cards.moves.calls.size) == card
+  }
+
+  claim cards.card.calls.size == answers.size and cards.moves.calls.size == answers.size
+
   for i, answer in answers { Console.print(cards.card(plan, "Card {i + 1}", answer)) }
   for i, answer in answers {
     Console.print(cards.moves(plan, "Answer to card {i + 1}", answer))

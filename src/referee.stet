@@ -291,7 +291,7 @@ spec fn count_in(layout: Layout, id: Int) -> Int {
   layout.sum(rake => rake.count(other => other == id))
 }
 
-spec fn meets(layout: Layout, goal: Goal) -> Bool {
+pub spec fn meets(layout: Layout, goal: Goal) -> Bool {
   layout.size == goal.size and every track in 0..goal.size {
     if goal[track] is some(rake) { layout[track] == rake }
   }

@@ -8,7 +8,7 @@ import ./search { Outgrown, OverLimit, Search }
 import ./shape_sweep { ShapeSweep }
 import ./solver
 import ./sweep { Sweep }
-import ./yard { Goal, Layout, Move, Yard }
+import ./yard { Goal, Layout, Move, Rake, Yard }
 
 // Both ends are included.
 pub data Pars { low: Int, high: Int } where 1 <= low <= high
@@ -44,21 +44,79 @@ pub fn deal(
   order: Order,
   edit rng: random.Rng,
 ) -> List<Answer> {
+  claim if succeeds { result.size == order.cards }
+  claim if succeeds { is_chain(start, result) }
+  claim if succeeds { has_new_trains(pattern, start, result) }
+  claim if succeeds {
+    every card in result { is_good_card(plan, pattern, order.pars, card) }
+  }
+
   // A goal names every wagon, so none are merged.
   var atlas = Atlas.of(plan), lottery = Lottery.new(pattern)
   var answers = List<Answer>(), layout = start
+  var trains = Set.of([train_of(pattern, exactly(start))])
   while answers.size < order.cards {
+    invariant answers.size <= order.cards and is_chain(start, answers)
+    invariant if answers.last() is some(last) {
+      only_met_by(last.goal, layout)
+    } else {
+      layout == start
+    }
+
+    invariant has_new_trains(pattern, start, answers)
+    invariant every card in answers { is_good_card(plan, pattern, order.pars, card) }
+    invariant any train in trains { train == masked(pattern, exactly(start)) }
+    invariant every card in answers {
+      any train in trains { train == masked(pattern, card.goal) }
+    }
+
     from = Arrangement.of(layout)
     lottery.rule_out(from)
     lottery.shuffle(edit rng)
     drawn = rng.choice(draw_goals(edit atlas, from, lottery, order.pars, limit))
       else fail NoGoalLeft { card: answers.size + 1 }
     end = drawn.goal.layout(plan.tracks.size)
-    answers.push(solver.refereed(plan, layout, end.map(rake => some(rake)), drawn.way))
+
+    // These checks ask the card as it will be printed, and nothing that the search used.
+    card = solver.refereed(plan, layout, exactly(end), drawn.way)
+    if not is_as_ordered(card, pattern, order.pars) {
+      panic("the search's card isn't as it was ordered")
+    }
+
+    if not trains.add(train_of(pattern, card.goal)) { panic("the search's train isn't new") }
+    proof trains_differ(pattern, card.goal, exactly(start))
+    prove every earlier in answers { differ(pattern, card.goal, earlier.goal) } by {
+      trains_differ(pattern, card.goal, earlier.goal)
+    }
+
+    answers.push(card)
     layout = end
   }
 
   answers
+}
+
+fn exactly(layout: Layout) -> Goal { layout.map(rake => some(rake)) }
+
+// Returns what a goal asks of the pattern's tracks.
+fn train_of(pattern: Goal, goal: Goal) -> Goal {
+  claim result == masked(pattern, goal)
+
+  List.filled_by(pattern.size, track => if pattern[track] is none { none } else { goal[track] })
+}
+
+fn is_as_ordered(card: Answer, pattern: Goal, pars: Pars) -> Bool {
+  claim result == (pars.low <= card.steps.size <= pars.high and fits_pattern(pattern, card.goal))
+
+  for track, wanted in pattern {
+    places = wanted else continue
+    rake = card.goal[track] else return false
+    if rake.size != places.size or rake.find(yard.engine) != places.find(yard.engine) {
+      return false
+    }
+  }
+
+  pars.low <= card.par() <= pars.high
 }
 
 // A goal, and a shortest way to it from the card's start.
@@ -108,4 +166,61 @@ fn draw_goals_with<S: Search>(
   }
 
   drawn
+}
+
+// The rest of this file states what the claims above mean.
+
+// However a player finishes a card, the yard then stands as the next one begins.
+pub spec fn is_chain(start: Layout, pack: [Answer]) -> Bool {
+  every i, card in pack {
+    if i == 0 { card.start == start } else { only_met_by(pack[i - 1].goal, card.start) }
+  }
+}
+
+spec fn only_met_by(goal: Goal, layout: Layout) -> Bool {
+  every finish: Layout { referee.meets(finish, goal) == (finish == layout) }
+}
+
+// Each goal differs from the start, and from every earlier goal, on a track that the pattern names.
+pub spec fn has_new_trains(pattern: Goal, start: Layout, pack: [Answer]) -> Bool {
+  every i, card in pack {
+    differ(pattern, card.goal, start.map(rake => some(rake)))
+      and every earlier in 0..i { differ(pattern, card.goal, pack[earlier].goal) }
+  }
+}
+
+spec fn differ(pattern: Goal, a: [Rake?], b: [Rake?]) -> Bool {
+  any track in 0..pattern.size { pattern[track] is not none and a.get(track) != b.get(track) }
+}
+
+spec fn masked(pattern: Goal, goal: [Rake?]) -> [Rake?] {
+  range_list(0, pattern.size).map(track => {
+    if 0 <= track < min(pattern.size, goal.size) and pattern[track] is not none {
+      goal[track]
+    } else {
+      none
+    }
+  })
+}
+
+proof fn trains_differ(pattern: Goal, a: [Rake?], b: [Rake?]) {
+  claim masked(pattern, a) == masked(pattern, b) or differ(pattern, a, b)
+}
+
+pub spec fn is_good_card(plan: Yard, pattern: Goal, pars: Pars, card: Answer) -> Bool {
+  pars.low <= card.steps.size <= pars.high
+    and card.is_right_for(plan)
+    and fits_pattern(pattern, card.goal)
+    and every wanted in card.goal { wanted is not none }
+}
+
+spec fn fits_pattern(pattern: Goal, goal: Goal) -> Bool {
+  every track in 0..pattern.size {
+    if pattern[track] is some(places) {
+      track < goal.size
+        and goal[track] is some(rake)
+        and rake.size == places.size
+        and rake.find(yard.engine) == places.find(yard.engine)
+    }
+  }
 }

@@ -111,3 +111,15 @@ test "pars and trains vary with the seed" {
   expect Set.of(firsts.map(card => card.par())) == Set.of([6, 7, 8])
   expect Set.of(firsts.map(card => card.goal[1])).size >= 20
 }
+
+test "the last check refuses a card that has another par, or doesn't fit the pattern" {
+  parsed = description.parse("track a 2\ntrack b 2\nswitch a | b\nwagon van\ngoal b: engine van")
+  run = Move { source: 0, heading: :east, target: 1, count: 1 }
+  card = referee.replay(parsed.yard, [[0], [1]], exactly([[], [0, 1]]), [run, run.undone(), run])
+  pars = Pars { low: 3, high: 3 }
+  expect is_as_ordered(card, parsed.goal, pars)
+  expect not is_as_ordered(card, parsed.goal, Pars { low: 1, high: 2 })
+  expect not is_as_ordered(card, parsed.goal, Pars { low: 4, high: 5 })
+  expect not is_as_ordered(card, exactly([[], [1, 0]]), pars)
+  expect not is_as_ordered(card, exactly([[1], [0]]), pars)
+}
