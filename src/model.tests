@@ -145,11 +145,12 @@ fn stretch(edit plan: Yard) {
   for edit kind in plan.kinds { kind.length *= factor }
 }
 
-// Returns the fewest moves to each layout that can be reached from one of the origins.
-pub fn distances(plan: Yard, origins: [Layout]) -> Map<Layout, Int> {
+// Returns the fewest moves to each layout that can be reached from an origin, in up to `most`.
+pub fn distances(plan: Yard, origins: [Layout], most: Int = Int.max_value()) -> Map<Layout, Int> {
   var found = Map.of(origins, origin => (origin, 0)), queue = copy origins, at = 0
   while at < queue.size {
     distance = found.get(queue[at]) else panic("what's queued has been found")
+    if distance == most { break }
     for next in neighbors(plan, queue[at]) {
       if not found.has(next) {
         found[next] = distance + 1

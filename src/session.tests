@@ -41,7 +41,7 @@ fn Setting.deal_up_to(self, most: Int) -> List<Answer> {
 
 // Returns the model's goals for the next card, with their pars.
 fn Setting.goals_after(self, earlier: [Layout]) -> Map<Layout, Int> {
-  var goals = model.distances(@plan, earlier.last_items(1))
+  var goals = model.distances(@plan, earlier.last_items(1), @pars.high)
   goals.retain((goal, par) => {
     @pars.low <= par <= @pars.high and model.is_new_goal(@pattern, earlier, goal)
   })
@@ -49,9 +49,8 @@ fn Setting.goals_after(self, earlier: [Layout]) -> Map<Layout, Int> {
   goals
 }
 
-test "each card has one of the model's goals at its par, until the model has none" (seed: u64) {
-  setting = any_setting(seed)
-  answers = setting.deal_up_to(8)
+fn check_against_model(setting: Setting, most: Int) {
+  answers = setting.deal_up_to(most)
   var earlier: List<Layout> = [setting.start]
   for i, card in answers {
     end = card.goal.map(rake => rake else panic("a goal gives every track"))
@@ -59,7 +58,18 @@ test "each card has one of the model's goals at its par, until the model has non
     earlier.push(end)
   }
 
-  expect answers.size == 8 or setting.goals_after(earlier).is_empty()
+  expect answers.size == most or setting.goals_after(earlier).is_empty()
+}
+
+test "each card has one of the model's goals at its par, until the model has none" (seed: u64) {
+  check_against_model(any_setting(seed), 8)
+}
+
+test "so does each card at a low par, in a yard of any size" (seed: u64) {
+  var rng = random.new(seed)
+  (plan, start) = model.any_yard(edit rng, yard.max_tracks, yard.max_wagons)
+  pattern = model.goal_like(edit rng, rng.choice(model.neighbors(plan, start).keys()) else start)
+  check_against_model(Setting { plan, start, pattern, pars: Pars { low: 1, high: 2 }, seed }, 3)
 }
 
 test "a session needs just the limit that its largest card does" (seed: u64) {

@@ -33,7 +33,7 @@ def job(title, digest, *commands):
         outputs, peaks = zip(*map(shunt, commands))
         printed, peak = b"".join(outputs), max(peak, *peaks)
         assert hashlib.sha256(printed).hexdigest().startswith(digest), f"{title} has changed"
-    print(f"{title:<24}{(time.monotonic() - began) / ROUNDS:7.3f} s{peak:6} MB", flush=True)
+    print(f"{title:<26}{(time.monotonic() - began) / ROUNDS:7.3f} s{peak:6} MB", flush=True)
     return printed.decode()
 
 
@@ -60,3 +60,18 @@ with tempfile.TemporaryDirectory() as scratch:
 job("survey inglenook10", "9dee16612f8f6ba7", ("survey", INGLENOOK))
 job("survey wharf8", "4d0a013cf1891656", ("survey", WHARF))
 job("deal wharf8, par 40", "22f8f4d588ececf3", deal(WHARF, 40, 30))
+
+
+def session(yard, pars):
+    return ("session", YARDS / f"{yard}.yard", "--par", pars, "--cards", 10, "--seed", 1)
+
+
+def small_sessions(note):
+    job(f"session inglenook{note}", "20b8f662770ed7d1", session("inglenook", "8-14"))
+    job(f"session wharf{note}", "d78cf4579ef8b506", session("wharf", "8-14"))
+
+
+job("session junction", "1c68ac23d7d7f24e", session("junction", 11))
+small_sessions("")
+os.environ["STET_CORES"] = "1"
+small_sessions(", 1 core")
