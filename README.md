@@ -7,6 +7,7 @@ task cards at the par that you ask for, with move-by-move answers.
     tmp/main solve yards/inglenook.yard                              # from the file's start to its goal
     tmp/main survey yards/inglenook.yard                             # how many cards each par has
     tmp/main deal yards/inglenook.yard --par 12 --cards 4 --shuffle  # a new train on each card
+    tmp/main session yards/inglenook.yard --par 8-12 --cards 10      # no resetting between cards
     tmp/main deal yards/wharf.yard --par 5 --seed 2
 
 The last of those prints:
@@ -38,6 +39,66 @@ length, bars and count also trade places in the goal. The exit code is 1 if ther
 there are too few cards, 2 for a mistake in the command or the file, and 3 if `--limit` was reached.
 It's 101 if the output couldn't be written or a bug stopped the program, and 102 if memory ran out.
 
+## A session
+A session is an evening's cards that the engine alone can work through. Card 1 begins at the file's
+start, and each later card at the goal of the one before. `--par` is one par, or a range with both
+ends included. `tmp/main session yards/inglenook.yard --par 3-5 --cards 2 --seed 1` prints:
+
+    ┌────────────────────────────────────────────────────────────────┐
+    │ Card 1                                                   Par 5 │
+    ├────────────────────────────────────────────────────────────────┤
+    │ Track  Start (west to east)        Goal                        │
+    │ lead   engine                      engine                      │
+    │ main   van tank stock milk hopper  flat tank stock milk hopper │
+    │ upper  flat coal box               box                         │
+    │ lower  (empty)                     van coal                    │
+    └────────────────────────────────────────────────────────────────┘
+
+    ┌────────────────────────────────────────────────────────────────┐
+    │ Card 2                                                   Par 4 │
+    ├────────────────────────────────────────────────────────────────┤
+    │ Track  Start (west to east)         Goal                       │
+    │ lead   engine                       engine                     │
+    │ main   flat tank stock milk hopper  box tank stock milk hopper │
+    │ upper  box                          (empty)                    │
+    │ lower  van coal                     flat van coal              │
+    └────────────────────────────────────────────────────────────────┘
+
+    Answer to card 1
+      1. Go east to upper, pick up flat coal  lead: engine flat coal
+      2. Go east to lower, set out coal       lead: engine flat
+      3. Go east to main, pick up van         lead: engine flat van
+      4. Go east to lower, set out van        lead: engine flat
+      5. Go east to main, set out flat        lead: engine
+
+    Answer to card 2
+      1. Go east to main, pick up flat   lead: engine flat
+      2. Go east to lower, set out flat  lead: engine
+      3. Go east to upper, pick up box   lead: engine box
+      4. Go east to main, set out box    lead: engine
+
+    Next start
+    start lead: engine
+    start main: box tank stock milk hopper
+    start lower: flat van coal
+
+    Dealt with --seed 1
+
+The file's goal is only a pattern here. Each track that it names gets as many wagons as it lists, which
+may be any that fit and aren't barred, and the engine just where it lists it. The rest stand on the
+other tracks. The train, which is all that stands on the pattern's tracks, always differs from the
+start's and from every earlier card's. `home` plays no part. To resume another evening, put the lines
+under `Next start` in place of the file's start lines.
+
+Cards are never taken back. If one has no new goal at any of the pars, nothing is printed and the exit
+code is 1, and a wider range or another seed may help. `--limit` applies to each card separately, and
+each card searches as far as the highest par in the range.
+
+**In the sample junction, a session reaches par 11 at the default limit.** Ten cards at par 11 were
+dealt for all 40 seeds that were tried. The first card reaches par 12 and no higher, but later ones
+often don't: ten cards at par 12 were dealt for 1 seed of 20. A deal reaches further, since it knows
+its goal and can search from both ends.
+
 ## Describing a yard
 Every track runs from west to east, and vehicles are listed in that order. A name is one word, and
 has to be declared before it's used. `#` begins a comment. There are five samples in yards/.
@@ -50,8 +111,8 @@ has to be declared before it's used. `#` begins a comment. There are five sample
 | `wagon coal count 3 length 2` | Three interchangeable wagons. Both numbers are 1 if left out. There can be 14 wagons. |
 | `bar tank from shed quay` | Keeps a wagon, or `engine`, off those tracks. |
 | `goal main: coal van` | The track has to end up with exactly this, which may be nothing. Other tracks may hold anything. |
-| `start lead: engine van` | Where things begin, for `solve`. These lines have to place every vehicle. |
-| `home lead` | Optional. Dealt cards begin with the engine alone on this track. |
+| `start lead: engine van` | Where things begin, for `solve` and `session`. These lines have to place every vehicle. |
+| `home lead` | Optional. Cards from `deal` begin with the engine alone on this track. |
 
 ## What a move is
 The engine leaves by one end of its track, pushing all that's ahead of it. It may pass over empty
@@ -88,6 +149,16 @@ Turning them into text and printing it is only tested.
 - `solve`'s card has the file's start and goal, and a dealt card has the file's goal. If it's shuffled,
   each place in that goal has a wagon with the same length, bars and count as the file's.
 
+A session checks each card's par against the range, its goal against the pattern, and its train against
+the earlier ones, and stops if one is wrong. These are proved of the cards that are laid out, and again
+the text is only tested.
+- There are as many as were ordered, with their answers in the same order. Each answer has passed the
+  referee in the file's yard, and its number of moves is one of the ordered pars.
+- Card 1 begins at the file's start. The only layout that meets a card's goal is the next card's start.
+- Each goal gives every track and fits the pattern. On some track that the pattern names, it differs
+  from the file's start, and likewise from each earlier goal.
+- `Next start` is made from the last card's goal. A session that can't be dealt prints no cards.
+
 ### Proved of the search
 The referee can't see a par that's too high, which is what comes of losing a move or an arrangement.
 So most of these proofs say that nothing is lost. They cover the calls that return.
@@ -109,18 +180,22 @@ So most of these proofs say that nothing is lost. They cover the calls that retu
 ### Only tested
 That leaves the last column, and the code that joins these parts: listing the ways to meet a goal,
 telling when two searches have met, and choosing cards. So these are **only tested**: that the par is
-the fewest, that an answer is found whenever there is one, that a deal never repeats a card, a
-survey's counts, that the fast search prints what the plain one would, and the reading and printing.
+the fewest, that an answer is found whenever there is one, that a deal never repeats a card, that
+a session says no goal is left only when none is, a survey's counts, that the fast search prints what
+the plain one would, and the reading and printing.
 - Moves, pars and counts are compared with a plain model (src/model.tests) on small random yards.
+  So are a session's goals, the card at which they run out, and the limit that it needs.
 - The fast search is compared with the plain one on random yards (src/plain.tests), with the sizes in
   src/dials.stet turned down so that small yards act like large ones.
 - test/pars.stet finds the par of every card in the deals below by a separate search, and carries out
   each answer from its printed words. It does the same for a large yard with bars on its through
   tracks, and for one that takes the plain search. It shares only the reading of the yard's file.
+- test/sessions.stet does that for sessions in four yards, and reads back each `Next start`.
 - test/full_size.py checks the whole Inglenook against another search, and a survey of over 20 million
   arrangements against a count by formula.
 - test/survey_rows.py checks that a survey doesn't hold its rows back.
-- test/packs.py checks the runs below against the untuned program's output, to the byte.
+- test/packs.py checks the runs below against the untuned program's output, to the byte, and the
+  sessions against the first version that dealt them.
 
 ## Speed and size
 These are on four cores. `PROGRAM=tmp/main test/packs.py 10` times ten rounds of them.
@@ -133,6 +208,9 @@ These are on four cores. `PROGRAM=tmp/main test/packs.py 10` times ten rounds of
 | Survey inglenook10 | 0.16 s | 140 MB | 2.7 s, 750 MB |
 | Survey wharf8 | 0.27 s | 110 MB | 4.4 s, 1,240 MB |
 | Deal 30 cards at par 40 in wharf8 | 0.5 s | 270 MB | 7.1 s, 670 MB |
+| A session of 10 cards at par 8-14 in the Inglenook | 0.2 s | 40 MB | |
+| The same in the wharf | 0.1 s | 20 MB | |
+| A session of 10 at par 11 in the junction | 2.0 s | 370 MB | |
 
 The yard is two 64-bit words: each track's string of half-bytes, end to end, and their sizes. A move
 is a few shifts and masks, which are the same for all arrangements of one *shape*: how many vehicles
@@ -143,8 +221,9 @@ each track has, and where the engine is. So the search works a shape at a time, 
 | atlas | Works out each shape's moves once. |
 | layer, spreading, splitting, sieve | Make the next layer of a search from the last two. A survey keeps no others. |
 | looking, bloom | Find where two searches meet. |
-| shape_sweep, ordering, scout | The fast search, for `solve` and `deal`. |
+| shape_sweep, ordering, scout | The fast search, for `solve`, `deal` and `session`. |
 | sweep, seen | The plain search, with one hash table of all that it has reached. |
+| session, lottery | Chain a session's cards, and draw their goals whatever order a search finds them in. |
 | proofs/ | Lemmas for the claims in the other files. None of it runs. |
 
 The plain search is still used in a yard that has over 131,072 shapes, or whose wagons are nearly all
