@@ -15,6 +15,8 @@ None.
 9. Every session card has an ordered par that nobody can beat, and an answer that keeps all the rules
    of a move.
 10. No session asks for the same train twice, and it says that no goal is left only when none is.
+11. With `--open-end`, the last card asks for nothing on a track that the file's goal leaves free, and
+    every earlier card still gives every track.
 
 ## Other rules
 - A trip there and back, to set out or pick up wagons, is one move.
@@ -37,6 +39,9 @@ None.
 - Each card of a session searches as far as the highest par that was ordered, to learn which pars have
   a new goal. If that reaches `--limit`, nothing is dealt, even if a lower par had one. So the limit
   never changes which session a seed gives.
+- With `--open-end`, the last card's par is the fewest moves to its train, wherever the rest end up. So
+  it may have another train or par than the same seed gives without the option. If every new train can
+  be made in fewer moves than the lowest par, no goal is left, even if one is without the option.
 - A session that's resumed from `Next start` doesn't know the earlier evening's other trains.
 - `solve` prints the same one of the shortest answers on any number of cores. A `--limit` that's barely
   enough may give another of the same par.
