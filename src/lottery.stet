@@ -31,6 +31,12 @@ pub fn Lottery.winner(self, candidates: [Arrangement]) -> Arrangement? {
   goals.min_by(goal => @ticket(goal))
 }
 
+// Returns the trains of the new goals among the candidates, once each.
+pub fn Lottery.new_trains(self, candidates: [Arrangement]) -> List<Arrangement> {
+  goals = candidates.filter(candidate => @is_new_goal(candidate))
+  Set.of(goals.map(goal => @pattern.named_part(goal))).keys()
+}
+
 fn Lottery.is_new_goal(self, candidate: Arrangement) -> Bool {
   @fits_pattern(candidate) and not @used_trains.has(@pattern.named_part(candidate))
 }

@@ -226,3 +226,13 @@ pub fn is_new_goal(pattern: Goal, earlier: [Layout], layout: Layout) -> Bool {
 
   earlier.all(other => named.any(track => other[track] != layout[track]))
 }
+
+// Returns the goal that asks for a layout's train, and leaves the other tracks free.
+pub fn open_goal(pattern: Goal, layout: Layout) -> Goal {
+  var goal = pattern
+  for track, rake in layout {
+    if goal[track] is not none { goal[track] = rake }
+  }
+
+  goal
+}

@@ -63,6 +63,9 @@ pub trait Search: Owned {
   // Returns the lottery's winner, out of the whole frontier.
   draw_goal(self, atlas: Atlas, lottery: Lottery) -> Arrangement?
 
+  // Returns the frontier's trains that could still win the lottery. Some may be listed again.
+  new_trains(self, atlas: Atlas, lottery: Lottery) -> List<Arrangement>
+
   // Begins a search from a start toward this one, and may make some of the moves that
   // `solver.meet` would. It may settle the trial, unless that takes exactly `max_moves`.
   open_trial(

@@ -73,7 +73,7 @@ pub fn deal(
     from = Arrangement.of(layout)
     lottery.rule_out(from)
     lottery.shuffle(edit rng)
-    drawn = rng.choice(draw_goals(edit atlas, from, lottery, order.pars, limit))
+    drawn = rng.choice(draw_goals(edit atlas, from, lottery, order.pars, :exact, limit))
       else fail NoGoalLeft { card: answers.size + 1 }
     end = drawn.goal.layout(plan.tracks.size)
 
@@ -119,6 +119,9 @@ fn is_as_ordered(card: Answer, pattern: Goal, pars: Pars) -> Bool {
   pars.low <= card.par() <= pars.high
 }
 
+// An exact goal gives every track, and an open one only those that the pattern names.
+type Ending = exact | open
+
 // A goal, and a shortest way to it from the card's start.
 type Drawn { goal: Arrangement, way: List<Move> }
 
@@ -128,12 +131,13 @@ fn draw_goals(
   start: Arrangement,
   lottery: Lottery,
   pars: Pars,
+  ending: Ending,
   limit: Int,
 ) -> List<Drawn> {
   allowance = atlas.sweep_allowance()
   if allowance < limit {
     {
-      return draw_goals_with<Sweep>(edit atlas, start, lottery, pars, allowance)
+      return draw_goals_with<Sweep>(edit atlas, start, lottery, pars, ending, allowance)
     } catch OverLimit { .. } {}
 
     return draw_goals_with<ShapeSweep>(
@@ -141,13 +145,14 @@ fn draw_goals(
       start,
       lottery,
       pars,
+      ending,
       limit,
     ) catch Outgrown { .. } {
       panic("a session's search keeps no order")
     }
   }
 
-  draw_goals_with<Sweep>(edit atlas, start, lottery, pars, limit)
+  draw_goals_with<Sweep>(edit atlas, start, lottery, pars, ending, limit)
 }
 
 fn draw_goals_with<S: Search>(
@@ -155,12 +160,21 @@ fn draw_goals_with<S: Search>(
   start: Arrangement,
   lottery: Lottery,
   pars: Pars,
+  ending: Ending,
   limit: Int,
 ) -> List<Drawn> {
+  // Any arrangement with the right train meets an open goal, so a train may only be drawn at the
+  // depth where it first appears. They're ruled out in a copy, since the search may be begun again.
+  var open_lottery: Lottery? = if ending is :open { lottery } else { none }
   var outward = S.begin(edit atlas, [start], :session), drawn = List<Drawn>()
   while outward.depth() < pars.high and outward.frontier_size() > 0 {
+    if edit open_lottery is some(open) {
+      for train in outward.new_trains(atlas, open) { open.rule_out(train) }
+    }
+
     outward.advance(edit atlas, limit)
-    if outward.depth() >= pars.low and outward.draw_goal(atlas, lottery) is some(goal) {
+    if outward.depth() >= pars.low
+        and outward.draw_goal(atlas, open_lottery else lottery) is some(goal) {
       drawn.push(Drawn { goal, way: solver.undone(outward.way_back(atlas, goal)) })
     }
   }

@@ -49,6 +49,20 @@ fn Setting.goals_after(self, earlier: [Layout]) -> Map<Layout, Int> {
   goals
 }
 
+// The same for an open card. A goal's par is that of the nearest layout that meets it.
+fn Setting.open_goals_after(self, earlier: [Layout]) -> Map<Goal, Int> {
+  reached = model.distances(@plan, earlier.last_items(1), @pars.high)
+  var goals = Map<Goal, Int>()
+  for layout, moves in reached {
+    if not model.is_new_goal(@pattern, earlier, layout) { continue }
+    edit par = goals.get_or_insert(model.open_goal(@pattern, layout), moves)
+    par = min(par, moves)
+  }
+
+  goals.retain((_, par) => par >= @pars.low)
+  goals
+}
+
 fn check_against_model(setting: Setting, most: Int) {
   answers = setting.deal_up_to(most)
   var earlier: List<Layout> = [setting.start]
@@ -84,6 +98,22 @@ test "a session needs just the limit that its largest card does" (seed: u64) {
   expect setting.deal(answers.size, least - 1) fails OverLimit {}
 }
 
+test "an open goal is drawn at just the pars where the model has one" (seed: u64) {
+  setting = any_setting(seed)
+  var rng = random.new(seed), lottery = Lottery.new(setting.pattern)
+  var atlas = Atlas.of(setting.plan, plain.any_dials(edit rng))
+  start = Arrangement.of(setting.start)
+  lottery.rule_out(start)
+  lottery.shuffle(edit rng)
+  draws = draw_goals(edit atlas, start, lottery, setting.pars, :open, no_limit)
+  goals = setting.open_goals_after([setting.start])
+  expect Set.of(draws.map(drawn => Int(drawn.way.size))) == Set.of(goals.values())
+  for drawn in draws {
+    end = drawn.goal.layout(setting.plan.tracks.size)
+    expect goals.get(model.open_goal(setting.pattern, end)) == drawn.way.size
+  }
+}
+
 fn unless_over_limit(draw: fn() -> List<Drawn> fails OverLimit | Outgrown) -> List<Drawn>? {
   draw() catch OverLimit { .. } { return none }
 }
@@ -94,15 +124,18 @@ test "both searches draw the same goals and ways, card after card" (seed: u64) {
   var atlas = Atlas.of(plan, plain.any_dials(edit rng)), start = Arrangement.of(layout)
   var lottery = Lottery.new(model.goal_like(edit rng, layout))
   (pars, limit) = (Pars { low: 1, high: rng.between(1, 9) }, rng.between(1, 3000))
+  ending = each(Ending.all)
   for _ in 0..3 {
     lottery.rule_out(start)
     lottery.shuffle(edit rng)
-    expected =
-      unless_over_limit(() => draw_goals_with<Sweep>(edit atlas, start, lottery, pars, limit))
-    expect expected == unless_over_limit(
-      () => draw_goals_with<ShapeSweep>(edit atlas, start, lottery, pars, limit)
+    expected = unless_over_limit(
+      () => draw_goals_with<Sweep>(edit atlas, start, lottery, pars, ending, limit)
     )
-    expect expected == unless_over_limit(() => draw_goals(edit atlas, start, lottery, pars, limit))
+    expect expected == unless_over_limit(
+      () => draw_goals_with<ShapeSweep>(edit atlas, start, lottery, pars, ending, limit)
+    )
+    expect expected
+      == unless_over_limit(() => draw_goals(edit atlas, start, lottery, pars, ending, limit))
     some([.., farthest]) = expected else return
     start = farthest.goal
   }

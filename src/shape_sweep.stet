@@ -135,16 +135,18 @@ pub ShapeSweep is Search {
 
   fn draw_goal(self, atlas: Atlas, lottery: Lottery) -> Arrangement? {
     winners = parallel.map(@frontier().blocks, block => {
-      var candidates = List<Arrangement>()
-      for group in block.groups {
-        if not lottery.fits_pattern(atlas.shapes[group.shape].outline) { continue }
-        block.each_member(atlas, group, member => candidates.push(member.arrangement))
-      }
-
-      lottery.winner(candidates)
+      lottery.winner(candidates_in(block, atlas, lottery))
     })
 
     lottery.winner(winners.filter_map(winner => winner))
+  }
+
+  fn new_trains(self, atlas: Atlas, lottery: Lottery) -> List<Arrangement> {
+    trains = parallel.map(@frontier().blocks, block => {
+      lottery.new_trains(candidates_in(block, atlas, lottery))
+    })
+
+    trains.flatten()
   }
 
   fn open_trial(
@@ -250,6 +252,17 @@ fn ShapeSweep.any_at_depth(self, atlas: Atlas, depth: Size, spots: [Spot]) -> Bo
   }
 
   false
+}
+
+// Returns the block's arrangements that fit the lottery's pattern.
+fn candidates_in(block: Block, atlas: Atlas, lottery: Lottery) -> List<Arrangement> {
+  var candidates = List<Arrangement>()
+  for group in block.groups {
+    if not lottery.fits_pattern(atlas.shapes[group.shape].outline) { continue }
+    block.each_member(atlas, group, member => candidates.push(member.arrangement))
+  }
+
+  candidates
 }
 
 // The items are few and slow, and an early one often passes, which doesn't suit

@@ -134,6 +134,10 @@ pub Sweep is Search {
     lottery.winner(winners.filter_map(winner => winner))
   }
 
+  fn new_trains(self, _atlas: Atlas, lottery: Lottery) -> List<Arrangement> {
+    parallel.map(@frontier.chunks(@batch_size).list(), batch => lottery.new_trains(batch)).flatten()
+  }
+
   fn open_trial(
     edit self,
     edit atlas: Atlas,
