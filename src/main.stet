@@ -36,6 +36,7 @@ data Deal {
 data Session {
   par: session.Pars,    // the fewest moves that each card takes, or a range such as 8-12
   cards: Positive = 1,  // how many to deal
+  open_end: Bool,       // leave the spare wagons free on the last card
   seed: u64?,           // repeat the session that printed this seed
 }
 
@@ -169,6 +170,7 @@ fn deal_session(puzzle: Description, request: Session, limit: Int) {
       and puzzle.start is some(first)
       and session.is_chain(first, pack)
       and session.has_new_trains(puzzle.goal, first, pack)
+      and session.gives_tracks(puzzle.goal, request.cards, request.open_end, pack)
       and every card in pack { session.is_good_card(plan, puzzle.goal, request.par, card) }
   }
 
@@ -177,9 +179,10 @@ fn deal_session(puzzle: Description, request: Session, limit: Int) {
     plan == puzzle.yard and any print_pack(_, pack) returned _ { pack.last()?.goal == goal }
   }
 
-  // It lays out all of that once, or prints nothing.
+  // It lays out all of that once, or prints nothing. An open end has no next start.
   claim if succeeds {
-    print_pack.calls.size == 1 and cards.next_start.calls.size == 1
+    print_pack.calls.size == 1
+      and cards.next_start.calls.size == if request.open_end { 0 } else { 1 }
   }
 
   claim if fails { Console.print never called }
@@ -188,7 +191,7 @@ fn deal_session(puzzle: Description, request: Session, limit: Int) {
     else fail Failure { trouble: :bad_input, message: "session needs start lines" }
   seed = request.seed else fresh_seed()
   var rng = random.new(seed)
-  order = session.Order { pars: request.par, cards: request.cards }
+  order = session.Order { pars: request.par, cards: request.cards, open_end: request.open_end }
   answers = session.deal(puzzle.yard, start, puzzle.goal, limit, order, edit rng) catch e {
     fail match e {
       session.NoGoalLeft(stuck) => Failure {
@@ -203,7 +206,10 @@ fn deal_session(puzzle: Description, request: Session, limit: Int) {
   }
 
   print_pack(puzzle.yard, answers)
-  Console.print(cards.next_start(puzzle.yard, answers[answers.size - 1].goal))
+  if not request.open_end {
+    Console.print(cards.next_start(puzzle.yard, answers[answers.size - 1].goal))
+  }
+
   Console.print("Dealt with --seed {seed}")
 }
 

@@ -69,10 +69,27 @@ const idle_yard = """
   goal lead: engine
   """
 
+// Either train takes two moves. It takes two more to move the spare wagon as well.
+const spare_yard = """
+  track lead 2
+  track main 1
+  track up 1
+  track down 1
+  switch lead | main up down
+  wagon box
+  wagon van
+  start lead: engine
+  start up: box
+  start down: van
+  goal lead: engine
+  goal main: van
+  """
+
 const stuck_yard = "track a 2\ntrack b 2\nwagon van\nstart a: engine van\ngoal b: van"
 
 fn with_tool(scene: fn()) {
   started = "{barred_yard}\nstart lead: engine\nstart main: box\nstart spur: van"
+  fully_named = "{started}\ngoal spur:"
   files: List<(Str, [u8])> = [
     ("inglenook", inglenook),
     ("wharf", wharf),
@@ -80,7 +97,9 @@ fn with_tool(scene: fn()) {
     ("fork", fork_yard.bytes),
     ("coal", coal_yard.bytes),
     ("barred", started.bytes),
+    ("barred_fully_named", fully_named.bytes),
     ("barred_startless", barred_yard.bytes),
+    ("spare", spare_yard.bytes),
     ("idle", idle_yard.bytes),
     ("stuck", stuck_yard.bytes),
     ("spur", "track a 2\ntrack b 1\nswitch a | b\nwagon van\nhome a\ngoal b: van".bytes),
@@ -378,6 +397,168 @@ test "session refuses a mistake in the file or the command" with scenarios {
 
     for options in ["", "-p 3 -n 0", "-p 3 --limit 0", "-p 3 --shuffle"] {
       expect run_command("session barred {options}").exit_code == 2
+    }
+  })
+}
+
+test "an open end frees the spare wagons, and has no next start" with scenarios {
+  expected = """
+    ┌─────────────────────────────────────────┐
+    │ Card 1                            Par 6 │
+    ├─────────────────────────────────────────┤
+    │ Track  Start (west to east)  Goal       │
+    │ lead   engine                engine     │
+    │ main   coal coal             van        │
+    │ spur   van                   (anything) │
+    └─────────────────────────────────────────┘
+
+    Answer to card 1
+      1. Go east to spur, pick up van   lead: engine van
+      2. Go east to main, pick up coal  lead: engine van coal
+      3. Go east to spur, set out coal  lead: engine van
+      4. Go east to main, pick up coal  lead: engine van coal
+      5. Go east to spur, set out coal  lead: engine van
+      6. Go east to main, set out van   lead: engine
+
+    Dealt with --seed 1
+    """
+  with_tool(() => {
+    expect run_command("session coal --par 6 --open-end --seed 1")
+      == CommandResult { stdout: "{expected}\n" }
+  })
+}
+
+test "an open end leaves the earlier cards as they were" with scenarios {
+  expected = """
+    ┌──────────────────────────────────────┐
+    │ Card 1                         Par 3 │
+    ├──────────────────────────────────────┤
+    │ Track  Start (west to east)  Goal    │
+    │ lead   engine                engine  │
+    │ main   box                   box van │
+    │ spur   van                   (empty) │
+    └──────────────────────────────────────┘
+
+    ┌─────────────────────────────────────────┐
+    │ Card 2                            Par 5 │
+    ├─────────────────────────────────────────┤
+    │ Track  Start (west to east)  Goal       │
+    │ lead   engine                engine     │
+    │ main   box van               van box    │
+    │ spur   (empty)               (anything) │
+    └─────────────────────────────────────────┘
+
+    Answer to card 1
+      1. Go east to main, pick up box      lead: engine box
+      2. Go east to spur, pick up van      lead: engine box van
+      3. Go east to main, set out box van  lead: engine
+
+    Answer to card 2
+      1. Go east to main, pick up box van  lead: engine box van
+      2. Go east to spur, set out van      lead: engine box
+      3. Go east to main, set out box      lead: engine
+      4. Go east to spur, pick up van      lead: engine van
+      5. Go east to main, set out van      lead: engine
+
+    Dealt with --seed 7
+    """
+  with_tool(() => {
+    expect run_command("session barred -p 3-5 -n 2 --seed 7 --open-end")
+      == CommandResult { stdout: "{expected}\n" }
+  })
+}
+
+test "an open end frees every track that the file's goal doesn't name" with scenarios {
+  expected = """
+    ┌──────────────────────────────────────────┐
+    │ Card 1                             Par 4 │
+    ├──────────────────────────────────────────┤
+    │ Track  Start (west to east)  Goal        │
+    │ lead   (empty)               coal engine │
+    │ dairy  coal van              van         │
+    │ main   engine                (anything)  │
+    │ loop   (empty)               (anything)  │
+    │ stub   (empty)               (anything)  │
+    │ quay   milk tank             milk tank   │
+    │ shed   coal                  coal        │
+    └──────────────────────────────────────────┘
+
+    Answer to card 1
+      1. Go west to dairy, pick up coal van  main: coal van engine
+      2. Go west to lead, set out coal       main: van engine
+      3. Go west to dairy, set out van       main: engine
+      4. Run west to lead alone              lead: coal engine
+
+    Dealt with --seed 3
+    """
+  with_tool(() => {
+    expect run_command("session wharf --open-end --par 4 --seed 3")
+      == CommandResult { stdout: "{expected}\n" }
+  })
+}
+
+test "an open end frees no track if the file's goal names them all" with scenarios {
+  expected = """
+    ┌──────────────────────────────────────┐
+    │ Card 1                         Par 3 │
+    ├──────────────────────────────────────┤
+    │ Track  Start (west to east)  Goal    │
+    │ lead   engine                engine  │
+    │ main   box                   box van │
+    │ spur   van                   (empty) │
+    └──────────────────────────────────────┘
+
+    Answer to card 1
+      1. Go east to main, pick up box      lead: engine box
+      2. Go east to spur, pick up van      lead: engine box van
+      3. Go east to main, set out box van  lead: engine
+
+    Dealt with --seed 2
+    """
+  with_tool(() => {
+    expect run_command("session barred_fully_named --par 3 --open-end --seed 2")
+      == CommandResult { stdout: "{expected}\n" }
+  })
+}
+
+test "moving the spare wagons doesn't count toward an open card's par" with scenarios {
+  with_tool(() => {
+    expect run_command("session spare -p 4").stdout.contains(" Par 4 │")
+    expect run_command("session spare -p 4 --open-end")
+      == refusal(1, "no goal is left for card 1. Widen the range of --par, or try another seed")
+    for seed in 0..8 {
+      expect run_command("session spare -p 2-4 --open-end --seed {seed}").stdout
+        .contains(" Par 2 │")
+    }
+  })
+}
+
+test "a session that can't be dealt says the same with an open end" with scenarios {
+  with_tool(() => {
+    for (options, exit_code) in [
+      ("idle --par 1-20 --seed 1", 1),
+      ("coal --par 6 --cards 3 --seed 1", 1),
+      ("barred_startless --par 3", 2),
+      ("inglenook --par 14 --limit 20", 3),
+    ] {
+      open = run_command("session {options} --open-end")
+      expect open == run_command("session {options}")
+      expect open.exit_code == exit_code and open.stdout == ""
+    }
+  })
+}
+
+test "only session has --open-end, and it takes no value" with scenarios {
+  with_tool(() => {
+    expect run_command("session --help").stdout.contains("--open-end")
+    for command in [
+      "deal wharf --par 4 --open-end",
+      "solve wharf --open-end",
+      "survey wharf --open-end",
+      "session wharf --par 4 --open-end=yes",
+    ] {
+      refused = run_command(command)
+      expect refused.exit_code == 2 and refused.stdout == "" and refused.stderr.contains("open-end")
     }
   })
 }

@@ -30,7 +30,8 @@ pub Pars is FromText {
   }
 }
 
-pub data Order { pars: Pars, cards: Int } where cards >= 1
+// With an open end, the last card leaves free the tracks that the pattern does.
+pub data Order { pars: Pars, cards: Int, open_end: Bool } where cards >= 1
 
 // No new goal lies at any ordered par from this card's start. The first card is 1.
 pub data NoGoalLeft { card: Int }
@@ -47,6 +48,7 @@ pub fn deal(
   claim if succeeds { result.size == order.cards }
   claim if succeeds { is_chain(start, result) }
   claim if succeeds { has_new_trains(pattern, start, result) }
+  claim if succeeds { gives_tracks(pattern, order.cards, order.open_end, result) }
   claim if succeeds {
     every card in result { is_good_card(plan, pattern, order.pars, card) }
   }
@@ -58,27 +60,30 @@ pub fn deal(
   while answers.size < order.cards {
     invariant answers.size <= order.cards and is_chain(start, answers)
     invariant if answers.last() is some(last) {
-      only_met_by(last.goal, layout)
+      answers.size == order.cards or only_met_by(last.goal, layout)
     } else {
       layout == start
     }
 
     invariant has_new_trains(pattern, start, answers)
+    invariant gives_tracks(pattern, order.cards, order.open_end, answers)
     invariant every card in answers { is_good_card(plan, pattern, order.pars, card) }
     invariant any train in trains { train == masked(pattern, exactly(start)) }
     invariant every card in answers {
       any train in trains { train == masked(pattern, card.goal) }
     }
 
+    ending: Ending = if order.open_end and answers.size == order.cards - 1 { :open } else { :exact }
     from = Arrangement.of(layout)
     lottery.rule_out(from)
     lottery.shuffle(edit rng)
-    drawn = rng.choice(draw_goals(edit atlas, from, lottery, order.pars, :exact, limit))
+    drawn = rng.choice(draw_goals(edit atlas, from, lottery, order.pars, ending, limit))
       else fail NoGoalLeft { card: answers.size + 1 }
     end = drawn.goal.layout(plan.tracks.size)
+    goal = if ending is :open { train_of(pattern, exactly(end)) } else { exactly(end) }
 
     // These checks ask the card as it will be printed, and nothing that the search used.
-    card = solver.refereed(plan, layout, exactly(end), drawn.way)
+    card = solver.refereed(plan, layout, goal, drawn.way)
     if not is_as_ordered(card, pattern, order.pars) {
       panic("the search's card isn't as it was ordered")
     }
@@ -225,7 +230,16 @@ pub spec fn is_good_card(plan: Yard, pattern: Goal, pars: Pars, card: Answer) ->
   pars.low <= card.steps.size <= pars.high
     and card.is_right_for(plan)
     and fits_pattern(pattern, card.goal)
-    and every wanted in card.goal { wanted is not none }
+}
+
+// An open end's last card asks for nothing on a track that the pattern leaves free. Any other card
+// gives every track.
+pub spec fn gives_tracks(pattern: Goal, cards: Int, open_end: Bool, pack: [Answer]) -> Bool {
+  every i, card in pack {
+    every track, wanted in card.goal {
+      (wanted is none) == (open_end and i == cards - 1 and pattern.get(track) is some(none))
+    }
+  }
 }
 
 spec fn fits_pattern(pattern: Goal, goal: Goal) -> Bool {

@@ -27,9 +27,9 @@ fn any_setting(seed: u64) -> Setting {
   Setting { plan, start, pattern: model.goal_like(edit rng, other), pars, seed }
 }
 
-fn Setting.deal(self, cards: Int, limit: Int = no_limit) -> List<Answer> {
+fn Setting.deal(self, cards: Int, limit: Int = no_limit, open_end: Bool = false) -> List<Answer> {
   var rng = random.new(@seed)
-  deal(@plan, @start, @pattern, limit, Order { pars: @pars, cards }, edit rng)
+  deal(@plan, @start, @pattern, limit, Order { pars: @pars, cards, open_end }, edit rng)
 }
 
 // Deals as many cards as it can, up to `most`.
@@ -69,10 +69,26 @@ fn check_against_model(setting: Setting, most: Int) {
   for i, card in answers {
     end = card.goal.map(rake => rake else panic("a goal gives every track"))
     expect card.start == earlier[i] and setting.goals_after(earlier).get(end) == card.par()
+    check_open_end(setting, answers[..i], earlier)
     earlier.push(end)
   }
 
   expect answers.size == most or setting.goals_after(earlier).is_empty()
+  check_open_end(setting, answers, earlier)
+}
+
+// Deals the same cards again with an open one after them, which has to be as the model says.
+fn check_open_end(setting: Setting, before: [Answer], earlier: [Layout]) {
+  goals = setting.open_goals_after(earlier)
+  count = before.size + 1
+  answers = setting.deal(count, open_end: true) catch NoGoalLeft { card } {
+    expect card == count and goals.is_empty()
+    return
+  }
+
+  expect answers.size == count and answers[..before.size] == before
+  last = answers[before.size]
+  expect last.start == earlier[before.size] and goals.get(last.goal) == last.par()
 }
 
 test "each card has one of the model's goals at its par, until the model has none" (seed: u64) {
@@ -96,6 +112,14 @@ test "a session needs just the limit that its largest card does" (seed: u64) {
   least = sizes.max() else return
   expect setting.deal(answers.size, least) == answers
   expect setting.deal(answers.size, least - 1) fails OverLimit {}
+}
+
+test "an open card needs the same limit as any other" (seed: u64) {
+  setting = any_setting(seed)
+  answers = setting.deal(1, open_end: true) catch NoGoalLeft { .. } { return }
+  least = model.distances(setting.plan, [setting.start], setting.pars.high).size
+  expect setting.deal(1, least, open_end: true) == answers
+  expect setting.deal(1, least - 1, open_end: true) fails OverLimit {}
 }
 
 test "an open goal is drawn at just the pars where the model has one" (seed: u64) {
