@@ -62,16 +62,19 @@ job("survey wharf8", "4d0a013cf1891656", ("survey", WHARF))
 job("deal wharf8, par 40", "22f8f4d588ececf3", deal(WHARF, 40, 30))
 
 
-def session(yard, pars):
-    return ("session", YARDS / f"{yard}.yard", "--par", pars, "--cards", 10, "--seed", 1)
+def session(yard, pars, *extra):
+    return ("session", YARDS / f"{yard}.yard", "--par", pars, "--cards", 10, "--seed", 1, *extra)
 
 
 def small_sessions(note):
     job(f"session inglenook{note}", "20b8f662770ed7d1", session("inglenook", "8-14"))
     job(f"session wharf{note}", "d78cf4579ef8b506", session("wharf", "8-14"))
+    job(f"open inglenook{note}", "d1d5debb48f77ae8", session("inglenook", "8-14", "--open-end"))
+    job(f"open wharf{note}", "21ec08cfa2da0017", session("wharf", "8-14", "--open-end"))
 
 
 job("session junction", "1c68ac23d7d7f24e", session("junction", 11))
+job("open junction", "74c25ec189a366f8", session("junction", 11, "--open-end"))
 small_sessions("")
 os.environ["STET_CORES"] = "1"
 small_sessions(", 1 core")
