@@ -90,6 +90,10 @@ other tracks. The train, which is all that stands on the pattern's tracks, alway
 start's and from every earlier card's. `home` plays no part. To resume another evening, put the lines
 under `Next start` in place of the file's start lines.
 
+If the layout is packed away afterward, add `--open-end`: the last card then shows `(anything)` on each
+track that the file's goal doesn't name, and there's no `Next start`. The earlier cards stay the same,
+but the last may ask for another train, since its par is the fewest moves to make the train alone.
+
 Cards are never taken back. If one has no new goal at any of the pars, nothing is printed and the exit
 code is 1, and a wider range or another seed may help. `--limit` applies to each card separately, and
 each card searches as far as the highest par in the range.
@@ -155,9 +159,11 @@ the text is only tested.
 - There are as many as were ordered, with their answers in the same order. Each answer has passed the
   referee in the file's yard, and its number of moves is one of the ordered pars.
 - Card 1 begins at the file's start. The only layout that meets a card's goal is the next card's start.
-- Each goal gives every track and fits the pattern. On some track that the pattern names, it differs
-  from the file's start, and likewise from each earlier goal.
-- `Next start` is made from the last card's goal. A session that can't be dealt prints no cards.
+- Each goal gives every track, except that with `--open-end` the last gives just the pattern's.
+- Each goal fits the pattern. On some track that the pattern names, it differs from the file's start,
+  and likewise from each earlier goal.
+- `Next start` is made from the last card's goal, and is left out just when `--open-end` is given.
+  A session that can't be dealt prints no cards.
 
 ### Proved of the search
 The referee can't see a par that's too high, which is what comes of losing a move or an arrangement.
@@ -181,16 +187,18 @@ So most of these proofs say that nothing is lost. They cover the calls that retu
 That leaves the last column, and the code that joins these parts: listing the ways to meet a goal,
 telling when two searches have met, and choosing cards. So these are **only tested**: that the par is
 the fewest, that an answer is found whenever there is one, that a deal never repeats a card, that
-a session says no goal is left only when none is, a survey's counts, that the fast search prints what
-the plain one would, and the reading and printing.
+a session says no goal is left only when none is, that `--open-end` leaves the earlier cards the same,
+a survey's counts, that the fast search prints what the plain one would, and the reading and printing.
 - Moves, pars and counts are compared with a plain model (src/model.tests) on small random yards.
-  So are a session's goals, the card at which they run out, and the limit that it needs.
+  So are a session's goals, the card at which they run out, and the limit that it needs, with and
+  without `--open-end`.
 - The fast search is compared with the plain one on random yards (src/plain.tests), with the sizes in
   src/dials.stet turned down so that small yards act like large ones.
 - test/pars.stet finds the par of every card in the deals below by a separate search, and carries out
   each answer from its printed words. It does the same for a large yard with bars on its through
   tracks, and for one that takes the plain search. It shares only the reading of the yard's file.
-- test/sessions.stet does that for sessions in four yards, and reads back each `Next start`.
+- test/sessions.stet does that for sessions in four yards, with and without `--open-end`, and reads
+  back each `Next start`.
 - test/full_size.py checks the whole Inglenook against another search, and a survey of over 20 million
   arrangements against a count by formula.
 - test/survey_rows.py checks that a survey doesn't hold its rows back.
