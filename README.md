@@ -132,6 +132,9 @@ to fit and be allowed there. Any other track has to allow the whole of a train t
 Every printed answer is checked. That **its par is the fewest moves possible isn't proved as a whole**:
 many of the parts that it rests on are, and the rest is tested.
 
+The proofs begin once the file and the command line have been read, and end before a card is turned
+into text. **Reading and printing are only tested.**
+
 ### Checked on every answer
 Before an answer is printed, a referee (src/referee.stet) plays it through, and the program stops if
 the referee objects. It's **proved** that the referee passes none that breaks these rules:
@@ -145,36 +148,42 @@ the referee objects. It's **proved** that the referee passes none that breaks th
   at. That includes the engine and the wagons that go back with it.
 - The last move meets the goal.
 
-A deal also checks that it has as many cards as were ordered, and that each one's answer has the par
-that was ordered and begins at home. These are proved of the cards and answers that are laid out.
-Turning them into text and printing it is only tested.
-- Each has passed those checks, in the yard that was read from the file.
-- A deal has an answer for each card, in the same order.
+These are also proved of `solve` and `deal`:
+- Each card has passed the referee, in the file's yard.
 - `solve`'s card has the file's start and goal, and a dealt card has the file's goal. If it's shuffled,
   each place in that goal has a wagon with the same length, bars and count as the file's.
+- A deal has an answer for each card, in the same order.
+- A deal has as many cards as were ordered. Each begins at home, and its answer has as many moves as
+  the ordered par. These are checked on every deal, and the program stops if one is wrong.
 
-A session checks each card's par against the range, its goal against the pattern, and its train against
-the earlier ones, and stops if one is wrong. These are proved of the cards that are laid out, and again
-the text is only tested.
-- There are as many as were ordered, with their answers in the same order. Each answer has passed the
-  referee in the file's yard, and its number of moves is one of the ordered pars.
-- Card 1 begins at the file's start. The only layout that meets a card's goal is the next card's start.
+And these are proved of a session:
+- It has as many cards as were ordered, with their answers in the same order. Each has passed the
+  referee, in the file's yard. A session that can't be dealt prints no cards.
+- Card 1 begins at the file's start. However a player meets a card's goal, the yard then stands as the
+  next card begins.
 - Each goal gives every track, except that with `--open-end` the last gives just the pattern's.
-- Each goal fits the pattern. On some track that the pattern names, it differs from the file's start,
-  and likewise from each earlier goal.
+- Each answer has as many moves as one of the ordered pars. Each goal fits the pattern, and its train
+  differs from the file's start and from every earlier card's. These are checked on every card, and the
+  program stops if one is wrong.
 - `Next start` is made from the last card's goal, and is left out just when `--open-end` is given.
-  A session that can't be dealt prints no cards.
 
 ### Proved of the search
 The referee can't see a par that's too high, which is what comes of losing a move or an arrangement.
-So most of these proofs say that nothing is lost. They cover the calls that return.
+So most of these proofs say that nothing is lost. They don't rule out a crash or an endless search.
+
+The table is for those who read the code. A *layer* is all of the arrangements that are the same number
+of moves from where a search began. It has a *group* for each *shape*: how many vehicles each track has,
+and where the engine is. In a group, an arrangement is one *word*. Large groups are split into *bins*,
+by where one or two wagons stand. A group's *filter* rules out most words that aren't in it, and the
+rest are *suspects*. The *atlas* lists each shape's moves, and the *quick tests* say whether such a move
+fits and has a route, given the actual wagons.
 
 | Part | What's proved | Where the proof stops |
 |-|-|-|
 | Rules | Every fair move from a legal layout can be undone by a fair move. | |
 | Moves | The search's list of moves has every one that's fair by the referee's rules, given a layout with one engine and no more vehicles than the yard. | That it has no unfair one. |
 | Packing | Packing and unpacking keep each track's vehicles. A packed move, with its running totals, does what moving them between lists does, and undoing it gives back the same words. | That the search only ever holds 15 vehicles or fewer, which these assume. |
-| Atlas | The shifts and masks that it keeps for a move make that move on every arrangement of the shape, and give one of the shape that it names. | That a shape has all of its moves, and the quick tests of whether one fits and has a route. |
+| Atlas | The shifts and masks that it keeps for a move make that move on every arrangement of the shape, and give one of the shape that it names. | That a shape has all of its moves, and that the quick tests are right. |
 | Sieve, scout | Dropping repeats loses no arrangement. | That every repeat is dropped, and how a scout makes its moves. |
 | Bins | A move takes a bin to the bin that the search expects. Splitting a bin puts each word in the right new one. | The loop over a layer's bins, and the choice of wagons to split by. |
 | Next layer | Whatever a move brings to a bin is kept, if it passes the quick tests and isn't in that bin of the last two layers. | Finding a shape's group in a layer, putting the blocks together, and that it's safe not to go back along the line that an arrangement came by. |
@@ -184,11 +193,15 @@ So most of these proofs say that nothing is lost. They cover the calls that retu
 | Plain search | Its marks tell which neighbor is a move nearer. | All the rest of it. |
 
 ### Only tested
-That leaves the last column, and the code that joins these parts: listing the ways to meet a goal,
-telling when two searches have met, and choosing cards. So these are **only tested**: that the par is
-the fewest, that an answer is found whenever there is one, that a deal never repeats a card, that
-a session says no goal is left only when none is, that `--open-end` leaves the earlier cards the same,
-a survey's counts, that the fast search prints what the plain one would, and the reading and printing.
+No proof covers the table's last column, or the code that joins its parts: listing the ways to meet a
+goal, telling when two searches have met, and choosing cards. So these are **only tested**:
+- Nobody can beat a card's par.
+- It says that there's no answer, that there are too few cards or that no goal is left only when that's so.
+- A deal never repeats a card, and a survey's counts are right.
+- A seed always gives the same cards, and `--open-end` leaves all but the last the same.
+- The fast search prints what the plain one would.
+
+These are the tests:
 - Moves, pars and counts are compared with a plain model (src/model.tests) on small random yards.
   So are a session's goals, the card at which they run out, and the limit that it needs, with and
   without `--open-end`.
