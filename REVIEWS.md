@@ -43,3 +43,55 @@ Each of these was seen. All may be as wanted, but could catch a user out.
        switch a | b c / switch b | d / switch c | a b / switch d | c
        bar 3 from d / bar 8 from d / bar 12 from d / bar 14 from c
        home b / goal a: 3 4 5 1 2 / goal c: 13 8 7 9 12
+
+## 2027-01-08, at 63fcaa4
+**One bug found.** No wrong answer was seen.
+
+### Bug: `solve` takes minutes on a loose goal in a crowded yard
+Take yards/wharf8.yard, put these lines in place of its goal lines, and run `solve` with no options:
+
+    wagon box length 100
+    wagon stock length 100
+    start main: engine
+    start lead: stock coal fish
+    start dairy: box coal
+    start loop: milk
+    start quay: tank van
+    start shed: brake flat
+    goal shed: stock
+
+**The right answer** is "no moves lead from the start to the goal", within seconds. The start reaches
+63,611,708 arrangements, and a separate search found that none meets the goal. On the same file,
+`session -p 1-999` goes through all of them in 0.7 s.
+
+**The program** printed nothing for **12 min 51 s** on four idle cores, and then gave that answer. With
+`goal dairy: stock` instead, it took **103 s** to give the right par, 149. Two other starts in this yard
+were stopped unfinished after 4.5 and 8 minutes. A Timesaver with 12 wagons took 30 s, against a
+session's 0.5 s. NOTES.md warns that a loose goal may be slow to `deal` or `survey`, but not to `solve`.
+
+### What was tried
+Yards were drawn from real plans: fans, ladders, Timesavers, run-rounds, zigzags, kickbacks and ovals.
+- 70 with 3 to 40 million arrangements, against a separate search written for this review. Survey rows,
+  solved and dealt pars, "no moves" and too few cards all agreed, as did four surveys of over 50 million.
+- About 300 more for panics, time and memory, with packs of 365 cards ordered in 93 of the larger ones.
+  In the samples, deals and a session of 1,000 cards. One survey of over a billion arrangements.
+- 1,134 small ones, with each command at up to 15 limits. A limit never changed a par, deal, session or
+  finished survey, and raising it never made a job fail. Mirroring a yard, renumbering its tracks and
+  scaling its lengths kept its survey and par. Shuffled and session cards had the same par when given
+  back to `solve`, and so did fully named ones in reverse.
+- 141 with a goal of one line, of which 92 were small enough to check. These led to the bug.
+- UTF-16, Latin-1, bare CR, tabs, no-break spaces, odd numerals, a 300-letter name, links and odd paths.
+
+### For the owner to decide
+Each of these was seen. The earlier review's six questions are still open.
+1. **Are two cards different if they differ only in a wagon that's never touched?** By NOTES.md they are.
+   `deal yards/inglenook.yard -p 6 -n 20 --seed 11` gives cards 9 and 17 the same answer, word for word.
+   Only the idle `stock` stands elsewhere. Of 40 such packs, 26 repeated an answer at par 4, 5 at par 6,
+   and none at par 8.
+2. **Should a hopeless session say so?** The wharf has only 36 trains, but `-p 1-99 -n 37` says to widen
+   the range or try another seed. The junction without its `goal main` line can never have a new train,
+   but `-p 3-5` gives the same advice, and `-p 8-14` says to raise `--limit` or lower the par.
+3. **Should a low `--limit` hold memory to the help's 65 bytes each?** `survey --limit 1000000` took
+   585 MB, not 65, in a ladder of 14 sidings between two leads, all of length 15, with 14 unlike wagons.
+4. **Is the warning about loose goals in `deal` enough?** With eight wagons of different lengths, seven
+   roomy spurs and only the engine's track in the goal, `-p 1` took 68 s and 4.7 GB to reach the limit.
