@@ -3,8 +3,10 @@
 
 It compares the time that each spends computing on one core, so a slow or busy machine will do.
 """
+import itertools
 import os
 import pathlib
+import random
 import re
 import resource
 import subprocess
@@ -26,6 +28,14 @@ start loop: milk
 start quay: tank van
 start shed: brake flat
 """
+
+# A run-round with spurs, a Timesaver, a zigzag and a fan.
+PLANS = (
+    ("a b | c", "a | d", "c | e f", "d | e g"),
+    ("a | b c", "b c | d", "e | c", "b | f", "g | b"),
+    ("a | b c", "d | c e", "f | e g"),
+    ("a | b c d e f g",),
+)
 
 
 def shunt(*args):
@@ -53,6 +63,47 @@ def solve_promptly(yard, goal):
     assert solving <= MOST_TIMES_SLOWER * searching + SLACK_SECONDS, times
     return par
 
+
+def any_puzzle(rng):
+    """Draws a crowded yard of unlike wagons, and a goal that names one or two of its tracks."""
+    wagons = {f"w{length}": length for length in rng.sample(range(65, 101), rng.randint(10, 13))}
+    lengths = {"engine": 100, **wagons}
+    start = {track: [] for track in "abcdefg"}
+    start["a"].append("engine")
+    for wagon in wagons:
+        start[rng.choice("bcdefg")].append(wagon)
+
+    room = {
+        track: sum(map(lengths.get, rake)) + rng.randrange(40, 120)
+        for track, rake in start.items()
+    }
+    lines = [f"track {track} {length}" for track, length in room.items()]
+    lines += [f"switch {switch}" for switch in rng.choice(PLANS)]
+    lines += ["engine length 100", *(f"wagon {name} length {n}" for name, n in wagons.items())]
+    lines += [f"start {track}: {' '.join(rake)}" for track, rake in start.items()]
+
+    unnamed, goal = list(wagons), []
+    rng.shuffle(unnamed)
+    for track in rng.sample(list(room), rng.randint(1, 2)):
+        rake = [unnamed.pop() for _ in range(min(3, room[track] // 100))]
+        goal.append(f"goal {track}: {' '.join(rake)}")
+    return "\n".join(lines) + "\n", "\n".join(goal)
+
+
+def is_worth_timing(puzzle):
+    """Its start has to reach from 1 to 20 million arrangements."""
+    pathlib.Path("drawn.yard").write_text("".join(puzzle))
+    session = [os.environ["PROGRAM"], "session", "drawn.yard", "--par", "999", "--limit"]
+
+    def is_over(limit):
+        return subprocess.run([*session, str(limit)], capture_output=True).returncode == 3
+
+    return is_over(1_000_000) and not is_over(20_000_000)
+
+
+puzzles = (any_puzzle(random.Random(seed)) for seed in itertools.count())
+for puzzle in itertools.islice(filter(is_worth_timing, puzzles), 15):
+    solve_promptly(*puzzle)
 
 assert solve_promptly(CROWDED_WHARF, "goal dairy: stock") == 149
 assert solve_promptly(CROWDED_WHARF, "goal shed: stock") is None
