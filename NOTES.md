@@ -17,6 +17,8 @@ None.
 10. No session asks for the same train twice, and it says that no goal is left only when none is.
 11. With `--open-end`, the last card asks for nothing on a track that the file's goal leaves free, and
     every earlier card still gives every track.
+12. However loose the goal, `solve` isn't many times slower than a session that goes through the same
+    arrangements.
 
 ## Other rules
 - A trip there and back, to set out or pick up wagons, is one move.
@@ -45,6 +47,8 @@ None.
 - A session that's resumed from `Next start` doesn't know the earlier evening's other trains.
 - `solve` prints the same one of the shortest answers on any number of cores. A `--limit` that's barely
   enough may give another of the same par.
+- `solve` only searches from the goal once one move's new arrangements outnumber the ways to meet it.
+  From then on both searches count toward `--limit`, so it may need a higher one than a session does.
 - Reaching `--limit` is never reported as there being no answer. The limit counts all that a search
   has reached, whether or not it's still kept, and nothing else. It's tested between batches of work,
   so a search may go past it before it stops.

@@ -42,38 +42,50 @@ pub fn first_in(candidates: [Arrangement], goal: Goal) -> Arrangement? {
   candidates.first_where(candidate => wanted.is_met_by(candidate))
 }
 
-// Lists them all, or returns none if there are more than `budget`. It never follows a dead end, so
-// the budget also limits the time. The cards that a seed deals depend on this list's order.
+// Lists them all, or returns none if there are more than `budget`.
 pub fn list(plan: Yard, goal: Goal, budget: Int) -> List<Arrangement>? {
-  var lister = Lister { plan, goal, budget, least_loads: List.filled(goal.size, []) }
-  for id in 0..plan.kinds.size { lister.spare.grow_by(plan.spare_count(goal, id), id) }
-  for track in reverse 0..goal.size { lister.find_least_loads(track) }
-
-  everything = (1 << lister.spare.size) - 1
-  if not lister.can_place(0, everything) { return List<Arrangement>() }
-  lister.begin_track(Arrangement { vehicles: 0, sizes: 0 }, 0, everything) catch OverBudget { .. } {
-    return none
-  }
-
-  take lister.found
+  var lister = Lister.of(plan, goal)
+  lister.list(budget)
 }
-
-type OverBudget {}
 
 // Bit i stands for a lister's spare vehicle i.
 type SpareSet = Int where 0 <= it < 1 << (yard.max_wagons + 1)
 
-// It fills the tracks in order, each from west to east.
-type Lister {
-  plan: read Yard,
-  goal: read Goal,
-  budget: Int,
+// The track that's being filled, the room that it still has, and the vehicles that are left. The
+// ways to finish depend on nothing else.
+type Stage { track: TrackId, room: Int, left: SpareSet }
+
+// It fills the tracks in order, each from west to east, and never follows a dead end. The cards
+// that a seed deals depend on that order.
+pub type Lister {
+  plan: Yard,
+  goal: Goal,
   spare: List<KindId> = [],  // the vehicles that the goal leaves free, sorted by kind
 
   // For each track and each SpareSet, the least length of those vehicles that the track has to
   // take, for the rest to have places on later tracks. It's over the track's room if none will do.
   least_loads: List<List<Int>>,
-  found: List<Arrangement> = [],
+  counts: Map<Stage, Int> = Map(),  // of the ways to finish, as far as they've been counted
+}
+
+pub fn Lister.of(plan: Yard, goal: Goal) -> Lister {
+  var lister = Lister { plan, goal, least_loads: List.filled(goal.size, []) }
+  for id in 0..plan.kinds.size { lister.spare.grow_by(plan.spare_count(goal, id), id) }
+  for track in reverse 0..goal.size { lister.find_least_loads(track) }
+  lister
+}
+
+// Lists them all, or returns none if there are more than `budget`. They're counted first, and the
+// counts are kept, so it's cheap to be refused again and again.
+pub fn Lister.list(edit self, budget: Int) -> List<Arrangement>? {
+  everything = (1 << @spare.size) - 1
+  var found = List<Arrangement>()
+  if @can_place(0, everything) {
+    found.reserve(try @count(@first_stage(0, everything), budget))
+    @begin_track(Arrangement { vehicles: 0, sizes: 0 }, 0, everything, edit found)
+  }
+
+  found
 }
 
 // Those of the next track have to be known.
@@ -111,27 +123,60 @@ inline fn Lister.after_placing(self, track: TrackId, left: SpareSet, i: Int) -> 
   if @plan.admits(track, [@spare[i]]) { left - bit } else { none }
 }
 
-fn Lister.begin_track(edit self, partial: Arrangement, track: Int, left: SpareSet) {
+fn Lister.first_stage(self, track: TrackId, left: SpareSet) -> Stage {
+  Stage { track, room: @room(track), left }
+}
+
+// Puts spare vehicle i next on the track, or returns none if that's a dead end.
+inline fn Lister.next_stage(self, stage: Stage, i: Int) -> Stage? {
+  left = try @after_placing(stage.track, stage.left, i)
+  room = stage.room - @plan.kinds[@spare[i]].length
+  if @least_loads[stage.track][left] <= room { Stage { ..stage, room, left } } else { none }
+}
+
+// Counts the ways to finish, or returns none as soon as there are more than `budget`.
+fn Lister.count(edit self, stage: Stage, budget: Int) -> Int? {
+  known: Int? = if stage.left == 0 { 1 } else { @counts.get(stage) }
+  if known is some(ways) {
+    return if ways <= budget { ways } else { none }
+  }
+
+  var total = 0
+  if @can_place(stage.track + 1, stage.left) {
+    total = try @count(@first_stage(stage.track + 1, stage.left), budget)
+  }
+
+  for i in 0..@spare.size {
+    if @next_stage(stage, i) is some(next) { total += try @count(next, budget - total) }
+  }
+
+  @counts[stage] = total
+  total
+}
+
+fn Lister.begin_track(
+  self,
+  partial: Arrangement,
+  track: Int,
+  left: SpareSet,
+  edit found: List<Arrangement>,
+) {
   if track == @goal.size {
-    if @found.size >= @budget { fail OverBudget {} }
-    @found.push(partial)
+    found.push(partial)
   } else if @goal[track] is some(rake) {
     var filled = partial
     for kind in rake { filled = filled.appended(track, kind) }
-    @begin_track(filled, track + 1, left)
+    @begin_track(filled, track + 1, left, edit found)
   } else {
-    @extend_track(partial, track, @room(track), left)
+    @extend_track(partial, @first_stage(track, left), edit found)
   }
 }
 
-fn Lister.extend_track(edit self, partial: Arrangement, track: TrackId, room: Int, left: SpareSet) {
-  if @can_place(track + 1, left) { @begin_track(partial, track + 1, left) }
-  for i in 0..@spare.size {
-    rest = @after_placing(track, left, i) else continue
-    kind = @spare[i]
-    room_after = room - @plan.kinds[kind].length
-    if @least_loads[track][rest] <= room_after {
-      @extend_track(partial.appended(track, kind), track, room_after, rest)
-    }
+fn Lister.extend_track(self, partial: Arrangement, stage: Stage, edit found: List<Arrangement>) {
+  Stage { track, left, .. } = stage
+  if @can_place(track + 1, left) { @begin_track(partial, track + 1, left, edit found) }
+  for i, kind in @spare {
+    next = @next_stage(stage, i) else continue
+    @extend_track(partial.appended(track, kind), next, edit found)
   }
 }

@@ -1,4 +1,4 @@
-// The solver's and the dealer's searches as they were before any tuning. The tuned ones have to
+// The solver's and the dealer's searches, written without any tuning. The tuned ones have to
 // give the same answers, deal the same cards from a seed, and reach the limit at the same point.
 import parallel
 import random
@@ -41,7 +41,8 @@ pub fn shortest_way(
       return undone(outward.way_back(rules, end))
     }
 
-    if finish.list(plan, goal, min(outward.size, limit - outward.size)) is some(ends) {
+    budget = min(outward.frontier.size - 1, limit - outward.size)
+    if finish.list(plan, goal, budget) is some(ends) {
       var inward = Sweep.new(ends, dials)
       return meet(rules, edit outward, edit inward, Int.max_value(), limit)
     }

@@ -51,16 +51,16 @@ fn shortest_way<S: Search>(
   allowance: Int = Int.max_value(),
 ) -> List<Move>? {
   most = min(limit, allowance)
-  var outward = S.begin(edit atlas, [start], :solve)
+  var outward = S.begin(edit atlas, [start], :solve), lister = finish.Lister.of(atlas.plan, goal)
 
-  // A loose goal can be met in billions of ways. So search from the start alone, until that has
-  // cost as much as listing them would.
+  // A loose goal can be met in billions of ways. So search from the start alone, until its frontier
+  // outnumbers them. That's when `meet` would first move from the goal's side.
   while outward.frontier_size() > 0 {
     if outward.first_finish(atlas, goal) is some(end) {
       return undone(outward.way_back(atlas, end))
     }
 
-    if finish.list(atlas.plan, goal, min(outward.size(), limit - outward.size())) is some(ends) {
+    if lister.list(min(outward.frontier_size() - 1, limit - outward.size())) is some(ends) {
       var inward = S.begin(edit atlas, ends, :solve)
       last = try meet(edit atlas, edit outward, edit inward, Int.max_value(), most)
       return way_through(edit atlas, outward, inward, last)

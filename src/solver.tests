@@ -19,7 +19,7 @@ test "the par is the model's, and there's an answer just when the model has one"
 }
 
 // The goal is met some random moves from the start.
-test "the answer is the one from before the tuning, and so is the limit" (seed: u64) {
+test "the answer is the untuned search's, and so is the limit" (seed: u64) {
   var rng = random.new(seed)
   (plan, layout) = model.any_yard(edit rng, 5, rng.between(2, 14))
   (start, dials, limit) = (Arrangement.of(layout), plain.any_dials(edit rng), rng.between(1, 2000))
@@ -104,6 +104,11 @@ test "a goal that can be met in billions of ways is solved without listing them"
   train = List.filled_by(14, i => "w{i}").join(" ")
   tracks = "track a 200\ntrack b 200\ntrack c 200\nswitch a | b c\n"
   expect par_of("{tracks}{wagons}start a: engine {train}\ngoal b: w3", limit: 100_000) == 2
+}
+
+test "the ways to meet a goal don't count toward the limit until it's searched from" {
+  line = "track a 2\ntrack b 1\ntrack island 2\nswitch a | b\nwagon van\nstart a: engine van"
+  expect par_of("{line}\ngoal b: van\ngoal island:", limit: 2) == 1
 }
 
 test "reaching the limit isn't mistaken for there being no answer" {
