@@ -79,13 +79,13 @@ pub fn Lister.of(plan: Yard, goal: Goal) -> Lister {
 // counts are kept, so it's cheap to be refused again and again.
 pub fn Lister.list(edit self, budget: Int) -> List<Arrangement>? {
   everything = (1 << @spare.size) - 1
-  var found = List<Arrangement>()
+  var listing = Listing {}
   if @can_place(0, everything) {
-    found.reserve(try @count(@first_stage(0, everything), budget))
-    @begin_track(Arrangement { vehicles: 0, sizes: 0 }, 0, everything, edit found)
+    listing.found.reserve(try @count(@first_stage(0, everything), budget))
+    @begin_track(Arrangement { vehicles: 0, sizes: 0 }, 0, everything, edit listing)
   }
 
-  found
+  take listing.found
 }
 
 // Those of the next track have to be known.
@@ -159,24 +159,49 @@ fn Lister.begin_track(
   partial: Arrangement,
   track: Int,
   left: SpareSet,
-  edit found: List<Arrangement>,
+  edit listing: Listing,
 ) {
   if track == @goal.size {
-    found.push(partial)
+    listing.found.push(partial)
   } else if @goal[track] is some(rake) {
     var filled = partial
     for kind in rake { filled = filled.appended(track, kind) }
-    @begin_track(filled, track + 1, left, edit found)
+    @begin_track(filled, track + 1, left, edit listing)
   } else {
-    @extend_track(partial, @first_stage(track, left), edit found)
+    @extend_track(partial, @first_stage(track, left), edit listing)
   }
 }
 
-fn Lister.extend_track(self, partial: Arrangement, stage: Stage, edit found: List<Arrangement>) {
+fn Lister.extend_track(self, partial: Arrangement, stage: Stage, edit listing: Listing) {
+  if listing.runs.get(stage) is some(run) {
+    listing.repeat(run, partial)
+    return
+  }
+
+  start = listing.found.size
   Stage { track, left, .. } = stage
-  if @can_place(track + 1, left) { @begin_track(partial, track + 1, left, edit found) }
+  if @can_place(track + 1, left) { @begin_track(partial, track + 1, left, edit listing) }
   for i, kind in @spare {
     next = @next_stage(stage, i) else continue
-    @extend_track(partial.appended(track, kind), next, edit found)
+    @extend_track(partial.appended(track, kind), next, edit listing)
+  }
+
+  listing.runs[stage] = Run { partial, start, end: listing.found.size }
+}
+
+// Many partial arrangements come to the same stage, so only the first is finished step by step.
+type Listing { found: List<Arrangement> = [], runs: Map<Stage, Run> = Map() }
+
+// Where the ways to finish a partial arrangement were listed.
+type Run { partial: Arrangement, start: Size, end: Size }
+
+// Finishes another partial arrangement in the same ways. Both have placed as many vehicles, so the
+// rest stay in the same nibbles.
+fn Listing.repeat(edit self, run: Run, partial: Arrangement) {
+  for at in run.start..run.end {
+    @found.push(Arrangement {
+      vehicles: @found[at].vehicles - run.partial.vehicles + partial.vehicles,
+      sizes: @found[at].sizes - run.partial.sizes + partial.sizes,
+    })
   }
 }

@@ -18,6 +18,21 @@ test "it lists and recognizes just the layouts that meet the goal" (seed: u64) {
   }
 }
 
+// The cards that a seed deals depend on this.
+test "it lists them in the order of their layouts" (seed: u64) {
+  var rng = random.new(seed)
+  (plan, layout) = model.any_yard(edit rng, rng.between(2, 16), rng.between(2, 14))
+  goal = model.goal_like(edit rng, layout)
+  found = list(plan, goal, 2000) else return
+  layouts = found.map(end => end.layout(goal.size))
+  expect layouts.has(layout)
+  for i, other in layouts {
+    expect model.is_legal(plan, other) and model.meets(other, goal)
+    expect other.flatten().sorted() == layout.flatten().sorted()
+    expect i == 0 or layouts[i - 1] < other
+  }
+}
+
 test "a lister that's asked again and again refuses just the budgets that are too low" (seed: u64) {
   var rng = random.new(seed)
   (plan, layout) = model.any_yard(edit rng, 5, 5)

@@ -51,14 +51,19 @@ pub fn Layer.empty() -> Layer { Layer {} }
 
 // The origins have to be all different. Their tags, if any, are their positions shifted down.
 pub fn Layer.of(edit atlas: Atlas, origins: [Arrangement], tag_shift: Int? = none) -> Layer {
-  var by_shape = Map<ShapeId, List<Int>>(), block = Block {}
-  for i, origin in origins { by_shape.get_or_insert(atlas.add(origin), []).push(i) }
-  for shape, edit positions in by_shape {
+  var by_shape = Map<ShapeId, List<(u64, u16)>>(), block = Block {}
+  for i, origin in origins {
+    tag = if tag_shift is some(shift) { u16(i >> shift) } else { 0 }
+    by_shape.get_or_insert(atlas.add(origin), []).push((origin.vehicles, tag))
+  }
+
+  block.words.reserve(origins.size + row)
+  for shape, edit members in by_shape {
     atlas.chart(shape)
-    positions.sort_by_int(i => Int(origins[i].vehicles))
-    for i in positions {
-      block.words.push(origins[i].vehicles)
-      if tag_shift is some(shift) { block.tags.push(u16(i >> shift)) }
+    parallel.sort_by_int(edit members, ((word, _)) => Int(word))
+    for (word, tag) in members {
+      block.words.push(word)
+      if tag_shift is not none { block.tags.push(tag) }
     }
 
     block.bounds.push(block.words.size)
