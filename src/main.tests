@@ -85,6 +85,38 @@ const spare_yard = """
   goal main: van
   """
 
+const numbered_yard = """
+  #Two tanks
+  track lead 3 # the headshunt
+  track spur#1 3
+  track spur#2 3\t#by the depot
+  switch lead | spur#1 spur#2
+  wagon tank#7 length 2
+  wagon tank#8 #length 9
+  start lead: engine
+  start spur#1: tank#7 tank#8
+  goal spur#2: tank#8 tank#7
+  """
+
+const overfull_yard = """
+  track lead 4
+  track spur 2
+  switch lead | spur
+  wagon van
+  wagon tank#7 length 2
+  start lead: engine van tank#7
+  goal spur: van tank#7
+  """
+
+const unspaced_yard = """
+  track lead 3#headshunt
+  track spur 2
+  switch lead | spur
+  wagon van
+  start lead: engine van
+  goal spur: van
+  """
+
 const stuck_yard = "track a 2\ntrack b 2\nwagon van\nstart a: engine van\ngoal b: van"
 
 fn with_tool(scene: fn()) {
@@ -101,6 +133,9 @@ fn with_tool(scene: fn()) {
     ("barred_startless", barred_yard.bytes),
     ("spare", spare_yard.bytes),
     ("idle", idle_yard.bytes),
+    ("numbered", numbered_yard.bytes),
+    ("overfull", overfull_yard.bytes),
+    ("unspaced", unspaced_yard.bytes),
     ("stuck", stuck_yard.bytes),
     ("spur", "track a 2\ntrack b 1\nswitch a | b\nwagon van\nhome a\ngoal b: van".bytes),
     ("done", "track a 1\nstart a: engine\ngoal a: engine".bytes),
@@ -157,6 +192,31 @@ test "solve says why it has no answer" with scenarios {
       3,
       "the search needs more than 1,000 arrangements. Raise --limit, or name more tracks in the goal",
     )
+  })
+}
+
+test "a # inside a word is an ordinary character" with scenarios {
+  expected = """
+    ┌─────────────────────────────────────────────┐
+    │ Task                                  Par 4 │
+    ├─────────────────────────────────────────────┤
+    │ Track   Start (west to east)  Goal          │
+    │ lead    engine                (anything)    │
+    │ spur#1  tank#7 tank#8         (anything)    │
+    │ spur#2  (empty)               tank#8 tank#7 │
+    └─────────────────────────────────────────────┘
+
+    Answer
+      1. Go east to spur#1, pick up tank#7  lead: engine tank#7
+      2. Go east to spur#2, set out tank#7  lead: engine
+      3. Go east to spur#1, pick up tank#8  lead: engine tank#8
+      4. Go east to spur#2, set out tank#8  lead: engine
+    """
+  with_tool(() => {
+    expect run_command("solve overfull") == refusal(2, "overfull:7: spur is too short for that")
+    expect run_command("solve numbered") == CommandResult { stdout: "{expected}\n" }
+    expect run_command("solve unspaced")
+      == refusal(2, "unspaced:1: a length is a whole number from 1 to 1000000000")
   })
 }
 
