@@ -61,14 +61,47 @@ fn written(file: Description) -> Text {
   text
 }
 
-// The referee and the search both take the yard from here, so neither would notice a slip.
-test "it reads back any yard that's written out" (seed: u64) {
-  var rng = random.new(seed)
+fn any_description(edit rng: random.Rng) -> Description {
   (plan, start) = model.any_yard(edit rng, 16, 14)
   var goal = model.goal_like(edit rng, start)
   goal[0] = start[0]
-  file = Description { yard: plan, home: none, start, goal }
+  Description { yard: plan, home: none, start, goal }
+}
+
+// The referee and the search both take the yard from here, so neither would notice a slip.
+test "it reads back any yard that's written out" (seed: u64) {
+  var rng = random.new(seed)
+  file = any_description(edit rng)
   expect parse(written(file)) == file
+}
+
+// Any printable character but a colon or a bar, and most often a #.
+fn any_character(edit rng: random.Rng) -> Char {
+  drawn = Char(u8(rng.between(0x21, 0x7e)))
+  if drawn is ':' | '|' or rng.chance(0.5) { '#' } else { drawn }
+}
+
+test "every name is read whole, whatever comments there are" (seed: u64) {
+  var rng = random.new(seed), file = any_description(edit rng), text = ""
+  for edit track in file.yard.tracks { track.name = "é{any_character(edit rng)}{track.name}" }
+  for edit kind in file.yard.kinds[1..] { kind.name.add("-{any_character(edit rng)}") }
+  plain = written(file)
+  for line in plain.lines() {
+    gap = rng.choice([" ", "\t", "\n", "\r\n", "\n  "]) else panic("there are some")
+    text.add("{line}{gap}#{any_character(edit rng)} {line}\n")
+  }
+
+  expect parse(text) == file
+}
+
+test "nothing that's added to a word is ignored" (seed: u64) {
+  var rng = random.new(seed)
+  file = any_description(edit rng)
+  var text = written(file), at = rng.between(1, text.size)
+  while text[at - 1].is_space() { at -= 1 }
+  text.insert(at, "{any_character(edit rng)}x")
+  changed = parse(text) catch _ { return }
+  expect changed != file
 }
 
 test "it reads a file that was saved on Windows" {
