@@ -19,6 +19,7 @@ None.
     every earlier card still gives every track.
 12. However loose the goal, `solve` isn't many times slower than a session that goes through the same
     arrangements.
+13. No part of a yard's description is ignored, except a comment.
 
 ## Other rules
 - A trip there and back, to set out or pick up wagons, is one move.
@@ -55,4 +56,6 @@ None.
 - `survey` writes each row as soon as it's counted, so the rows are kept however it's stopped. It counts
   the starts at par 0 as cards, although they can't be dealt.
 - Lengths are whole numbers from 1 to 1,000,000,000, and names are case-sensitive.
+- Only ASCII white space parts words or comes before a comment, so a no-break space doesn't. Nor does a
+  comment begin straight after `:` or `|`. A name can't begin with `#`.
 - A wagon can't be named `(empty)` or `(anything)`, which mean something else on a card.

@@ -105,7 +105,10 @@ its goal and can search from both ends.
 
 ## Describing a yard
 Every track runs from west to east, and vehicles are listed in that order. A name is one word, and
-has to be declared before it's used. `#` begins a comment. There are five samples in yards/.
+has to be declared before it's used. There are five samples in yards/.
+
+`#` begins a comment only at the start of a line or after white space. Anywhere else it's an ordinary
+character, so `tank#7` and `tank#8` are different names, and `track lead 3#note` has a bad length.
 
 | Line | Meaning |
 |-|-|

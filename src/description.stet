@@ -28,12 +28,20 @@ pub fn parse(text: Str) -> Description {
   var reader = Reader { yard: Yard { tracks: [], kinds: [Kind { name: "engine" }] } }
   for line in text.trim_prefix("\u{feff}").lines() {
     reader.line += 1
-    (content, _) = line.cut('#')
-    spaced = content.replace(":", " : ").replace("|", " | ")
+    spaced = without_comment(line).replace(":", " : ").replace("|", " | ")
     reader.read_line(spaced.words().list())
   }
 
   reader.finish()
+}
+
+// A # begins a comment only at the start of a line or after white space.
+fn without_comment(line: Str) -> Str {
+  for at, byte in line.bytes {
+    if byte == '#' and (at == 0 or line[at - 1].is_space()) { return line[..at] }
+  }
+
+  line
 }
 
 fn Reader.mistake(self, message: Str) -> Mistake { Mistake { line: @line, message } }
