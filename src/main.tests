@@ -85,6 +85,34 @@ const spare_yard = """
   goal main: van
   """
 
+// Its wagons are alike, so the start has the only train.
+const twin_yard = """
+  track lead 3
+  track main 3
+  track spur 2
+  switch lead | main spur
+  wagon coal count 2
+  start lead: engine
+  start main: coal
+  start spur: coal
+  goal lead: engine
+  goal main: coal
+  """
+
+const one_spur_yard = """
+  track lead 3
+  track main 3
+  track spur 2
+  switch lead | main spur
+  wagon box
+  wagon coal
+  wagon van
+  start lead: engine
+  start main: box coal
+  start spur: van
+  goal spur: van
+  """
+
 const numbered_yard = """
   #Two tanks
   track lead 3 # the headshunt
@@ -133,6 +161,8 @@ fn with_tool(scene: fn()) {
     ("barred_startless", barred_yard.bytes),
     ("spare", spare_yard.bytes),
     ("idle", idle_yard.bytes),
+    ("twin", twin_yard.bytes),
+    ("one_spur", one_spur_yard.bytes),
     ("numbered", numbered_yard.bytes),
     ("overfull", overfull_yard.bytes),
     ("unspaced", unspaced_yard.bytes),
@@ -441,6 +471,27 @@ test "session prints nothing unless it has every card, and says why" with scenar
       3,
       "a card's search needs more than 20 arrangements. Raise --limit, or lower the highest par",
     )
+  })
+}
+
+const first_card_advice = "Widen the range of --par, or change the file's goal"
+const later_card_advice = "Widen the range of --par, or try another seed"
+const open_end_advice = ". Leaving out --open-end may also help"
+
+test "a session that runs out gives advice that suits the card" with scenarios {
+  with_tool(() => {
+    expect run_command("session twin --par 1-9 --seed 1")
+      == refusal(1, "no goal is left for card 1. {first_card_advice}")
+    expect run_command("session one_spur --par 4 --open-end --seed 1")
+      == refusal(1, "no goal is left for card 1. {first_card_advice}{open_end_advice}")
+    expect run_command("session coal --par 6 --cards 3 --open-end --seed 1")
+      == refusal(1, "no goal is left for card 3. {later_card_advice}{open_end_advice}")
+
+    // These fail before they come to the open card.
+    expect run_command("session twin --par 1-9 --cards 2 --open-end --seed 1")
+      == refusal(1, "no goal is left for card 1. {first_card_advice}")
+    expect run_command("session coal --par 6 --cards 4 --open-end --seed 1")
+      == refusal(1, "no goal is left for card 3. {later_card_advice}")
   })
 }
 
