@@ -495,6 +495,31 @@ test "a session that runs out gives advice that suits the card" with scenarios {
   })
 }
 
+test "a session's advice names nothing that can't help, nor hides --open-end" (seed: u64)
+    with scenarios {
+  var rng = random.new(seed)
+  file = rng.choice(["coal", "barred", "spare", "twin", "one_spur"]) else panic("there are some")
+  (low, count) = (rng.between(1, 6), rng.between(1, 4))
+  order = "session {file} --par {low}-{low + rng.below(3)} --seed {seed}"
+  option = each("", " --open-end")
+  with_tool(() => {
+    stuck = run_command("{order} -n {count}{option}")
+    if stuck.exit_code == 0 { return }
+
+    // A seed only chooses among the goals that there are, so it matters once a card has been dealt.
+    has_drawn = count > 1 and run_command("{order} -n 1").exit_code == 0
+    expect stuck.stderr.contains("seed") == has_drawn
+
+    // The option only changes the last card.
+    came_to_last = count == 1 or run_command("{order} -n {count - 1}").exit_code == 0
+    if stuck.stderr.contains("--open-end") {
+      expect came_to_last and not option.is_empty()
+    } else {
+      expect run_command("{order} -n {count}") == stuck
+    }
+  })
+}
+
 test "session refuses a mistake in the file or the command" with scenarios {
   with_tool(() => {
     expect run_command("session barred_startless --par 3")
