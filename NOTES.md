@@ -45,6 +45,7 @@ None.
 - With `--open-end`, the last card's par is the fewest moves to its train, wherever the rest end up. So
   it may have another train or par than the same seed gives without the option. If every new train can
   be made in fewer moves than the lowest par, no goal is left, even if one is without the option.
+- A session that runs out after card 1 always suggests another seed, even if none could deal it.
 - A session that's resumed from `Next start` doesn't know the earlier evening's other trains.
 - `solve` prints the same one of the shortest answers on any number of cores. A `--limit` that's barely
   enough may give another of the same par.

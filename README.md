@@ -95,8 +95,9 @@ track that the file's goal doesn't name, and there's no `Next start`. The earlie
 but the last may ask for another train, since its par is the fewest moves to make the train alone.
 
 Cards are never taken back. If one has no new goal at any of the pars, nothing is printed and the exit
-code is 1, and a wider range or another seed may help. `--limit` applies to each card separately, and
-each card searches as far as the highest par in the range.
+code is 1. A wider range may help. So may another goal in the file if it's card 1, another seed if it's
+a later one, and leaving out `--open-end` if it's the open last card. `--limit` applies to each card
+separately, and each card searches as far as the highest par in the range.
 
 **In the sample junction, a session reaches par 11 at the default limit.** Ten cards at par 11 were
 dealt for all 40 seeds that were tried. The first card reaches par 12 and no higher, but later ones

@@ -196,7 +196,7 @@ fn deal_session(puzzle: Description, request: Session, limit: Int) {
     fail match e {
       session.NoGoalLeft(stuck) => Failure {
         trouble: :no_answer,
-        message: "no goal is left for card {stuck.card}. Widen the range of --par, or try another seed",
+        message: "no goal is left for card {stuck.card}. {advice(order, stuck.card)}",
       }
       search.OverLimit(_) => Failure {
         trouble: :over_limit,
@@ -211,6 +211,13 @@ fn deal_session(puzzle: Description, request: Session, limit: Int) {
   }
 
   Console.print("Dealt with --seed {seed}")
+}
+
+// Says what may help when a card has no goal. Card 1 has the same goals whatever the seed.
+fn advice(order: session.Order, card: Int) -> Text {
+  other = if card == 1 { "change the file's goal" } else { "try another seed" }
+  ending = if order.is_open(card) { ". Leaving out --open-end may also help" } else { "" }
+  "Widen the range of --par, or {other}{ending}"
 }
 
 fn fresh_seed() -> u64 { u64(Random.below(1_000_000_000)) }

@@ -456,27 +456,27 @@ test "the printed seed repeats a session, and another seed doesn't" with scenari
   })
 }
 
+const first_card_advice = "Widen the range of --par, or change the file's goal"
+const later_card_advice = "Widen the range of --par, or try another seed"
+const open_end_advice = ". Leaving out --open-end may also help"
+
 test "session prints nothing unless it has every card, and says why" with scenarios {
-  hint = "Widen the range of --par, or try another seed"
   with_tool(() => {
     expect run_command("session coal --par 6 --cards 3 --seed 1")
-      == refusal(1, "no goal is left for card 3. {hint}")
+      == refusal(1, "no goal is left for card 3. {later_card_advice}")
     for options in ["--par 1-20 --seed 1", "-p 1-9223372036854775807 -n 9223372036854775807"] {
       expect run_command("session idle {options}")
-        == refusal(1, "no goal is left for card 1. {hint}")
+        == refusal(1, "no goal is left for card 1. {first_card_advice}")
     }
 
-    expect run_command("session stuck -p 1") == refusal(1, "no goal is left for card 1. {hint}")
+    expect run_command("session stuck -p 1")
+      == refusal(1, "no goal is left for card 1. {first_card_advice}")
     expect run_command("session inglenook --par 14 --cards 3 --seed 1 --limit 20") == refusal(
       3,
       "a card's search needs more than 20 arrangements. Raise --limit, or lower the highest par",
     )
   })
 }
-
-const first_card_advice = "Widen the range of --par, or change the file's goal"
-const later_card_advice = "Widen the range of --par, or try another seed"
-const open_end_advice = ". Leaving out --open-end may also help"
 
 test "a session that runs out gives advice that suits the card" with scenarios {
   with_tool(() => {
@@ -661,7 +661,7 @@ test "moving the spare wagons doesn't count toward an open card's par" with scen
   with_tool(() => {
     expect run_command("session spare -p 4").stdout.contains(" Par 4 │")
     expect run_command("session spare -p 4 --open-end")
-      == refusal(1, "no goal is left for card 1. Widen the range of --par, or try another seed")
+      == refusal(1, "no goal is left for card 1. {first_card_advice}{open_end_advice}")
     for seed in 0..8 {
       expect run_command("session spare -p 2-4 --open-end --seed {seed}").stdout
         .contains(" Par 2 │")
@@ -669,16 +669,17 @@ test "moving the spare wagons doesn't count toward an open card's par" with scen
   })
 }
 
-test "a session that can't be dealt says the same with an open end" with scenarios {
+test "a session that can't be dealt fails in the same way with an open end" with scenarios {
   with_tool(() => {
-    for (options, exit_code) in [
-      ("idle --par 1-20 --seed 1", 1),
-      ("coal --par 6 --cards 3 --seed 1", 1),
-      ("barred_startless --par 3", 2),
-      ("inglenook --par 14 --limit 20", 3),
+    for (options, exit_code, more) in [
+      ("idle --par 1-20 --seed 1", 1, open_end_advice),
+      ("coal --par 6 --cards 3 --seed 1", 1, open_end_advice),
+      ("barred_startless --par 3", 2, ""),
+      ("inglenook --par 14 --limit 20", 3, ""),
     ] {
+      exact = run_command("session {options}")
       open = run_command("session {options} --open-end")
-      expect open == run_command("session {options}")
+      expect open == CommandResult { ..exact, stderr: exact.stderr.replace("\n", "{more}\n") }
       expect open.exit_code == exit_code and open.stdout == ""
     }
   })

@@ -33,6 +33,9 @@ pub Pars is FromText {
 // With an open end, the last card leaves free the tracks that the pattern does.
 pub data Order { pars: Pars, cards: Int, open_end: Bool } where cards >= 1
 
+// The first card is 1.
+pub fn Order.is_open(self, card: Int) -> Bool { @open_end and card == @cards }
+
 // No new goal lies at any ordered par from this card's start. The first card is 1.
 pub data NoGoalLeft { card: Int }
 
@@ -73,7 +76,7 @@ pub fn deal(
       any train in trains { train == masked(pattern, card.goal) }
     }
 
-    ending: Ending = if order.open_end and answers.size == order.cards - 1 { :open } else { :exact }
+    ending: Ending = if order.is_open(answers.size + 1) { :open } else { :exact }
     from = Arrangement.of(layout)
     lottery.rule_out(from)
     lottery.shuffle(edit rng)
