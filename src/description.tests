@@ -100,8 +100,7 @@ test "nothing that's added to a word is ignored" (seed: u64) {
   var text = written(file), at = rng.between(1, text.size)
   while text[at - 1].is_space() { at -= 1 }
   text.insert(at, "{any_character(edit rng)}x")
-  changed = parse(text) catch _ { return }
-  expect changed != file
+  expect complaint(text) != "accepted" or parse(text) != file
 }
 
 test "it reads a file that was saved on Windows" {
