@@ -6,7 +6,7 @@ task cards at the par that you ask for, with move-by-move answers.
     stet build                                                       # writes tmp/main
     tmp/main solve yards/inglenook.yard                              # from the file's start to its goal
     tmp/main survey yards/inglenook.yard                             # how many cards each par has
-    tmp/main deal yards/inglenook.yard --par 12 --cards 4 --shuffle  # a new train on each card
+    tmp/main deal yards/inglenook.yard --par 12 --cards 4 --shuffle  # draw each card's train at random
     tmp/main session yards/inglenook.yard --par 8-12 --cards 10      # no resetting between cards
     tmp/main deal yards/wharf.yard --par 5 --seed 2
 
@@ -35,9 +35,13 @@ The last of those prints:
     Dealt with --seed 2
 
 A deal keeps the file's goal and finds starts for it. With `--shuffle`, wagons that have the same
-length, bars and count also trade places in the goal. The exit code is 1 if there's no answer or
-there are too few cards, 2 for a mistake in the command or the file, and 3 if `--limit` was reached.
-It's 101 if the output couldn't be written or a bug stopped the program, and 102 if memory ran out.
+length, bars and count also trade places in the goal. Each card has its own draw, so a train can come
+up twice. Nothing is shuffled where no two kinds of wagon have the same length, bars and count, as in
+the sample wharf.
+
+The exit code is 1 if there's no answer or there are too few cards, 2 for a mistake in the command or
+the file, and 3 if `--limit` was reached. It's 101 if the output couldn't be written or a bug stopped
+the program, and 102 if memory ran out.
 
 ## A session
 A session is an evening's cards that the engine alone can work through. Card 1 begins at the file's

@@ -318,6 +318,18 @@ test "cards have the file's goal, unless they're shuffled" with scenarios {
   })
 }
 
+test "a shuffled train can come up twice, and unlike wagons aren't shuffled" with scenarios {
+  with_tool(() => {
+    pack = run_command("deal inglenook --par 12 --cards 4 --shuffle --seed 305").stdout
+    expect pack.count("  stock coal van box hopper │") == 2
+
+    unlike = run_command("deal wharf --par 5 --cards 4 --shuffle --seed 1").stdout
+    for goal in ["tank engine", "milk", "coal coal", "van"] {
+      expect unlike.count("  {goal.pad_end(11)} │") == 4
+    }
+  })
+}
+
 test "session prints the cards, their answers, the next start and the seed" with scenarios {
   expected = """
     ┌────────────────────────────────────────┐
