@@ -29,9 +29,9 @@ None.
 - There are no wyes or reversing loops, so a train is never turned round.
 - A move always goes to another track, even on an oval.
 - A train never ends a move across a switch.
-- Wagons on a spur are taken to stand at its mouth, which is why it can be worked from outside.
 - Two starts are the same card if they differ only in wagons that the goal never names and that have
   the same length and bars. A deal never repeats a card, and `survey` counts such starts once.
+- Two cards in a deal may have the same answer, if they differ in a wagon that's never moved.
 - A deal prints all of the cards that were asked for, or none. Its par is at least 1.
 - A seed gives the same deal or session on any number of cores and in every later version. The cards at
   a par needn't be equally likely.
@@ -53,7 +53,7 @@ None.
   From then on both searches count toward `--limit`, so it may need a higher one than a session does.
 - Reaching `--limit` is never reported as there being no answer. The limit counts all that a search
   has reached, whether or not it's still kept, and nothing else. It's tested between batches of work,
-  so a search may go past it before it stops.
+  so a search may go past it before it stops, and a low one may take far more than 65 bytes each.
 - `survey` writes each row as soon as it's counted, so the rows are kept however it's stopped. It counts
   the starts at par 0 as cards, although they can't be dealt.
 - Lengths are whole numbers from 1 to 1,000,000,000, and names are case-sensitive.

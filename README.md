@@ -135,6 +135,7 @@ tracks on its way to another track, where it does one of these:
 
 A spur, which has a switch at only one end, can be worked from outside: only what's left on it has
 to fit and be allowed there. Any other track has to allow the whole of a train that calls or passes.
+**Players should stand a spur's wagons at its mouth,** so that they can be reached from outside.
 
 ## What's proved, and what's tested
 Every printed answer is checked. That **its par is the fewest moves possible isn't proved as a whole**:
