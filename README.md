@@ -202,13 +202,14 @@ fits and has a route, given the actual wagons.
 | Plain search | Its marks tell which neighbor is a move nearer. | All the rest of it. |
 
 ### Only tested
-No proof covers the table's last column, or the code that joins its parts: listing the ways to meet a
-goal, telling when two searches have met, and choosing cards. So these are **only tested**:
+No proof covers the table's last column, or the code that joins its parts: counting and listing the ways
+to meet a goal, telling when two searches have met, and choosing cards. So these are **only tested**:
 - Nobody can beat a card's par.
 - It says that there's no answer, that there are too few cards or that no goal is left only when that's so.
 - A deal never repeats a card, and a survey's counts are right.
 - A seed always gives the same cards, and `--open-end` leaves all but the last the same.
 - The fast search prints what the plain one would.
+- However loose the goal, `solve` isn't many times slower than a session that goes as far.
 
 These are the tests:
 - Moves, pars and counts are compared with a plain model (src/model.tests) on small random yards.
@@ -223,6 +224,7 @@ These are the tests:
   back each `Next start`.
 - test/full_size.py checks the whole Inglenook against another search, and a survey of over 20 million
   arrangements against a count by formula.
+- test/loose_goals.py times `solve` against a session, on loose goals in crowded yards.
 - test/survey_rows.py checks that a survey doesn't hold its rows back.
 - test/packs.py checks the runs below against the untuned program's output, to the byte, and the
   sessions against the first version that dealt them.
@@ -260,7 +262,11 @@ The plain search is still used in a yard that has over 131,072 shapes, or whose 
 alike. In a roomy yard that's under that number, a job of about a second or less can take a few times
 as long as the plain search would, mostly because working out the shapes doesn't repay itself.
 
+`solve` searches from the start alone until its newest layer outnumbers the ways to meet the goal, and
+only then lists those. On a loose goal it usually takes up to twice as long as a session that goes as
+far. With two more wagons in wharf8, it rules out all 63 million arrangements in about a second.
+
 A search stops at 100 million arrangements unless `--limit` says otherwise. That's usually 1 to 2 GB,
-but it can be 4 GB if the goal can be met in tens of millions of ways, and over 6 GB with the plain
-search. Large yards reach it at high pars, as does `deal` or `survey` if the goal leaves many unlike
-wagons free.
+but it can be 4 to 6 GB if the goal can be met in tens of millions of ways, and over 6 GB with the
+plain search. Large yards reach it at high pars, as does `deal` or `survey` if the goal leaves many
+unlike wagons free.
