@@ -1,6 +1,7 @@
 import random
 import ./description
 import ./model
+import ./samples
 
 test "the inlets let an arrangement make just its fair moves" (seed: u64, is_large: Bool) {
   var rng = random.new(seed)
@@ -49,7 +50,7 @@ test "a yard has no more shapes than its bound" (seed: u64) {
 test "shapes suit a cramped yard, but not a roomy one or one whose wagons are all alike" {
   cramped = "track a 5\ntrack b 9\ntrack c 4\ngoal a:\n"
   more_tracks = List.filled_by(13, i => "track t{i} 9\n").join("")
-  wagons = List.filled_by(14, i => "wagon w{i}\n").join("")
+  wagons = samples.fourteen_wagons(_ => 1)
   expect Atlas.of(description.parse("{cramped}{wagons}").yard).pays()
   expect not Atlas.of(description.parse("{cramped}{more_tracks}{wagons}").yard).pays()
   expect not Atlas.of(description.parse("{cramped}wagon coal count 14").yard).pays()

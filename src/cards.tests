@@ -1,4 +1,5 @@
 import ./description
+import ./samples
 import ./yard { Heading, Layout, Move }
 
 // Four tracks in a straight line, so that a train from one end to the other passes over two.
@@ -39,7 +40,7 @@ test wording {
 // Returns the card for a task that's already done, unless its description is refused.
 fn card_for(wagon: Str, lines: Str) -> Text? {
   parsed = description.parse("track a 2\ntrack b 2\nwagon {wagon}\n{lines}") catch _ { return none }
-  start = parsed.start else panic("it has a start")
+  start = samples.start_of(parsed)
   card(parsed.yard, "Task", referee.replay(parsed.yard, start, parsed.goal, []))
 }
 

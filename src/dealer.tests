@@ -3,9 +3,8 @@ import ./description
 import ./dials { Dials }
 import ./model
 import ./plain
+import ./samples { no_limit }
 import ./yard { Layout }
-
-const no_limit = Int.max_value()
 
 type Setting { plan: Yard, goal: Goal, home: TrackId?, pars: Map<Layout, Int> }
 
@@ -117,12 +116,9 @@ test "the last check refuses a card that has another par, or doesn't begin at ho
   expect not is_as_ordered(coupled, 0, order)
 }
 
-const inglenook: [u8] = embed "../yards/inglenook.yard"
-const wharf: [u8] = embed "../yards/wharf.yard"
-
 // Sweeping out to par 12 takes 270,868 arrangements, so under this limit only wandering can work.
 test "cards that were found by wandering have the par that a full sweep gives them" {
-  parsed = description.parse(inglenook.utf8_lossy())
+  parsed = samples.inglenook()
   (plan, goal) = (parsed.yard, parsed.goal)
   var rng = random.new(1)
   answers = deal(plan, goal, parsed.home, 100_000, Order { par: 12, cards: 10 }, edit rng)
@@ -175,7 +171,7 @@ test "a seed deals what it did before the tuning" (seed: u64) {
 }
 
 test "a deal needs exactly the limit that it did before the tuning" {
-  parsed = description.parse(wharf.utf8_lossy())
+  parsed = samples.wharf()
   (plan, goal, home) = (parsed.yard, parsed.goal, parsed.home)
   (seed, order) = (u64(each(1..=20)), Order { par: 9, cards: each(1, 2) })
   limits = List.filled_by(32_768, limit => limit)
@@ -194,9 +190,14 @@ test "a deal needs exactly the limit that it did before the tuning" {
   }
 }
 
+// Returns the yard as a search sees it, with its goal and home.
+fn merged_inglenook() -> (Yard, Goal, TrackId?) {
+  parsed = samples.inglenook()
+  (Merged.of(parsed.yard, parsed.goal).plan, parsed.goal, parsed.home)
+}
+
 test "a survey that changes its search partway has each row once, up to the limit" {
-  parsed = description.parse(inglenook.utf8_lossy())
-  (plan, goal, home) = (Merged.of(parsed.yard, parsed.goal).plan, parsed.goal, parsed.home)
+  (plan, goal, home) = merged_inglenook()
   atlas = Atlas.of(plan, Dials { few_shapes: 0 })
   expect 1000 < atlas.sweep_allowance() < 10_000
 
@@ -208,8 +209,7 @@ test "a survey that changes its search partway has each row once, up to the limi
 
 // Its frontiers take many chunks, and its tables grow many times.
 test "the two searches give the same survey of the whole Inglenook" {
-  parsed = description.parse(inglenook.utf8_lossy())
-  (plan, goal, home) = (Merged.of(parsed.yard, parsed.goal).plan, parsed.goal, parsed.home)
+  (plan, goal, home) = merged_inglenook()
   var by_sweep = List<Tally>(), by_shapes = List<Tally>()
   survey_by_sweep(plan, goal, home, 1_000_000, tally => by_sweep.push(tally))
   survey_by_shapes(Atlas.of(plan), goal, home, 1_000_000, tally => by_shapes.push(tally))
@@ -230,8 +230,7 @@ test "a goal that can't be met has no cards" {
 }
 
 test "a deal that outgrows its tags starts again, and is the same" {
-  parsed = description.parse(inglenook.utf8_lossy())
-  (plan, goal, home) = (Merged.of(parsed.yard, parsed.goal).plan, parsed.goal, parsed.home)
+  (plan, goal, home) = merged_inglenook()
   (dials, order) = (Dials { batch_bits: 2, tag_bits: 2 }, Order { par: 7, cards: 3 })
   expect outcome(
     1,
@@ -243,11 +242,12 @@ test "a deal that outgrows its tags starts again, and is the same" {
 // that have the other eight wagons meet the goal.
 test "a yard whose spurs each take one wagon is dealt, whichever track comes first" {
   spurs = List.filled_by(6, i => "s{i}")
-  var tracks = spurs.map(spur => "track {spur} 90\n"), wagons = ""
+  var tracks = spurs.map(spur => "track {spur} 90\n")
   tracks.insert(each(0, spurs.size), "track store 700\n")
+  var wagons = samples.fourteen_wagons(i => 70 + i)
   for i in 0..14 {
     others = spurs.filter(spur => spur != "s{i}")
-    wagons.add("wagon w{i} length {70 + i}\nbar w{i} from {others.join(" ")}\n")
+    wagons.add("bar w{i} from {others.join(" ")}\n")
   }
 
   lead = "track lead 300\nswitch lead | store {spurs.join(" ")}\ngoal lead: engine\n"

@@ -1,6 +1,7 @@
 import random
 import ./description
 import ./model
+import ./samples { no_limit }
 
 test "it lists and recognizes just the layouts that meet the goal" (seed: u64) {
   var rng = random.new(seed)
@@ -37,7 +38,7 @@ test "a lister that's asked again and again refuses just the budgets that are to
   var rng = random.new(seed)
   (plan, layout) = model.any_yard(edit rng, 5, 5)
   goal = model.goal_like(edit rng, layout)
-  expected = list(plan, goal, Int.max_value()) else panic("the budget is ample")
+  expected = list(plan, goal, no_limit) else panic("the budget is ample")
   var lister = Lister.of(plan, goal)
   for budget in [0, rng.below(expected.size), expected.size - 1, expected.size, expected.size - 1] {
     expect lister.list(budget) == if budget < expected.size { none } else { some(expected) }
@@ -45,13 +46,13 @@ test "a lister that's asked again and again refuses just the budgets that are to
 }
 
 test "a goal that's met in too many ways is refused without listing any" {
-  wagons = List.filled_by(14, i => "wagon w{i}\n").join("")
+  wagons = samples.fourteen_wagons(_ => 1)
   parsed = description.parse("track a 20\ntrack b 20\n{wagons}goal b:")
   expect list(parsed.yard, parsed.goal, 10_000_000_000) is none
 }
 
 test "a goal that has billions of dead ends, and nothing else, has no arrangements" {
-  wagons = List.filled_by(14, i => "wagon w{i}\n").join("")
+  wagons = samples.fourteen_wagons(_ => 1)
   parsed = description.parse("track a 20\ntrack b 20\n{wagons}bar w13 from a\ngoal b:")
   expect list(parsed.yard, parsed.goal, 1000) == []
 }

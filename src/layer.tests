@@ -1,6 +1,7 @@
 import random
 import ./model
 import ./plain { any_dials }
+import ./samples { no_limit }
 import ./sweep { Sweep }
 
 fn Layer.list(self, atlas: Atlas) -> List<Arrangement> {
@@ -19,7 +20,7 @@ test "each layer has just what the plain sweep's frontier has" (seed: u64) {
   var previous = Layer.empty()
   var frontier = Layer.of(edit atlas, origins)
   while frontier.size > 0 and expected.size < 1000 and expected.depth < 12 {
-    expected.advance(atlas.rules, Int.max_value())
+    expected.advance(atlas.rules, no_limit)
     room = expected.frontier.size
     expect frontier.next(edit atlas, edit previous, room - 1) is none
 

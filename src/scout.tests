@@ -2,6 +2,7 @@ import random
 import ./description
 import ./model
 import ./packed { Arrangement }
+import ./samples { no_limit }
 import ./sweep { Sweep }
 import ./yard { Layout, Yard }
 
@@ -11,7 +12,7 @@ fn compare_with_sweep(edit scout: Scout, plan: Yard, origin: Layout, size: Int) 
   var atlas = Atlas.of(plan), expected = Sweep.new([Arrangement.of(origin)])
   scout.begin(atlas.spot(Arrangement.of(origin)))
   while expected.size <= size and not expected.frontier.is_empty() {
-    expected.advance(atlas.rules, Int.max_value())
+    expected.advance(atlas.rules, no_limit)
     scout.advance(edit atlas)
     expect scout.size == expected.size
     expect Set.of(scout.frontier().map(spot => atlas.arrangement(spot)))
@@ -46,11 +47,9 @@ test "it goes on along a line if bars kept it from reaching all of it at once" {
   _ = compare_with_sweep(edit scout, parsed.yard, [[1, 0, 2], [], [], []], 1000)
 }
 
-const inglenook: [u8] = embed "../yards/inglenook.yard"
-
 test "that's still so when its table has to grow, and when it's used again" {
-  parsed = description.parse(inglenook.utf8_lossy())
-  start = parsed.start else panic("it has a start")
+  parsed = samples.inglenook()
+  start = samples.start_of(parsed)
   var scout = Scout.new()
   for _ in 0..2 {
     expect compare_with_sweep(edit scout, parsed.yard, start, 20_000) > 20_000

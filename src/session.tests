@@ -1,8 +1,7 @@
 import ./description
 import ./model
 import ./plain
-
-const no_limit = Int.max_value()
+import ./samples { no_limit }
 
 expect Pars.read("1") == Pars { low: 1, high: 1 }
 expect Pars.read("8-12") == Pars { low: 8, high: 12 }
@@ -165,11 +164,9 @@ test "both searches draw the same goals and ways, card after card" (seed: u64) {
   }
 }
 
-const inglenook: [u8] = embed "../yards/inglenook.yard"
-
 test "pars and trains vary with the seed" {
-  parsed = description.parse(inglenook.utf8_lossy())
-  start = parsed.start else panic("it has a start")
+  parsed = samples.inglenook()
+  start = samples.start_of(parsed)
   pars = Pars { low: 6, high: 8 }
   firsts = List.filled_by(30, seed => {
     Setting { plan: parsed.yard, start, pattern: parsed.goal, pars, seed: u64(seed) }.deal(1)[0]

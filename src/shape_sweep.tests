@@ -2,6 +2,7 @@ import random
 import ./finish
 import ./model
 import ./plain
+import ./samples { no_limit }
 import ./sweep { Sweep }
 
 test "each frontier has a Sweep's order" (seed: u64) {
@@ -18,7 +19,7 @@ test "each frontier has a Sweep's order" (seed: u64) {
     }
 
     if expected.size > 500 or expected.depth > 12 { break }
-    expected.advance(atlas.rules, Int.max_value())
-    found.advance(edit atlas, Int.max_value())
+    expected.advance(atlas.rules, no_limit)
+    found.advance(edit atlas, no_limit)
   }
 }

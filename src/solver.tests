@@ -3,8 +3,7 @@ import ./description
 import ./dials { Dials }
 import ./model
 import ./plain
-
-const no_limit = Int.max_value()
+import ./samples { no_limit }
 
 // The model searches forward only, so this doesn't rely on moves being reversible.
 test "the par is the model's, and there's an answer just when the model has one" (seed: u64) {
@@ -58,7 +57,7 @@ test "looking ahead doesn't take a wagon over a track that it's barred from" {
     start west: engine tank
     goal east: tank
     """)
-  start = Arrangement.of(parsed.start else panic("it has a start"))
+  start = Arrangement.of(samples.start_of(parsed))
   var atlas = Atlas.of(parsed.yard)
   var outward = ShapeSweep.begin(edit atlas, [start], :solve)
   var inward = ShapeSweep.begin(edit atlas, [Arrangement.of([[0], [], [1]])], :solve)
@@ -67,7 +66,7 @@ test "looking ahead doesn't take a wagon over a track that it's barred from" {
 
 fn par_of(text: Str, limit: Int = no_limit) -> Int? {
   parsed = description.parse(text)
-  start = parsed.start else panic("it has a start")
+  start = samples.start_of(parsed)
   solve(parsed.yard, start, parsed.goal, limit).map(answer => answer.par())
 }
 
@@ -99,11 +98,15 @@ test "the engine can only get to the other end of a wagon by running round it" {
   expect par_of("{line}\nswitch loop | east") == 3
 }
 
-test "a goal that can be met in billions of ways is solved without listing them" {
-  wagons = List.filled_by(14, i => "wagon w{i} length {i + 1}\n").join("")
-  train = List.filled_by(14, i => "w{i}").join(" ")
+// No two of its wagons are alike, and any track can hold them all. It has no goal yet.
+fn roomy_yard() -> Text {
   tracks = "track a 200\ntrack b 200\ntrack c 200\nswitch a | b c\n"
-  expect par_of("{tracks}{wagons}start a: engine {train}\ngoal b: w3", limit: 100_000) == 2
+  train = List.filled_by(14, i => "w{i}").join(" ")
+  "{tracks}{samples.fourteen_wagons(i => i + 1)}start a: engine {train}\n"
+}
+
+test "a goal that can be met in billions of ways is solved without listing them" {
+  expect par_of("{roomy_yard()}goal b: w3", limit: 100_000) == 2
 }
 
 test "the ways to meet a goal don't count toward the limit until it's searched from" {
@@ -117,9 +120,5 @@ test "reaching the limit isn't mistaken for there being no answer" {
 }
 
 test "a goal that leaves a wagon nowhere to stand has no answer, even in a large yard" {
-  wagons = List.filled_by(14, i => "wagon w{i} length {i + 1}\n").join("")
-  train = List.filled_by(14, i => "w{i}").join(" ")
-  tracks = "track a 200\ntrack b 200\ntrack c 200\nswitch a | b c\n"
-  puzzle = "{tracks}{wagons}bar w0 from b c\nstart a: engine {train}\ngoal a: engine"
-  expect par_of(puzzle, limit: 100_000) is none
+  expect par_of("{roomy_yard()}bar w0 from b c\ngoal a: engine", limit: 100_000) is none
 }
