@@ -1,23 +1,8 @@
 // These tests run the real main on a simulated machine.
-import server/scenarios { CommandResult, run_command }
+import server/scenarios { CommandResult, run_command, write_file }
 
 const inglenook: [u8] = embed "../yards/inglenook.yard"
 const wharf: [u8] = embed "../yards/wharf.yard"
-
-const loop_yard = """
-  track lead 2
-  track main 1
-  track loop 1
-  track stub 2
-  track 倉庫 1
-  switch lead | main loop
-  switch main loop | stub
-  switch loop | 倉庫
-  wagon van
-  start lead: engine
-  start 倉庫: van
-  goal stub: van engine
-  """
 
 const fork_yard = """
   track lead 2
@@ -113,47 +98,14 @@ const one_spur_yard = """
   goal spur: van
   """
 
-const numbered_yard = """
-  #Two tanks
-  track lead 3 # the headshunt
-  track spur#1 3
-  track spur#2 3\t#by the depot
-  switch lead | spur#1 spur#2
-  wagon tank#7 length 2
-  wagon tank#8 #length 9
-  start lead: engine
-  start spur#1: tank#7 tank#8
-  goal spur#2: tank#8 tank#7
-  """
-
-const overfull_yard = """
-  track lead 4
-  track spur 2
-  switch lead | spur
-  wagon van
-  wagon tank#7 length 2
-  start lead: engine van tank#7
-  goal spur: van tank#7
-  """
-
-const unspaced_yard = """
-  track lead 3#headshunt
-  track spur 2
-  switch lead | spur
-  wagon van
-  start lead: engine van
-  goal spur: van
-  """
-
 const stuck_yard = "track a 2\ntrack b 2\nwagon van\nstart a: engine van\ngoal b: van"
 
-fn with_tool(scene: fn()) {
+pub fn with_tool(scene: fn()) {
   started = "{barred_yard}\nstart lead: engine\nstart main: box\nstart spur: van"
   fully_named = "{started}\ngoal spur:"
   files: List<(Str, [u8])> = [
     ("inglenook", inglenook),
     ("wharf", wharf),
-    ("loop", loop_yard.bytes),
     ("fork", fork_yard.bytes),
     ("coal", coal_yard.bytes),
     ("barred", started.bytes),
@@ -163,90 +115,30 @@ fn with_tool(scene: fn()) {
     ("idle", idle_yard.bytes),
     ("twin", twin_yard.bytes),
     ("one_spur", one_spur_yard.bytes),
-    ("numbered", numbered_yard.bytes),
-    ("overfull", overfull_yard.bytes),
-    ("unspaced", unspaced_yard.bytes),
     ("stuck", stuck_yard.bytes),
     ("spur", "track a 2\ntrack b 1\nswitch a | b\nwagon van\nhome a\ngoal b: van".bytes),
-    ("done", "track a 1\nstart a: engine\ngoal a: engine".bytes),
-    ("startless", "track a 1\ngoal a: engine".bytes),
-    ("typo", "track a 1\ngoal b:".bytes),
   ]
 
   scenarios.run(main, autostart: false, files: files, scene)
 }
 
-fn refusal(exit_code: u8, message: Str) -> CommandResult {
+// Saves the yard as y.yard, and runs a command on it. This has to be inside `with_tool`.
+pub fn shunt(command: Str, yard_file: [u8], options: Str = "") -> CommandResult {
+  write_file("y.yard", yard_file)
+  run_command("{command} y.yard {options}")
+}
+
+pub fn printed(lines: Str) -> CommandResult { CommandResult { stdout: "{lines}\n" } }
+
+pub fn refusal(exit_code: u8, message: Str) -> CommandResult {
   CommandResult { exit_code, stderr: "shunt: {message}\n" }
 }
 
-test "solve prints a card and its answer" with scenarios {
-  expected = """
-    ┌─────────────────────────────────────────┐
-    │ Task                              Par 4 │
-    ├─────────────────────────────────────────┤
-    │ Track  Start (west to east)  Goal       │
-    │ lead   engine                (anything) │
-    │ main   (empty)               (anything) │
-    │ loop   (empty)               (anything) │
-    │ stub   (empty)               van engine │
-    │ 倉庫   van                   (anything) │
-    └─────────────────────────────────────────┘
-
-    Answer
-      1. Go east over loop to 倉庫, pick up van  lead: engine van
-      2. Go east to loop, set out van            lead: engine
-      3. Run east over main to stub alone        stub: engine
-      4. Go west to loop, pick up van            stub: van engine
-    """
+test "a file that's missing or has a mistake is refused by name" with scenarios {
   with_tool(() => {
-    expect run_command("solve loop") == CommandResult { stdout: "{expected}\n" }
-    expect run_command("solve done").stdout.ends_with("Answer\nThe start already meets the goal.\n")
-  })
-}
-
-test "the sample yards can be solved" with scenarios {
-  with_tool(() => {
-    expect run_command("solve inglenook").stdout.contains(" Par 12 │")
-    expect run_command("solve wharf").stdout.contains(" Par 18 │")
-  })
-}
-
-test "solve says why it has no answer" with scenarios {
-  with_tool(() => {
-    expect run_command("solve stuck") == refusal(1, "no moves lead from the start to the goal")
-    expect run_command("solve startless") == refusal(2, "solve needs start lines")
-    expect run_command("solve typo") == refusal(2, "typo:2: no earlier line has a track named b")
     expect run_command("solve missing") == refusal(2, "missing: no such file or folder")
-    expect run_command("solve inglenook --limit 1000") == refusal(
-      3,
-      "the search needs more than 1,000 arrangements. Raise --limit, or name more tracks in the goal",
-    )
-  })
-}
-
-test "a # inside a word is an ordinary character" with scenarios {
-  expected = """
-    ┌─────────────────────────────────────────────┐
-    │ Task                                  Par 4 │
-    ├─────────────────────────────────────────────┤
-    │ Track   Start (west to east)  Goal          │
-    │ lead    engine                (anything)    │
-    │ spur#1  tank#7 tank#8         (anything)    │
-    │ spur#2  (empty)               tank#8 tank#7 │
-    └─────────────────────────────────────────────┘
-
-    Answer
-      1. Go east to spur#1, pick up tank#7  lead: engine tank#7
-      2. Go east to spur#2, set out tank#7  lead: engine
-      3. Go east to spur#1, pick up tank#8  lead: engine tank#8
-      4. Go east to spur#2, set out tank#8  lead: engine
-    """
-  with_tool(() => {
-    expect run_command("solve overfull") == refusal(2, "overfull:7: spur is too short for that")
-    expect run_command("solve numbered") == CommandResult { stdout: "{expected}\n" }
-    expect run_command("solve unspaced")
-      == refusal(2, "unspaced:1: a length is a whole number from 1 to 1000000000")
+    expect shunt("solve", "track a 1\ngoal b:")
+      == refusal(2, "y.yard:2: no earlier line has a track named b")
   })
 }
 
