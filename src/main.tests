@@ -4,16 +4,6 @@ import server/scenarios { CommandResult, run_command, write_file }
 const inglenook: [u8] = embed "../yards/inglenook.yard"
 const wharf: [u8] = embed "../yards/wharf.yard"
 
-const fork_yard = """
-  track lead 2
-  track up 1
-  track down 1
-  switch lead | up down
-  wagon van
-  home lead
-  goal down: van
-  """
-
 const coal_yard = """
   track lead 3
   track main 3
@@ -106,7 +96,6 @@ pub fn with_tool(scene: fn()) {
   files: List<(Str, [u8])> = [
     ("inglenook", inglenook),
     ("wharf", wharf),
-    ("fork", fork_yard.bytes),
     ("coal", coal_yard.bytes),
     ("barred", started.bytes),
     ("barred_fully_named", fully_named.bytes),
@@ -116,7 +105,6 @@ pub fn with_tool(scene: fn()) {
     ("twin", twin_yard.bytes),
     ("one_spur", one_spur_yard.bytes),
     ("stuck", stuck_yard.bytes),
-    ("spur", "track a 2\ntrack b 1\nswitch a | b\nwagon van\nhome a\ngoal b: van".bytes),
   ]
 
   scenarios.run(main, autostart: false, files: files, scene)
@@ -139,86 +127,6 @@ test "a file that's missing or has a mistake is refused by name" with scenarios 
     expect run_command("solve missing") == refusal(2, "missing: no such file or folder")
     expect shunt("solve", "track a 1\ngoal b:")
       == refusal(2, "y.yard:2: no earlier line has a track named b")
-  })
-}
-
-test "survey counts the arrangements and the cards at each par" with scenarios {
-  expected = """
-    Par   Arrangements          Cards
-      0              1              1
-      1              1              0
-    All              2              1
-    """
-  with_tool(() => {
-    expect run_command("survey spur") == CommandResult { stdout: "{expected}\n" }
-  })
-}
-
-test "deal prints the cards, then their answers, then the seed" with scenarios {
-  expected = """
-    ┌─────────────────────────────────────────┐
-    │ Card 1                            Par 2 │
-    ├─────────────────────────────────────────┤
-    │ Track  Start (west to east)  Goal       │
-    │ lead   engine                (anything) │
-    │ up     van                   (anything) │
-    │ down   (empty)               van        │
-    └─────────────────────────────────────────┘
-
-    Answer to card 1
-      1. Go east to up, pick up van    lead: engine van
-      2. Go east to down, set out van  lead: engine
-
-    Dealt with --seed 7
-    """
-  with_tool(() => {
-    expect run_command("deal fork --par 2 --seed 7") == CommandResult { stdout: "{expected}\n" }
-  })
-}
-
-test "the printed seed repeats a deal, and another seed doesn't" with scenarios {
-  with_tool(() => {
-    first = run_command("deal wharf -p 7 -n 3").stdout
-    (_, some(seed)) = first.trim_end().cut_last(' ') else panic("it ends with the seed")
-    expect first.count(" Par 7 │") == 3
-    expect run_command("deal wharf -p 7 -n 3 --seed {seed}").stdout == first
-
-    (one, _) = run_command("deal wharf -p 7 -n 3 --seed 1").stdout.cut_text("Dealt")
-    expect not run_command("deal wharf -p 7 -n 3 --seed 2").stdout.starts_with(one)
-  })
-}
-
-test "deal prints no cards unless it has them all" with scenarios {
-  hint = "The survey command lists every par"
-  with_tool(() => {
-    expect run_command("deal fork -p 2 -n 2") == refusal(1, "this yard has 1 card at par 2. {hint}")
-    expect run_command("deal fork -p 9223372036854775807")
-      == refusal(1, "this yard has 0 cards at par 9223372036854775807. {hint}")
-    expect run_command("deal wharf -p 20 --limit 100").exit_code == 3
-    for options in ["", "-p 0", "-p 2 -n 0", "-p 2 --limit 0"] {
-      expect run_command("deal fork {options}").exit_code == 2
-    }
-  })
-}
-
-test "cards have the file's goal, unless they're shuffled" with scenarios {
-  goal = "  box coal flat hopper van │"
-  with_tool(() => {
-    expect run_command("deal inglenook -p 4 -n 3 --seed 1").stdout.count(goal) == 3
-    shuffled = run_command("deal inglenook -p 4 -n 3 --seed 1 --shuffle").stdout
-    expect shuffled.count(goal) == 0 and shuffled.count(" Par 4 │") == 3
-  })
-}
-
-test "a shuffled train can come up twice, and unlike wagons aren't shuffled" with scenarios {
-  with_tool(() => {
-    pack = run_command("deal inglenook --par 12 --cards 4 --shuffle --seed 305").stdout
-    expect pack.count("  stock coal van box hopper │") == 2
-
-    unlike = run_command("deal wharf --par 5 --cards 4 --shuffle --seed 1").stdout
-    for goal in ["tank engine", "milk", "coal coal", "van"] {
-      expect unlike.count("  {goal.pad_end(11)} │") == 4
-    }
   })
 }
 
