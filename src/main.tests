@@ -268,42 +268,28 @@ test "the printed seed repeats a session, and another seed doesn't" with scenari
   })
 }
 
-const first_card_advice = "Widen the range of --par, or change the file's goal"
-const later_card_advice = "Widen the range of --par, or try another seed"
-const open_end_advice = ". Leaving out --open-end may also help"
-
-test "session prints nothing unless it has every card, and says why" with scenarios {
+test "a session that runs out prints no cards, and gives advice that suits the card"
+    with scenarios {
+  first = "no goal is left for card 1. Widen the range of --par, or change the file's goal"
+  third = "no goal is left for card 3. Widen the range of --par, or try another seed"
+  open = ". Leaving out --open-end may also help"
+  most = Int.max_value()
   with_tool(() => {
-    expect run_command("session coal --par 6 --cards 3 --seed 1")
-      == refusal(1, "no goal is left for card 3. {later_card_advice}")
-    for options in ["--par 1-20 --seed 1", "-p 1-9223372036854775807 -n 9223372036854775807"] {
-      expect run_command("session idle {options}")
-        == refusal(1, "no goal is left for card 1. {first_card_advice}")
-    }
+    expect run_command("session idle --par 1-20 --seed 1") == refusal(1, first)
+    expect run_command("session idle -p 1-{most} -n {most}") == refusal(1, first)
+    expect run_command("session stuck -p 1") == refusal(1, first)
+    expect run_command("session twin --par 1-9 --seed 1") == refusal(1, first)
+    expect run_command("session coal --par 6 --cards 3 --seed 1") == refusal(1, third)
 
-    expect run_command("session stuck -p 1")
-      == refusal(1, "no goal is left for card 1. {first_card_advice}")
-    expect run_command("session inglenook --par 14 --cards 3 --seed 1 --limit 20") == refusal(
-      3,
-      "a card's search needs more than 20 arrangements. Raise --limit, or lower the highest par",
-    )
-  })
-}
+    // These run out at the open card.
+    expect run_command("session idle --par 1-20 --open-end --seed 1") == refusal(1, first + open)
+    expect run_command("session one_spur --par 4 --open-end --seed 1") == refusal(1, first + open)
+    expect run_command("session spare -p 4 --open-end") == refusal(1, first + open)
+    expect run_command("session coal -p 6 -n 3 --open-end --seed 1") == refusal(1, third + open)
 
-test "a session that runs out gives advice that suits the card" with scenarios {
-  with_tool(() => {
-    expect run_command("session twin --par 1-9 --seed 1")
-      == refusal(1, "no goal is left for card 1. {first_card_advice}")
-    expect run_command("session one_spur --par 4 --open-end --seed 1")
-      == refusal(1, "no goal is left for card 1. {first_card_advice}{open_end_advice}")
-    expect run_command("session coal --par 6 --cards 3 --open-end --seed 1")
-      == refusal(1, "no goal is left for card 3. {later_card_advice}{open_end_advice}")
-
-    // These fail before they come to the open card.
-    expect run_command("session twin --par 1-9 --cards 2 --open-end --seed 1")
-      == refusal(1, "no goal is left for card 1. {first_card_advice}")
-    expect run_command("session coal --par 6 --cards 4 --open-end --seed 1")
-      == refusal(1, "no goal is left for card 3. {later_card_advice}")
+    // These run out before they come to it.
+    expect run_command("session twin -p 1-9 -n 2 --open-end --seed 1") == refusal(1, first)
+    expect run_command("session coal -p 6 -n 4 --open-end --seed 1") == refusal(1, third)
   })
 }
 
@@ -332,10 +318,24 @@ test "a session's advice names nothing that can't help, nor hides --open-end" (s
   })
 }
 
+test "a session that reaches the limit prints no cards, and says so" with scenarios {
+  with_tool(() => {
+    for options in ["", "--open-end", "--cards 3 --seed 1"] {
+      expect run_command("session inglenook --par 14 --limit 20 {options}") == refusal(
+        3,
+        "a card's search needs more than 20 arrangements. Raise --limit, or lower the highest par",
+      )
+    }
+  })
+}
+
 test "session refuses a mistake in the file or the command" with scenarios {
   with_tool(() => {
-    expect run_command("session barred_startless --par 3")
-      == refusal(2, "session needs start lines")
+    for options in ["--par 3", "--par 3 --open-end"] {
+      expect run_command("session barred_startless {options}")
+        == refusal(2, "session needs start lines")
+    }
+
     for par in ["5-3", "0", "-3", "3-"] {
       expect run_command("session barred --par {par}") == refusal(
         2,
@@ -472,27 +472,10 @@ test "an open end frees no track if the file's goal names them all" with scenari
 test "moving the spare wagons doesn't count toward an open card's par" with scenarios {
   with_tool(() => {
     expect run_command("session spare -p 4").stdout.contains(" Par 4 │")
-    expect run_command("session spare -p 4 --open-end")
-      == refusal(1, "no goal is left for card 1. {first_card_advice}{open_end_advice}")
+    expect run_command("session spare -p 4 --open-end").exit_code == 1
     for seed in 0..8 {
       expect run_command("session spare -p 2-4 --open-end --seed {seed}").stdout
         .contains(" Par 2 │")
-    }
-  })
-}
-
-test "a session that can't be dealt fails in the same way with an open end" with scenarios {
-  with_tool(() => {
-    for (options, exit_code, more) in [
-      ("idle --par 1-20 --seed 1", 1, open_end_advice),
-      ("coal --par 6 --cards 3 --seed 1", 1, open_end_advice),
-      ("barred_startless --par 3", 2, ""),
-      ("inglenook --par 14 --limit 20", 3, ""),
-    ] {
-      exact = run_command("session {options}")
-      open = run_command("session {options} --open-end")
-      expect open == CommandResult { ..exact, stderr: exact.stderr.replace("\n", "{more}\n") }
-      expect open.exit_code == exit_code and open.stdout == ""
     }
   })
 }
