@@ -58,7 +58,7 @@ test "deal prints no cards unless it has them all" {
       == refusal(1, "this yard has 0 cards at par 9223372036854775807. {hint}")
     expect shunt("deal", wharf_file, "-p 20 --limit 100").exit_code == 3
     for options in ["", "-p 0", "-p 2 -n 0", "-p 2 --limit 0"] {
-      expect shunt("deal", fork_yard, "{options}").exit_code == 2
+      expect shunt("deal", fork_yard, options).exit_code == 2
     }
   })
 }
