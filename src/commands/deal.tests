@@ -83,3 +83,44 @@ test "a shuffled train can come up twice, and unlike wagons aren't shuffled" {
     }
   })
 }
+
+// It has just one card at par 5, since the tank can't stand on the spur.
+pub const tank_yard = """
+  track lead 4
+  track main 3
+  track spur 2
+  switch lead | main spur
+  wagon van
+  wagon tank length 2
+  bar tank from spur
+  home lead
+  goal lead: engine
+  goal main: van tank
+  """
+
+test "the only card at a par is dealt, shuffled or not, and two are too many" {
+  pack = """
+    ┌─────────────────────────────────────────┐
+    │ Card 1                            Par 5 │
+    ├─────────────────────────────────────────┤
+    │ Track  Start (west to east)  Goal       │
+    │ lead   engine                engine     │
+    │ main   tank van              van tank   │
+    │ spur   (empty)               (anything) │
+    └─────────────────────────────────────────┘
+
+    Answer to card 1
+      1. Go east to main, pick up tank van  lead: engine tank van
+      2. Go east to spur, set out van       lead: engine tank
+      3. Go east to main, set out tank      lead: engine
+      4. Go east to spur, pick up van       lead: engine van
+      5. Go east to main, set out van       lead: engine
+    """
+  with_tool(() => {
+    expect shunt("deal", tank_yard, "--par 5 --seed 4") == printed("{pack}\n\nDealt with --seed 4")
+    expect shunt("deal", tank_yard, "--par 5 --shuffle --seed 9")
+      == printed("{pack}\n\nDealt with --seed 9")
+    expect shunt("deal", tank_yard, "--par 5 --cards 2 --seed 4")
+      == refusal(1, "this yard has 1 card at par 5. The survey command lists every par")
+  })
+}

@@ -2,6 +2,7 @@
 import server/scenarios
 import /src/main { printed, refusal, shunt, with_tool }
 import /src/samples { inglenook_file, wharf_file }
+import ./deal { tank_yard }
 
 with scenarios
 
@@ -38,10 +39,69 @@ test "solve prints a card and its answer" {
       3. Run east over main to stub alone        stub: engine
       4. Go west to loop, pick up van            stub: van engine
     """
-  done_yard = "track a 1\nstart a: engine\ngoal a: engine"
+  with_tool(() => { expect shunt("solve", loop_yard) == printed(expected) })
+}
+
+test "an answer goes round a track that a wagon is barred from" {
+  bridge_yard = """
+    track west 3
+    track bridge 1
+    track loop 1
+    track east 3
+    switch west | bridge loop
+    switch bridge loop | east
+    wagon tank
+    wagon van
+    bar tank from bridge
+    start west: engine tank
+    start loop: van
+    goal east: tank van
+    """
+  expected = """
+    ┌──────────────────────────────────────────┐
+    │ Task                               Par 2 │
+    ├──────────────────────────────────────────┤
+    │ Track   Start (west to east)  Goal       │
+    │ west    engine tank           (anything) │
+    │ bridge  (empty)               (anything) │
+    │ loop    van                   (anything) │
+    │ east    (empty)               tank van   │
+    └──────────────────────────────────────────┘
+
+    Answer
+      1. Go east to loop, pick up van                 west: engine tank van
+      2. Go east over loop to east, set out tank van  west: engine
+    """
+  with_tool(() => { expect shunt("solve", bridge_yard) == printed(expected) })
+}
+
+test "a start that meets the goal has par 0" {
+  done_yard = """
+    track lead 2
+    track spur 2
+    switch lead | spur
+    wagon coal count 2
+    start lead: engine coal
+    start spur: coal
+    goal spur: coal
+    """
+  expected = """
+    ┌─────────────────────────────────────────┐
+    │ Task                              Par 0 │
+    ├─────────────────────────────────────────┤
+    │ Track  Start (west to east)  Goal       │
+    │ lead   engine coal           (anything) │
+    │ spur   coal                  coal       │
+    └─────────────────────────────────────────┘
+
+    Answer
+    The start already meets the goal.
+    """
+  wagonless_yard = "track a 1\nstart a: engine\ngoal a: engine"
   with_tool(() => {
-    expect shunt("solve", loop_yard) == printed(expected)
-    expect shunt("solve", done_yard).stdout.ends_with("Answer\nThe start already meets the goal.\n")
+    expect shunt("solve", done_yard) == printed(expected)
+    expect shunt("solve", wagonless_yard).stdout
+      .ends_with("Answer\nThe start already meets the goal.\n")
   })
 }
 
@@ -58,10 +118,17 @@ test "solve says why it has no answer" {
   with_tool(() => {
     expect shunt("solve", stuck_yard) == refusal(1, "no moves lead from the start to the goal")
     expect shunt("solve", startless_yard) == refusal(2, "solve needs start lines")
-    expect shunt("solve", inglenook_file, "--limit 1000") == refusal(
-      3,
-      "the search needs more than 1,000 arrangements. Raise --limit, or name more tracks in the goal",
-    )
+  })
+}
+
+test "solve says when it has reached the limit" {
+  reversed_yard = "{tank_yard}\nstart lead: engine\nstart main: tank van"
+  advice = "Raise --limit, or name more tracks in the goal"
+  with_tool(() => {
+    expect shunt("solve", inglenook_file, "--limit 1000")
+      == refusal(3, "the search needs more than 1,000 arrangements. {advice}")
+    expect shunt("solve", reversed_yard, "--limit 3")
+      == refusal(3, "the search needs more than 3 arrangements. {advice}")
   })
 }
 
