@@ -3,23 +3,14 @@
 import collections
 import itertools
 import math
-import os
 import pathlib
-import re
-import subprocess
 
-YARDS = pathlib.Path(__file__).resolve().parent.parent / "yards"
-
-
-def shunt(*args, **env):
-    command = [os.environ["PROGRAM"], *map(str, args)]
-    run = subprocess.run(command, env={**os.environ, **env}, stdout=subprocess.PIPE, check=True)
-    return run.stdout.decode()
+from harness import cards_as_yards, sample, shunt
 
 
 def survey(path):
     """Returns the arrangements and the cards in each row, by the row's label."""
-    rows = (line.replace(",", "").split() for line in shunt("survey", path).splitlines()[1:])
+    rows = (line.replace(",", "").split() for line in shunt("survey", path).stdout.splitlines()[1:])
     return {label: (int(arrangements), int(cards)) for label, arrangements, cards in rows}
 
 
@@ -39,7 +30,7 @@ def check_inglenook():
         seen |= layer
         par += 1
 
-    rows = survey(YARDS / "inglenook.yard")
+    rows = survey(sample("inglenook"))
     del rows["All"]
     assert {par: row[1] for par, row in rows.items() if row[1]} == +cards, (rows, cards)
 
@@ -63,24 +54,18 @@ def check_millions():
 
 def check_most_wagons():
     """A dealt card has the same par when it's solved, and is the same on one core."""
-    junction = YARDS / "junction.yard"
-    assert " Par 17 │" in shunt("solve", junction)
+    junction = sample("junction")
+    assert " Par 17 │" in shunt("solve", junction).stdout
 
     deal = ("deal", junction, "--par", 14, "--cards", 3, "--shuffle", "--seed", 1)
-    printed = shunt(*deal)
-    assert shunt(*deal, STET_CORES="1") == printed
+    printed = shunt(*deal).stdout
+    assert shunt(*deal, cores=1).stdout == printed
 
-    cards = re.findall("┤\n(.*?)\n└", printed, re.S)
+    cards = list(cards_as_yards(printed, junction))
     assert len(cards) == 3
     for card in cards:
-        text = re.sub("(?m)^(start|goal) .*", "", junction.read_text())
-        for row in card.splitlines()[1:]:
-            track, start, goal = re.split("  +", row.strip("│ ").replace("(empty)", "#"))
-            text += f"start {track}: {start}\n"
-            if goal != "(anything)":
-                text += f"goal {track}: {goal}\n"
-        pathlib.Path("card.yard").write_text(text)
-        assert " Par 14 │" in shunt("solve", "card.yard"), card
+        pathlib.Path("card.yard").write_text(card)
+        assert " Par 14 │" in shunt("solve", "card.yard").stdout, card
 
 
 check_inglenook()

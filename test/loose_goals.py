@@ -4,21 +4,18 @@
 It compares the time that each spends computing on one core, so a slow or busy machine will do.
 """
 import itertools
-import os
 import pathlib
 import random
 import re
-import resource
-import subprocess
 
-YARDS = pathlib.Path(__file__).resolve().parent.parent / "yards"
+from harness import sample, shunt, without
 
 # A solve keeps its frontiers in order, and may search from both ends. A session does neither.
 MOST_TIMES_SLOWER = 6
 SLACK_SECONDS = 0.3
 GIVE_UP_SECONDS = 60
 
-CROWDED_WHARF = re.sub("(?m)^goal .*", "", (YARDS / "wharf8.yard").read_text()) + """
+CROWDED_WHARF = without(sample("wharf8").read_text(), "goal") + """
 wagon box length 100
 wagon stock length 100
 start main: engine
@@ -38,26 +35,18 @@ PLANS = (
 )
 
 
-def shunt(*args):
-    """Returns what the program printed, and the seconds that it took."""
-    before = os.times().children_user
-    run = subprocess.run(
-        [os.environ["PROGRAM"], *map(str, args)],
-        env={**os.environ, "STET_CORES": "1"},
-        capture_output=True,
-        preexec_fn=lambda: resource.setrlimit(resource.RLIMIT_CPU, (GIVE_UP_SECONDS,) * 2),
-    )
-    seconds = os.times().children_user - before
-    assert run.returncode in (0, 1), f"{args[0]} had no verdict after {seconds:.0f} s: {run.stderr}"
-    return (run.stdout + run.stderr).decode(), seconds
+def timed(*args):
+    """Returns the program's answer or its refusal, and the seconds that it took on one core."""
+    run = shunt(*args, exit_codes=(0, 1), cores=1, max_cpu_seconds=GIVE_UP_SECONDS)
+    return run.stdout + run.stderr, run.cpu_seconds
 
 
 def solve_promptly(yard, goal):
     """Returns the par, or None if there's no answer."""
     pathlib.Path("loose.yard").write_text(yard + goal)
-    printed, solving = shunt("solve", "loose.yard")
+    printed, solving = timed("solve", "loose.yard")
     par = None if "no moves lead" in printed else int(re.search(r"Par (\d+)", printed)[1])
-    _, searching = shunt("session", "loose.yard", "--par", par or 999, "--seed", 1)
+    _, searching = timed("session", "loose.yard", "--par", par or 999, "--seed", 1)
     times = f"{goal!r}, par {par}: solve took {solving:.2f} s, and a session {searching:.2f} s"
     print(times, flush=True)
     assert solving <= MOST_TIMES_SLOWER * searching + SLACK_SECONDS, times
@@ -93,10 +82,10 @@ def any_puzzle(rng):
 def is_worth_timing(puzzle):
     """Its start has to reach from 1 to 20 million arrangements."""
     pathlib.Path("drawn.yard").write_text("".join(puzzle))
-    session = [os.environ["PROGRAM"], "session", "drawn.yard", "--par", "999", "--limit"]
+    session = ("session", "drawn.yard", "--par", 999)
 
     def is_over(limit):
-        return subprocess.run([*session, str(limit)], capture_output=True).returncode == 3
+        return shunt(*session, "--limit", limit, exit_codes=(0, 1, 3)).exit_code == 3
 
     return is_over(1_000_000) and not is_over(20_000_000)
 

@@ -4,15 +4,13 @@
 A row that's still in the program's buffer is lost if a long survey is stopped, or is killed for want
 of memory. This kind of socket keeps each write apart, so the check doesn't depend on timing.
 """
-import os
-import pathlib
 import socket
 import subprocess
 
-YARD = pathlib.Path(__file__).resolve().parent.parent / "yards" / "inglenook.yard"
+from harness import command_line, sample
 
 reader, writer = socket.socketpair(socket.AF_UNIX, socket.SOCK_SEQPACKET)
-with subprocess.Popen([os.environ["PROGRAM"], "survey", YARD], stdout=writer) as run:
+with subprocess.Popen(command_line("survey", sample("inglenook")), stdout=writer) as run:
     writer.close()
     writes = list(iter(lambda: reader.recv(65536), b""))
 
