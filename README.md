@@ -217,9 +217,9 @@ These are the tests:
   without `--open-end`.
 - The fast search is compared with the plain one on random yards (src/plain.tests), with the sizes in
   src/dials.stet turned down so that small yards act like large ones.
-- test/pars.stet finds the par of every card in the deals below by a separate search, and carries out
-  each answer from its printed words. It does the same for a large yard with bars on its through
-  tracks, and for one that takes the plain search. It shares only the reading of the yard's file.
+- The test/pars_*.stet scripts find the par of every card in the deals below by a separate search, and carry out
+  each answer from its printed words. They do the same for a large yard with bars on its through
+  tracks, and for one that takes the plain search. They share only the reading of the yard's file.
 - test/sessions.stet does that for sessions in four yards, with and without `--open-end`, and reads
   back each `Next start`.
 - test/full_size.py checks the whole Inglenook against another search, and a survey of over 20 million
