@@ -2,7 +2,7 @@ import random
 import ./description
 import ./dials { Dials }
 import ./model
-import ./plain
+import ./untuned
 import ./samples { no_limit }
 import ./yard { Layout }
 
@@ -156,9 +156,9 @@ test "a seed deals what it did before the tuning" (seed: u64) {
   home: TrackId? = if rng.chance(0.3) { rng.below(layout.size) } else { none }
   order = Order { par: rng.between(1, 9), cards: rng.between(1, 12) }
   limit = rng.between(1, 3000)
-  dials = plain.any_dials(edit rng)
+  dials = untuned.any_dials(edit rng)
   expected =
-    outcome(seed, (edit draws) => plain.pick(plan, dials, goal, home, limit, order, edit draws))
+    outcome(seed, (edit draws) => untuned.pick(plan, dials, goal, home, limit, order, edit draws))
   atlas = Atlas.of(plan, dials)
   expect expected
     == outcome(seed, (edit draws) => pick_with<Sweep>(atlas, goal, home, limit, order, edit draws))
@@ -176,8 +176,10 @@ test "a deal needs exactly the limit that it did before the tuning" {
   (seed, order) = (u64(each(1..=20)), Order { par: 9, cards: each(1, 2) })
   limits = List.filled_by(32_768, limit => limit)
   least = limits.partition_point(limit => {
-    outcome(seed, (edit draws) => plain.pick(plan, Dials {}, goal, home, limit, order, edit draws))
-      is :over_limit
+    outcome(
+      seed,
+      (edit draws) => untuned.pick(plan, Dials {}, goal, home, limit, order, edit draws),
+    ) is :over_limit
   })
 
   expect least < limits.size
@@ -235,7 +237,11 @@ test "a deal that outgrows its tags starts again, and is the same" {
   expect outcome(
     1,
     (edit draws) => pick(Atlas.of(plan, dials), goal, home, no_limit, order, edit draws),
-  ) == outcome(1, (edit draws) => plain.pick(plan, dials, goal, home, no_limit, order, edit draws))
+  )
+    == outcome(
+      1,
+      (edit draws) => untuned.pick(plan, dials, goal, home, no_limit, order, edit draws),
+    )
 }
 
 // Each spur takes only its own wagon. So of the billions of ways to fill the store, just the 40,320

@@ -85,8 +85,8 @@ test "every name is read whole, whatever comments there are" (seed: u64) {
   var rng = random.new(seed), file = any_description(edit rng), text = ""
   for edit track in file.yard.tracks { track.name = "é{any_character(edit rng)}{track.name}" }
   for edit kind in file.yard.kinds[1..] { kind.name.add("-{any_character(edit rng)}") }
-  plain = written(file)
-  for line in plain.lines() {
+  uncommented = written(file)
+  for line in uncommented.lines() {
     gap = rng.choice([" ", "\t", "\n", "\r\n", "\n  "]) else panic("there are some")
     text.add("{line}{gap}#{any_character(edit rng)} {line}\n")
   }

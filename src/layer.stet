@@ -16,7 +16,7 @@ pub type Layer {
   pub readonly has_tags: Bool = false,
   pub readonly has_filters: Bool = false,
   is_first: Bool = false,     // then each group is one run, which is sorted
-  marks: List<KindId> = [],   // the wagons whose positions divide a group into bins
+  pivots: List<KindId> = [],  // the wagons whose positions divide a group into bins
   places: List<Place?> = [],  // by shape
 }
 

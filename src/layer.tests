@@ -1,6 +1,6 @@
 import random
 import ./model
-import ./plain { any_dials }
+import ./untuned { any_dials }
 import ./samples { no_limit }
 import ./sweep { Sweep }
 
@@ -11,7 +11,7 @@ fn Layer.list(self, atlas: Atlas) -> List<Arrangement> {
   }))
 }
 
-test "each layer has just what the plain sweep's frontier has" (seed: u64) {
+test "each layer has just what a Sweep's frontier has" (seed: u64) {
   var rng = random.new(seed)
   (plan, origin) = model.any_yard(edit rng, 6, rng.between(2, 14))
   origins = [Arrangement.of(origin)]

@@ -18,7 +18,7 @@ pub fn Lottery.rule_out(edit self, arrangement: Arrangement) {
 }
 
 // Gives every arrangement a new ticket.
-pub fn Lottery.shuffle(edit self, edit rng: random.Rng) { @salt = rng.next() }
+pub fn Lottery.reissue_tickets(edit self, edit rng: random.Rng) { @salt = rng.next() }
 
 // The answer is the same for all arrangements of one shape.
 pub fn Lottery.fits_pattern(self, candidate: Arrangement) -> Bool {

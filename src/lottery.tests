@@ -20,7 +20,7 @@ test "every goal wins some draws, in whichever order they're offered" {
   var candidates = model.all_layouts(parsed.yard).map(layout => Arrangement.of(layout))
   var lottery = Lottery.new(parsed.goal), rng = random.new(1), wins = Map<Arrangement, Int>()
   for _ in 0..1800 {
-    lottery.shuffle(edit rng)
+    lottery.reissue_tickets(edit rng)
     winner = lottery.winner(candidates) else panic("no train is used")
     rng.shuffle(edit candidates)
     expect lottery.winner(candidates) == winner

@@ -1,5 +1,5 @@
-// A slow, plain model of shunting, written from the rules in README.md, and random yards to try it
-// on. It uses the program's data types and none of its functions.
+// A slow model of shunting, written from the rules in README.md, and random yards to try it on.
+// It uses the program's data types and none of its functions.
 import random
 import ./yard { Goal, Kind, KindId, Layout, Track, Yard }
 

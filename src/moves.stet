@@ -1,4 +1,5 @@
-// Lists the fair moves from a packed arrangement. This is the search's inner loop.
+// Lists the fair moves from a packed arrangement. A Sweep does this for every arrangement, and
+// the atlas for every shape.
 //
 // Every move can be undone by one move, so the same code serves to search back from the goal.
 part proofs/moves, proofs/fair_moves

@@ -1,5 +1,5 @@
-// The rules of shunting, on plain lists. The search only proposes moves. An answer can't be made,
-// and so can't be printed, unless this module has played it through.
+// The rules of shunting, on unpacked lists. The search only proposes moves. An answer can't be
+// made, and so can't be printed, unless this module has played it through.
 part proofs/referee
 
 import ./yard { Goal, Heading, KindId, Layout, Move, Rake, TrackId, Yard }

@@ -22,7 +22,7 @@ fn compare_with_sweep(edit scout: Scout, plan: Yard, origin: Layout, size: Int) 
   scout.size
 }
 
-test "each layer has just what the plain sweep's frontier has" (seed: u64) {
+test "each layer has just what a Sweep's frontier has" (seed: u64) {
   var rng = random.new(seed), scout = Scout.new()
   (plan, origin) = model.any_yard(edit rng, 6, rng.between(2, 14))
   _ = compare_with_sweep(edit scout, plan, origin, 500)

@@ -59,7 +59,7 @@ pub fn deal(
   // A goal names every wagon, so none are merged.
   var atlas = Atlas.of(plan), lottery = Lottery.new(pattern)
   var answers = List<Answer>(), layout = start
-  var trains = Set.of([train_of(pattern, exactly(start))])
+  var trains = Set.of([train_asked_for(pattern, exactly(start))])
   while answers.size < order.cards {
     invariant answers.size <= order.cards and is_chain(start, answers)
     invariant if answers.last() is some(last) {
@@ -79,11 +79,11 @@ pub fn deal(
     ending: Ending = if order.is_open(answers.size + 1) { :open } else { :exact }
     from = Arrangement.of(layout)
     lottery.rule_out(from)
-    lottery.shuffle(edit rng)
+    lottery.reissue_tickets(edit rng)
     drawn = rng.choice(draw_goals(edit atlas, from, lottery, order.pars, ending, limit))
       else fail NoGoalLeft { card: answers.size + 1 }
     end = drawn.goal.layout(plan.tracks.size)
-    goal = if ending is :open { train_of(pattern, exactly(end)) } else { exactly(end) }
+    goal = if ending is :open { train_asked_for(pattern, exactly(end)) } else { exactly(end) }
 
     // These checks ask the card as it will be printed, and nothing that the search used.
     card = solver.refereed(plan, layout, goal, drawn.way)
@@ -91,7 +91,7 @@ pub fn deal(
       panic("the search's card isn't as it was ordered")
     }
 
-    if not trains.add(train_of(pattern, card.goal)) { panic("the search's train isn't new") }
+    if not trains.add(train_asked_for(pattern, card.goal)) { panic("the search's train isn't new") }
     proof trains_differ(pattern, card.goal, exactly(start))
     prove every earlier in answers { differ(pattern, card.goal, earlier.goal) } by {
       trains_differ(pattern, card.goal, earlier.goal)
@@ -107,7 +107,7 @@ pub fn deal(
 fn exactly(layout: Layout) -> Goal { layout.map(rake => some(rake)) }
 
 // Returns what a goal asks of the pattern's tracks.
-fn train_of(pattern: Goal, goal: Goal) -> Goal {
+fn train_asked_for(pattern: Goal, goal: Goal) -> Goal {
   claim result == masked(pattern, goal)
 
   List.filled_by(pattern.size, track => if pattern[track] is none { none } else { goal[track] })

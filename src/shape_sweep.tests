@@ -1,7 +1,7 @@
 import random
 import ./finish
 import ./model
-import ./plain
+import ./untuned
 import ./samples { no_limit }
 import ./sweep { Sweep }
 
@@ -9,7 +9,7 @@ test "each frontier has a Sweep's order" (seed: u64) {
   var rng = random.new(seed)
   (plan, layout) = model.any_yard(edit rng, 5, rng.between(3, 14))
   origins = finish.list(plan, model.goal_like(edit rng, layout), 100) else [Arrangement.of(layout)]
-  dials = plain.any_dials(edit rng)
+  dials = untuned.any_dials(edit rng)
   var atlas = Atlas.of(plan, dials), expected = Sweep.new(origins, dials)
   var found = ShapeSweep.begin(edit atlas, origins, :deal)
   while not expected.frontier.is_empty() {

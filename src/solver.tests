@@ -2,7 +2,7 @@ import random
 import ./description
 import ./dials { Dials }
 import ./model
-import ./plain
+import ./untuned
 import ./samples { no_limit }
 
 // The model searches forward only, so this doesn't rely on moves being reversible.
@@ -21,7 +21,8 @@ test "the par is the model's, and there's an answer just when the model has one"
 test "the answer is the untuned search's, and so is the limit" (seed: u64) {
   var rng = random.new(seed)
   (plan, layout) = model.any_yard(edit rng, 5, rng.between(2, 14))
-  (start, dials, limit) = (Arrangement.of(layout), plain.any_dials(edit rng), rng.between(1, 2000))
+  (start, dials, limit) =
+    (Arrangement.of(layout), untuned.any_dials(edit rng), rng.between(1, 2000))
   atlas = Atlas.of(plan, dials)
   var end = start
   for _ in 0..rng.below(60) {
@@ -31,7 +32,7 @@ test "the answer is the untuned search's, and so is the limit" (seed: u64) {
   }
 
   goal = model.goal_like(edit rng, end.layout(layout.size))
-  expected = plain.shortest_way(plan, dials, start, goal, limit) catch _ {
+  expected = untuned.shortest_way(plan, dials, start, goal, limit) catch _ {
     expect shortest_way<Sweep>(atlas, start, goal, limit) fails search.OverLimit {}
     expect shortest_way<ShapeSweep>(atlas, start, goal, limit) fails search.OverLimit {}
     return

@@ -1,41 +1,41 @@
 // Splits a large layer's groups into bins, so that the work on one bin fits in the cache.
 //
-// A bin has the arrangements in which one or two marked wagons stand in the same places. A move
-// takes a whole bin to another, so bins can be worked by themselves, just as shapes are. A bin's
-// number has a nibble for each marked wagon, which is its position.
+// One or two wagons are chosen as pivots, and a bin has the arrangements in which those stand in
+// the same places. A move takes a whole bin to another, so bins can be worked by themselves, just
+// as shapes are. A bin's number has a nibble for each pivot, which is its position.
 part of layer
 
-const max_marks = 2
+const max_pivots = 2
 const sample_size = 500
 
-// A marked wagon divides a group among about this many bins.
-const bins_per_mark = 12
+// A pivot divides a group among about this many bins.
+const bins_per_pivot = 12
 
-fn Layer.bin_count(self) -> Int { 1 << (4 * @marks.size) }
+fn Layer.bin_count(self) -> Int { 1 << (4 * @pivots.size) }
 
 fn Layer.bin_of(self, word: u64) -> Int {
-  claim if @marks.size <= max_marks and @marks.all(kind => packed.has_kind(word, kind)) {
-    is_in_bin(@marks, word, result)
+  claim if @pivots.size <= max_pivots and @pivots.all(kind => packed.has_kind(word, kind)) {
+    is_in_bin(@pivots, word, result)
   }
 
   var bin = 0
-  for kind in @marks { bin = 16 * bin + packed.position_of(word, kind) }
+  for kind in @pivots { bin = 16 * bin + packed.position_of(word, kind) }
 
   bin
 }
 
 // Returns the bin that an inlet's move takes to this one.
 inline fn Layer.bin_before(self, inlet: Inlet, bin: Int) -> Int {
-  claim if @marks.size <= max_marks
+  claim if @pivots.size <= max_pivots
       and 0 <= bin < @bin_count()
       and inlet.swap.takes_from(inlet.old_positions) {
     every word: u64 {
-      is_in_bin(@marks, word, result) == is_in_bin(@marks, inlet.swap.apply(word), bin)
+      is_in_bin(@pivots, word, result) == is_in_bin(@pivots, inlet.swap.apply(word), bin)
     }
   }
 
   var before = 0
-  for i in 0..@marks.size {
+  for i in 0..@pivots.size {
     invariant if 0 <= bin < 256 and i <= 2 {
       before
         == (if i >= 1 { packed.item(inlet.old_positions, bin % 16) } else { 0 })
@@ -48,18 +48,18 @@ inline fn Layer.bin_before(self, inlet: Inlet, bin: Int) -> Int {
   before
 }
 
-// Returns a wagon to mark, if the work on a typical bin has grown too large. It's the one that's
+// Returns another pivot, if the work on a typical bin has grown too large. It's the wagon that's
 // most evenly scattered, out of those that are the only one of their kind.
-fn Layer.next_mark(self, atlas: Atlas, targets: [Target]) -> KindId? {
-  too_much = atlas.dials.bin_work * bins_per_mark.pow(@marks.size)
+fn Layer.next_pivot(self, atlas: Atlas, targets: [Target]) -> KindId? {
+  too_much = atlas.dials.bin_work * bins_per_pivot.pow(@pivots.size)
   heavy_work = targets.sum(target => if target.work > too_much { target.work } else { 0 })
-  if @marks.size == max_marks or 2 * heavy_work <= work_of(targets) { return none }
+  if @pivots.size == max_pivots or 2 * heavy_work <= work_of(targets) { return none }
 
   largest = try @blocks.max_by(block => block.size())
   words = largest.words[..largest.size()]
   var candidates = List<(Int, KindId)>()
   for id, kind in atlas.plan.kinds {
-    if id == yard.engine or kind.count != 1 or @marks.has(KindId(id)) { continue }
+    if id == yard.engine or kind.count != 1 or @pivots.has(KindId(id)) { continue }
     var counts = [0; 256]
     for i in 0..words.size by words.size.ceil_div(sample_size) {
       counts[16 * @bin_of(words[i]) + packed.position_of(words[i], id)] += 1
@@ -74,7 +74,7 @@ fn Layer.next_mark(self, atlas: Atlas, targets: [Target]) -> KindId? {
 fn Layer.split(edit self, kind: KindId) {
   bin_count = @bin_count()
   @blocks.parallel_each((_, edit block) => block.split(bin_count, kind))
-  @marks.push(kind)
+  @pivots.push(kind)
 }
 
 // Sorts each bin by where a wagon is. Words stay in their runs, and in their order within them.
@@ -182,9 +182,9 @@ fn deal_out<T: Plain>(edit items: [T], runs: [u16], starts: [Size]) {
 
 // The rest of this file states what the claims above mean.
 
-// Each marked wagon stands where the bin's number says.
-spec fn is_in_bin(marks: [KindId], word: u64, bin: Int) -> Bool {
-  match marks {
+// Each pivot stands where the bin's number says.
+spec fn is_in_bin(pivots: [KindId], word: u64, bin: Int) -> Bool {
+  match pivots {
     [] => bin == 0
     [only] => 0 <= bin < 16 and packed.item(word, bin) == only
     [first, second] => 0 <= bin < 256

@@ -1,4 +1,4 @@
-// Makes a layer from the two before it. This is the search's inner loop.
+// Makes a layer from the two before it. This is how a search by shapes goes one move further.
 //
 // Every move can be undone, so a move from one layer lands in that layer or a neighboring one. And
 // two arrangements can only be equal if their shapes are. So there's no table of all that's been
@@ -16,13 +16,13 @@ type Target { shape: ShapeId, work: Int }
 pub fn Layer.next(edit self, edit atlas: Atlas, edit previous: Layer, room: Int) -> Layer? {
   targets = @targets(atlas)
   for target in targets { atlas.chart(target.shape) }
-  if @next_mark(atlas, targets) is some(kind) {
+  if @next_pivot(atlas, targets) is some(kind) {
     @split(kind)
     previous.split(kind)
   }
 
   blocks = try @next_blocks(atlas, previous, share_out(atlas, targets), room)
-  Layer { ..Layer.of_blocks(atlas, blocks, @has_tags), marks: @marks }
+  Layer { ..Layer.of_blocks(atlas, blocks, @has_tags), pivots: @pivots }
 }
 
 // Returns a block for each job, or none if they have more than `room` arrangements in all.

@@ -1,4 +1,4 @@
-// A yard and its rolling stock, in plain lists. Every track runs from west to east.
+// A yard and its rolling stock, in unpacked lists. Every track runs from west to east.
 
 // The search numbers each track, and counts the vehicles on it, in half a byte.
 pub const max_tracks = 16

@@ -6,7 +6,7 @@ import /src/yard { Goal, Heading, KindId, Layout, Rake, Yard }
 // A layout as a number. From the top, each track has a 15 and then its vehicles, a half-byte each.
 pub type Key = i128
 
-const track_mark = 15
+const track_prefix = 15
 
 // Like a rake, but with nothing to allocate.
 type Row { size: Int = 0, kinds: [u8; 16] = [0; 16] }
@@ -32,7 +32,7 @@ pub fn Puzzle.new(plan: Yard, goal: Goal) -> Puzzle {
 pub fn Puzzle.key(self, layout: Layout) -> Key {
   var key: Key = 0
   for rake in layout {
-    key = 16 * key + track_mark
+    key = 16 * key + track_prefix
     for kind in rake { key = 16 * key + @stand_ins[kind] }
   }
 
@@ -72,7 +72,7 @@ pub inline fn Puzzle.each_neighbor(self, key: Key, visit: fn(Key)) {
   while track >= 0 {
     symbol = u8(left & 15)
     left >>= 4
-    if symbol == track_mark {
+    if symbol == track_prefix {
       rows[track].kinds[..rows[track].size].reverse()
       track -= 1
     } else {
@@ -115,7 +115,7 @@ inline fn Puzzle.each_division(
 
     var key: Key = 0
     for track, row in rows {
-      key = (key << 4) | track_mark
+      key = (key << 4) | track_prefix
       kinds = if track == west {
         line[..divide]
       } else if track == east {

@@ -23,7 +23,7 @@ const wharf8_extras = """
 
 fn main() {
   check_session(inglenook.utf8_lossy(), low: 8, high: 14, count: 10)
-  check_session(wharf.utf8_lossy(), low: 8, high: 14, count: 10)  // It takes the plain search.
+  check_session(wharf.utf8_lossy(), low: 8, high: 14, count: 10)  // It's searched by a Sweep.
   check_session(junction.utf8_lossy(), low: 11, high: 11, count: 10)
   check_session(wharf8.utf8_lossy() + wharf8_extras, low: 20, high: 30, count: 5)
 }
@@ -40,7 +40,7 @@ fn check_session(yard_text: Str, low: Int, high: Int, count: Int) {
     layouts.push(goal.map(rake => rake else panic("every track has a goal line")))
   }
 
-  trains = layouts.map(layout => train_of(file.goal, layout))
+  trains = layouts.map(layout => train_standing_in(file.goal, layout))
   confirm(Set.of(trains).size == layouts.size, "every train is new")
 
   resumed = without(yard_text, "start") + parts[2 * count].trim_prefix("Next start")
@@ -85,7 +85,7 @@ fn check_card(yard_text: Str, box: Str, answer: Str, start: Layout, low: Int, hi
   audit.file.goal
 }
 
-fn train_of(pattern: Goal, layout: Layout) -> Goal {
+fn train_standing_in(pattern: Goal, layout: Layout) -> Goal {
   List.filled_by(pattern.size, id => if pattern[id] is none { none } else { some(layout[id]) })
 }
 
