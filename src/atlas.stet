@@ -110,8 +110,7 @@ fn Atlas.pays(self) -> Bool {
   order_count(@plan) >= min_orders and @shape_bound() <= max_shapes
 }
 
-// Charting many shapes takes longer than a small search does. So a job is first tried with a Sweep,
-// as far as this many arrangements.
+// Returns how many arrangements a Sweep may reach before it's worth charting the shapes.
 pub fn Atlas.sweep_allowance(self) -> Int {
   if @pays() { 10 * max(0, @shape_bound() - @dials.few_shapes) } else { Int.max_value() }
 }

@@ -11,6 +11,7 @@ import ./search { Outgrown, OverLimit, Search, Trial }
 import ./seen
 import ./shape_sweep { ShapeSweep }
 import ./solver
+import ./strategy
 import ./sweep { Sweep }
 import ./yard { Goal, Move, TrackId, Yard }
 
@@ -22,21 +23,20 @@ pub fn survey(plan: Yard, goal: Goal, home: TrackId?, limit: Int, report: fn(Tal
   tally_pars(Atlas.of(Merged.of(plan, goal).plan), goal, home, limit, report)
 }
 
+// A search that's begun again counts from par 0, so the rows that are already out are skipped.
 fn tally_pars(take atlas: Atlas, goal: Goal, home: TrackId?, limit: Int, report: fn(Tally)) {
-  allowance = atlas.sweep_allowance()
-  var reported = 0
-  survey_by_sweep(atlas.plan, goal, home, min(allowance, limit), tally => {
-    report(tally)
-    reported += 1
-  }) catch over_limit {
-    if allowance >= limit { fail over_limit }
-    survey_by_shapes(atlas, goal, home, limit, tally => {
-      if tally.par >= reported { report(tally) }
+  var reported = Set<Size>()
+  strategy.run(atlas.sweep_allowance(), limit, (method, most) => match method {
+    :sweep => survey_by_sweep(atlas.plan, goal, home, most, tally => {
+      if reported.add(tally.par) { report(tally) }
     })
-  }
+    :shapes => survey_by_shapes(atlas, goal, home, most, tally => {
+      if reported.add(tally.par) { report(tally) }
+    })
+  })
 }
 
-// It keeps only the last two layers.
+// A survey never traces a way back. So unlike a ShapeSweep, this keeps only the last two layers.
 fn survey_by_shapes(take atlas: Atlas, goal: Goal, home: TrackId?, limit: Int, report: fn(Tally)) {
   var previous = Layer.empty(), par = 0, total = 0
   var frontier = Layer.of(edit atlas, finish.list(atlas.plan, goal, limit) else fail OverLimit {})
@@ -119,18 +119,10 @@ fn pick(
   order: Order,
   edit rng: random.Rng,
 ) -> Map<Arrangement, List<Move>> {
-  allowance = atlas.sweep_allowance()
-  if allowance < limit {
-    {
-      return pick_with<Sweep>(atlas, goal, home, allowance, order, edit rng)
-    } catch OverLimit { .. } {}
-
-    {
-      return pick_with<ShapeSweep>(atlas, goal, home, limit, order, edit rng)
-    } catch Outgrown { .. } {}
-  }
-
-  pick_with<Sweep>(atlas, goal, home, limit, order, edit rng)
+  strategy.run(atlas.sweep_allowance(), limit, (method, most) => match method {
+    :sweep => pick_with<Sweep>(atlas, goal, home, most, order, edit rng)
+    :shapes => pick_with<ShapeSweep>(atlas, goal, home, most, order, edit rng)
+  })
 }
 
 // If it fails, it leaves `rng` as it was, so that another search can make the same draws.

@@ -7,6 +7,7 @@ import ./referee { Answer }
 import ./search { Outgrown, OverLimit, Search }
 import ./shape_sweep { ShapeSweep }
 import ./solver
+import ./strategy
 import ./sweep { Sweep }
 import ./yard { Goal, Layout, Move, Rake, Yard }
 
@@ -142,25 +143,10 @@ fn draw_goals(
   ending: Ending,
   limit: Int,
 ) -> List<Drawn> {
-  allowance = atlas.sweep_allowance()
-  if allowance < limit {
-    {
-      return draw_goals_with<Sweep>(edit atlas, start, lottery, pars, ending, allowance)
-    } catch OverLimit { .. } {}
-
-    return draw_goals_with<ShapeSweep>(
-      edit atlas,
-      start,
-      lottery,
-      pars,
-      ending,
-      limit,
-    ) catch Outgrown { .. } {
-      panic("a session's search keeps no order")
-    }
-  }
-
-  draw_goals_with<Sweep>(edit atlas, start, lottery, pars, ending, limit)
+  strategy.run(atlas.sweep_allowance(), limit, (method, most) => match method {
+    :sweep => draw_goals_with<Sweep>(edit atlas, start, lottery, pars, ending, most)
+    :shapes => draw_goals_with<ShapeSweep>(edit atlas, start, lottery, pars, ending, most)
+  })
 }
 
 fn draw_goals_with<S: Search>(

@@ -6,6 +6,7 @@ import ./packed { Arrangement }
 import ./referee { Answer }
 import ./search { Outgrown, OverLimit, Search }
 import ./shape_sweep { ShapeSweep }
+import ./strategy
 import ./sweep { Sweep }
 import ./yard { Goal, Layout, Move, Yard }
 
@@ -29,28 +30,21 @@ pub fn refereed(plan: Yard, start: Layout, goal: Goal, way: [Move]) -> Answer {
 }
 
 fn find_way(take atlas: Atlas, start: Arrangement, goal: Goal, limit: Int) -> List<Move>? {
-  allowance = atlas.sweep_allowance()
-  if allowance < limit {
-    {
-      return shortest_way<Sweep>(atlas, start, goal, limit, allowance)
-    } catch OverLimit { .. } {}
-
-    { return shortest_way<ShapeSweep>(atlas, start, goal, limit) } catch Outgrown { .. } {}
-  }
-
-  shortest_way<Sweep>(atlas, start, goal, limit)
+  strategy.run(atlas.sweep_allowance(), limit, (method, most) => match method {
+    :sweep => shortest_way<Sweep>(atlas, start, goal, limit, most)
+    :shapes => shortest_way<ShapeSweep>(atlas, start, goal, limit, most)
+  })
 }
 
-// A lower limit can lead to another of the shortest ways, but an allowance only makes it fail
-// sooner.
+// It fails rather than reach over `most` arrangements. It needs the user's whole `limit` as well,
+// since that decides when it begins to search from the goal, and so which shortest way it finds.
 fn shortest_way<S: Search>(
   take atlas: Atlas,
   start: Arrangement,
   goal: Goal,
   limit: Int,
-  allowance: Int = Int.max_value(),
+  most: Int,
 ) -> List<Move>? {
-  most = min(limit, allowance)
   var outward = S.begin(edit atlas, [start], :solve), lister = finish.Lister.of(atlas.plan, goal)
 
   // A loose goal can be met in billions of ways. So search from the start alone, until its frontier

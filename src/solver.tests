@@ -33,13 +33,13 @@ test "the answer is the untuned search's, and so is the limit" (seed: u64) {
 
   goal = model.goal_like(edit rng, end.layout(layout.size))
   expected = untuned.shortest_way(plan, dials, start, goal, limit) catch _ {
-    expect shortest_way<Sweep>(atlas, start, goal, limit) fails search.OverLimit {}
-    expect shortest_way<ShapeSweep>(atlas, start, goal, limit) fails search.OverLimit {}
+    expect shortest_way<Sweep>(atlas, start, goal, limit, limit) fails search.OverLimit {}
+    expect shortest_way<ShapeSweep>(atlas, start, goal, limit, limit) fails search.OverLimit {}
     return
   }
 
-  expect shortest_way<Sweep>(atlas, start, goal, limit) == expected
-  expect shortest_way<ShapeSweep>(atlas, start, goal, limit) == expected
+  expect shortest_way<Sweep>(atlas, start, goal, limit, limit) == expected
+  expect shortest_way<ShapeSweep>(atlas, start, goal, limit, limit) == expected
 
   // These tags are soon outgrown.
   few = Dials { ..dials, tag_bits: 1 }
