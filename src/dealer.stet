@@ -229,8 +229,11 @@ fn Dealer.try_start(edit self, start: Arrangement, par: Int) -> (Trial, List<Mov
     :under_way(begun) => begun
   }
 
-  last = solver.meet(edit @atlas, edit outward, edit @inward, par, @limit)
-    else return (Trial { par: none, size: outward.size() }, none)
+  // A trial's size steers the deal, and `inward` is used again, so every frontier has to be made.
+  last = solver.meet(edit outward, edit @inward, par, @limit, (edit one, edit other, room) => {
+    one.advance_toward(edit @atlas, edit other, room)
+  }) else return (Trial { par: none, size: outward.size() }, none)
+
   trial = Trial { par: outward.depth() + @inward.depth(), size: outward.size() }
   if trial.par != par { return (trial, none) }
   (trial, solver.way_through(edit @atlas, outward, @inward, last))

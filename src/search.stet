@@ -14,8 +14,7 @@ pub data OverLimit {}
 // A ShapeSweep can't keep so large a frontier in order. The job has to start again with a Sweep.
 pub data Outgrown {}
 
-// Once a solve's searches have met, nobody asks for their sizes or their frontiers. A session never
-// asks about a frontier's order.
+// A session never asks about a frontier's order.
 pub type Purpose = deal | solve | session
 
 // What came of solving a start during a deal. `par` is none if it's above the one that's wanted,
@@ -42,6 +41,10 @@ pub trait Search: Owned {
   // Advances, and returns whether it has met another search, which it mustn't have done yet.
   advance_toward(edit self, edit atlas: Atlas, edit other: Self, limit: Int) -> Bool
     fails Self.Failure
+
+  // Does the same, but needn't make the frontier in which they meet. So once they have, it can only
+  // be asked for its depth, `first_shared` and `way_back`.
+  close_in(edit self, edit atlas: Atlas, edit other: Self, limit: Int) -> Bool fails Self.Failure
 
   // Returns the first arrangement in the frontier that's in the search which it has just met.
   first_shared(self, edit atlas: Atlas, other: Self) -> Arrangement fails Self.Failure

@@ -24,7 +24,7 @@ pub type ShapeSweep {
   has_own_tags: Bool = true,    // whether the frontier does
   cell_starts: List<Int> = [],  // of the frontier, once they've been counted
 
-  // Where it met another search, if it saw that coming. Its last layer is then left empty.
+  // Where it met another search, if `close_in` saw that coming. Its last layer is then left empty.
   foreseen: Arrangement? = none,
 }
 
@@ -60,20 +60,27 @@ pub ShapeSweep is Search {
 
   fn advance_toward(edit self, edit atlas: Atlas, edit other: ShapeSweep, limit: Int) -> Bool
       fails OverLimit | Outgrown {
-    other.make_filters(atlas)
-
-    // The last layer is the largest. It needn't be made unless it might go over the limit.
-    if @purpose is :solve and @frontier().most_neighbors(atlas) <= limit - @size {
-      @foreseen = @look_ahead(atlas, other)
-      if @foreseen is none { @advance(edit atlas, limit) } else { @layers.push(Layer.empty()) }
-      return @foreseen is not none
-    }
-
+    other.make_filters(atlas.dials.words_per_slot)
     @advance(edit atlas, limit)
     any_in_parallel(@frontier().blocks, block => {
       block.suspects(atlas, other.frontier())
         .any(suspect => other.is_in_frontier(atlas, suspect.arrangement))
     })
+  }
+
+  fn close_in(edit self, edit atlas: Atlas, edit other: ShapeSweep, limit: Int) -> Bool
+      fails OverLimit | Outgrown {
+    // Looking ahead asks a filter many times for each word in it, so these are twice the size.
+    other.make_filters(atlas.dials.words_per_slot / 2)
+
+    // The last layer is the largest. It needn't be made unless it might go over the limit.
+    if @frontier().most_neighbors(atlas) > limit - @size {
+      return @advance_toward(edit atlas, edit other, limit)
+    }
+
+    @foreseen = @look_ahead(atlas, other)
+    if @foreseen is none { @advance(edit atlas, limit) } else { @layers.push(Layer.empty()) }
+    @foreseen is not none
   }
 
   fn first_shared(self, edit atlas: Atlas, other: ShapeSweep) -> Arrangement
@@ -156,7 +163,7 @@ pub ShapeSweep is Search {
     max_moves: Int,
     limit: Int,
   ) -> Opening<ShapeSweep> fails OverLimit {
-    @make_filters(atlas)
+    @make_filters(atlas.dials.words_per_slot)
     @scout.begin(atlas.spot(start))
     for depth in 0..=@depth() {
       if @any_at_depth(atlas, depth, @scout.frontier()) {
@@ -218,9 +225,8 @@ fn ShapeSweep.take_over(self, edit atlas: Atlas, start: Arrangement, depth: Size
   ShapeSweep { purpose: :deal, origins: [start], size: layers.sum(one => Int(one.size)), layers }
 }
 
-// Looking ahead asks a filter many times for each word in it, so a solve's are twice the size.
-fn ShapeSweep.make_filters(edit self, atlas: Atlas) {
-  words_per_slot = atlas.dials.words_per_slot / if @purpose is :solve { 2 } else { 1 }
+// A layer that already has filters keeps them.
+fn ShapeSweep.make_filters(edit self, words_per_slot: Int) {
   for edit each_layer in @layers { each_layer.make_filters(words_per_slot) }
 }
 

@@ -56,8 +56,7 @@ fn shortest_way<S: Search>(
 
     if lister.list(min(outward.frontier_size() - 1, limit - outward.size())) is some(ends) {
       var inward = S.begin(edit atlas, ends, :solve)
-      last = try meet(edit atlas, edit outward, edit inward, Int.max_value(), most)
-      return way_through(edit atlas, outward, inward, last)
+      return way_between(edit atlas, edit outward, edit inward, most)
     }
 
     outward.advance(edit atlas, most)
@@ -66,23 +65,41 @@ fn shortest_way<S: Search>(
   none
 }
 
+// Returns a shortest way between the origins of two searches that haven't met.
+fn way_between<S: Search>(
+  edit atlas: Atlas,
+  edit outward: S,
+  edit inward: S,
+  limit: Int,
+) -> List<Move>? {
+  last = try meet(
+    edit outward,
+    edit inward,
+    Int.max_value(),
+    limit,
+    (edit one, edit other, room) => { one.close_in(edit atlas, edit other, room) },
+  )
+
+  way_through(edit atlas, outward, inward, last)
+}
+
 pub type Side = outward | inward
 
 // Grows two searches that haven't met, a move at a time, and returns the one whose move made them
 // meet. Their depths then add up to the fewest moves between their origins. It returns none if that
-// would be over `max_moves`.
-pub fn meet<S: Search>(
-  edit atlas: Atlas,
+// would be over `max_moves`. `step` makes one move, by `advance_toward` or `close_in`.
+pub fn meet<S: Search, E>(
   edit outward: S,
   edit inward: S,
   max_moves: Int,
   limit: Int,
+  step: fn(edit S, edit S, Int) -> Bool fails E,
 ) -> Side? {
   while outward.depth() + inward.depth() < max_moves {
     if outward.frontier_size() == 0 or inward.frontier_size() == 0 { break }
     if outward.frontier_size() <= inward.frontier_size() {
-      if outward.advance_toward(edit atlas, edit inward, limit - inward.size()) { return :outward }
-    } else if inward.advance_toward(edit atlas, edit outward, limit - outward.size()) {
+      if step(edit outward, edit inward, limit - inward.size()) { return :outward }
+    } else if step(edit inward, edit outward, limit - outward.size()) {
       return :inward
     }
   }

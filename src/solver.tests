@@ -62,7 +62,7 @@ test "looking ahead doesn't take a wagon over a track that it's barred from" {
   var atlas = Atlas.of(parsed.yard)
   var outward = ShapeSweep.begin(edit atlas, [start], :solve)
   var inward = ShapeSweep.begin(edit atlas, [Arrangement.of([[0], [], [1]])], :solve)
-  expect meet(edit atlas, edit outward, edit inward, no_limit, no_limit) is none
+  expect way_between(edit atlas, edit outward, edit inward, no_limit) is none
 }
 
 fn par_of(text: Str, limit: Int = no_limit) -> Int? {

@@ -108,6 +108,10 @@ pub Sweep is Search {
     @meeting is not none
   }
 
+  fn close_in(edit self, edit atlas: Atlas, edit other: Sweep, limit: Int) -> Bool fails OverLimit {
+    @advance_toward(edit atlas, edit other, limit)
+  }
+
   fn first_shared(self, edit _atlas: Atlas, _other: Sweep) -> Arrangement {
     @frontier[@meeting else panic("the searches have met")]
   }
