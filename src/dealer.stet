@@ -156,7 +156,7 @@ const neighborhoods_kept = 2048
 
 fn Dealer.new<S: Search>(take atlas: Atlas, goal: Goal, home: TrackId?, limit: Int) -> Dealer<S> {
   ends = finish.list(atlas.plan, goal, limit) else fail OverLimit {}
-  inward = S.begin(edit atlas, ends, :deal)
+  inward = S.begin(edit atlas, ends, :ordered)
   Dealer { atlas, home, limit, inward }
 }
 

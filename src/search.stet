@@ -14,8 +14,10 @@ pub data OverLimit {}
 // A ShapeSweep can't keep so large a frontier in order. The job has to start again with a Sweep.
 pub data Outgrown {}
 
-// A session never asks about a frontier's order.
-pub type Purpose = deal | solve | session
+// Whether a search keeps its frontiers in order, which costs time and memory. An unordered one
+// can't be asked for `first_finish`, `frontier_at` or `draw_starts`, and may have to search again
+// for `first_shared`.
+pub type Ordering = ordered | unordered
 
 // What came of solving a start during a deal. `par` is none if it's above the one that's wanted,
 // and `size` is how many arrangements the search from the start reached.
@@ -29,7 +31,7 @@ pub trait Search: Owned {
   type Failure
 
   // The origins have to be all different.
-  begin(edit atlas: Atlas, origins: [Arrangement], purpose: Purpose) -> Self fails Self.Failure
+  begin(edit atlas: Atlas, origins: [Arrangement], ordering: Ordering) -> Self fails Self.Failure
   depth(self) -> Size
   size(self) -> Size
   frontier_size(self) -> Size

@@ -160,7 +160,7 @@ fn draw_goals_with<S: Search>(
   // Any arrangement with the right train meets an open goal, so a train may only be drawn at the
   // depth where it first appears. They're ruled out in a copy, since the search may be begun again.
   var open_lottery: Lottery? = if ending is :open { lottery } else { none }
-  var outward = S.begin(edit atlas, [start], :session), drawn = List<Drawn>()
+  var outward = S.begin(edit atlas, [start], :unordered), drawn = List<Drawn>()
   while outward.depth() < pars.high and outward.frontier_size() > 0 {
     if edit open_lottery is some(open) {
       for train in outward.new_trains(atlas, open) { open.rule_out(train) }

@@ -11,17 +11,16 @@ import ./layer { Block, Layer, Member }
 import ./lottery { Lottery }
 import ./packed { Arrangement }
 import ./scout { Scout }
-import ./search { Opening, Outgrown, OverLimit, Purpose, Search, Trial }
+import ./search { Opening, Ordering, Outgrown, OverLimit, Search, Trial }
 import ./sweep { shard_count, shard_of }
 import ./yard { Goal, Move, TrackId }
 
 pub type ShapeSweep {
-  purpose: Purpose,
   origins: List<Arrangement>,  // in order
   layers: List<Layer>,         // by depth
   size: Size,
   scout: Scout = Scout.new(),
-  has_own_tags: Bool = true,    // whether the frontier does
+  has_own_tags: Bool = true,    // whether the frontier's inherited tags have been replaced
   cell_starts: List<Int> = [],  // of the frontier, once they've been counted
 
   // Where it met another search, if `close_in` saw that coming. Its last layer is then left empty.
@@ -29,17 +28,22 @@ pub type ShapeSweep {
 }
 
 pub ShapeSweep is Search {
-  fn begin(edit atlas: Atlas, origins: [Arrangement], purpose: Purpose) -> ShapeSweep
+  fn begin(edit atlas: Atlas, origins: [Arrangement], ordering: Ordering) -> ShapeSweep
       fails Outgrown {
-    var ordered = copy origins
-    ordered.parallel_chunks(1 << atlas.dials.batch_bits, (_, edit batch) => {
+    var sorted = copy origins
+    sorted.parallel_chunks(1 << atlas.dials.batch_bits, (_, edit batch) => {
       batch.sort_by_int(origin => shard_of(origin))
     })
 
-    check_tags(atlas.dials, origins.size)
-    shift: Int? = if purpose is :session { none } else { tag_shift(atlas.dials, origins.size) }
-    first = Layer.of(edit atlas, ordered, shift)
-    ShapeSweep { purpose, origins: ordered, layers: [first], size: origins.size }
+    first = match ordering {
+      :ordered => {
+        check_tags(atlas.dials, origins.size)
+        Layer.of(edit atlas, sorted, tag_shift(atlas.dials, origins.size))
+      }
+      :unordered => Layer.of(edit atlas, sorted)
+    }
+
+    ShapeSweep { origins: sorted, layers: [first], size: origins.size }
   }
 
   fn depth(self) -> Size { @layers.size - 1 }
@@ -47,7 +51,7 @@ pub ShapeSweep is Search {
   fn frontier_size(self) -> Size { @frontier().size }
 
   fn advance(edit self, edit atlas: Atlas, limit: Int) fails OverLimit | Outgrown {
-    if @has_tags() { @retag_frontier(atlas) }
+    if @is_ordered() { @retag_frontier(atlas) }
     var frontier = @layers.pop() else panic("there's a first layer"), nothing = Layer.empty()
     edit previous = @layers.last() else nothing
     next = frontier.next(edit atlas, edit previous, limit - @size) else fail OverLimit {}
@@ -86,9 +90,9 @@ pub ShapeSweep is Search {
   fn first_shared(self, edit atlas: Atlas, other: ShapeSweep) -> Arrangement
       fails OverLimit | Outgrown {
     if @foreseen is some(meeting) { return meeting }
-    if not @has_tags() {
-      // It's done again, with tags this time.
-      var again = ShapeSweep.begin(edit atlas, @origins, :solve)
+    if not @is_ordered() {
+      // Only an ordered search can tell which is first, so one retraces this one's steps.
+      var again = ShapeSweep.begin(edit atlas, @origins, :ordered)
       for _ in 1..@depth() { again.advance(edit atlas, @size) }
       return again.look_ahead(atlas, other) else panic("the searches have met")
     }
@@ -218,11 +222,12 @@ fn ShapeSweep.look_ahead(edit self, atlas: Atlas, other: ShapeSweep) -> Arrangem
   @first_of(atlas, @depth() + 1, shared)
 }
 
-// Returns a search that has the scout's layers, as far as a depth.
+// Returns a search that has the scout's layers, as far as a depth. It's unordered, since only the
+// few trials that make a card are asked for `first_shared`.
 fn ShapeSweep.take_over(self, edit atlas: Atlas, start: Arrangement, depth: Size) -> ShapeSweep {
   var layers: List<Layer> = [Layer.of(edit atlas, [start])]
   for later in 1..=depth { layers.push(Layer.of_spots(edit atlas, @scout.layer(later))) }
-  ShapeSweep { purpose: :deal, origins: [start], size: layers.sum(one => Int(one.size)), layers }
+  ShapeSweep { origins: [start], size: layers.sum(one => Int(one.size)), layers }
 }
 
 // A layer that already has filters keeps them.
@@ -230,8 +235,8 @@ fn ShapeSweep.make_filters(edit self, words_per_slot: Int) {
   for edit each_layer in @layers { each_layer.make_filters(words_per_slot) }
 }
 
-// A session's search has none. Nor has a trial, since it's seldom asked about its order.
-fn ShapeSweep.has_tags(self) -> Bool { @layers[0].has_tags }
+// The order is kept by tags, which each layer inherits from the one before.
+fn ShapeSweep.is_ordered(self) -> Bool { @layers[0].has_tags }
 
 fn ShapeSweep.is_in_frontier(self, atlas: Atlas, arrangement: Arrangement) -> Bool {
   @is_at_depth(atlas, @depth(), arrangement)

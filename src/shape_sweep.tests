@@ -11,7 +11,7 @@ test "each frontier has a Sweep's order" (seed: u64) {
   origins = finish.list(plan, model.goal_like(edit rng, layout), 100) else [Arrangement.of(layout)]
   dials = untuned.any_dials(edit rng)
   var atlas = Atlas.of(plan, dials), expected = Sweep.new(origins, dials)
-  var found = ShapeSweep.begin(edit atlas, origins, :deal)
+  var found = ShapeSweep.begin(edit atlas, origins, :ordered)
   while not expected.frontier.is_empty() {
     for _ in 0..3 {
       position = rng.below(expected.frontier.size)

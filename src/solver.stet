@@ -45,7 +45,7 @@ fn shortest_way<S: Search>(
   limit: Int,
   most: Int,
 ) -> List<Move>? {
-  var outward = S.begin(edit atlas, [start], :solve), lister = finish.Lister.of(atlas.plan, goal)
+  var outward = S.begin(edit atlas, [start], :ordered), lister = finish.Lister.of(atlas.plan, goal)
 
   // A loose goal can be met in billions of ways. So search from the start alone, until its frontier
   // outnumbers them. That's when `meet` would first move from the goal's side.
@@ -55,7 +55,7 @@ fn shortest_way<S: Search>(
     }
 
     if lister.list(min(outward.frontier_size() - 1, limit - outward.size())) is some(ends) {
-      var inward = S.begin(edit atlas, ends, :solve)
+      var inward = S.begin(edit atlas, ends, :ordered)
       return way_between(edit atlas, edit outward, edit inward, most)
     }
 

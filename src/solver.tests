@@ -60,8 +60,8 @@ test "looking ahead doesn't take a wagon over a track that it's barred from" {
     """)
   start = Arrangement.of(samples.start_of(parsed))
   var atlas = Atlas.of(parsed.yard)
-  var outward = ShapeSweep.begin(edit atlas, [start], :solve)
-  var inward = ShapeSweep.begin(edit atlas, [Arrangement.of([[0], [], [1]])], :solve)
+  var outward = ShapeSweep.begin(edit atlas, [start], :ordered)
+  var inward = ShapeSweep.begin(edit atlas, [Arrangement.of([[0], [], [1]])], :ordered)
   expect way_between(edit atlas, edit outward, edit inward, no_limit) is none
 }
 

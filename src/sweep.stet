@@ -14,7 +14,7 @@ import ./finish
 import ./lottery { Lottery }
 import ./moves { Rules }
 import ./packed { Arrangement, Nibble }
-import ./search { Opening, OverLimit, Purpose, Search, Trial }
+import ./search { Opening, Ordering, OverLimit, Search, Trial }
 import ./seen { Seen }
 import ./yard { Goal, Move, TrackId }
 
@@ -89,7 +89,8 @@ pub fn Sweep.way_back(self, rules: Rules, from: Arrangement) -> List<Move> {
 }
 
 pub Sweep is Search {
-  fn begin(edit atlas: Atlas, origins: [Arrangement], _purpose: Purpose) -> Sweep {
+  // Its frontiers are always in order.
+  fn begin(edit atlas: Atlas, origins: [Arrangement], _ordering: Ordering) -> Sweep {
     Sweep.new(origins, atlas.dials)
   }
 
