@@ -2,8 +2,8 @@ import random
 import ./description
 import ./dials { Dials }
 import ./model
-import ./untuned
 import ./samples { no_limit }
+import ./untuned
 import ./yard { Layout }
 
 type Setting { plan: Yard, goal: Goal, home: TrackId?, pars: Map<Layout, Int> }

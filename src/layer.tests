@@ -1,8 +1,8 @@
 import random
 import ./model
-import ./untuned { any_dials }
 import ./samples { no_limit }
 import ./sweep { Sweep }
+import ./untuned { any_dials }
 
 fn Layer.list(self, atlas: Atlas) -> List<Arrangement> {
   @blocks.flat_map(block => block.groups.flat_map(group => {

@@ -8,6 +8,7 @@ import ./alike
 import ./cards
 import ./dealer
 import ./description { Description }
+import ./par_range { Pars }
 import ./referee
 import ./search
 import ./session
@@ -34,7 +35,7 @@ data Deal {
 }
 
 data Session {
-  par: session.Pars,    // the fewest moves that each card takes, or a range such as 8-12
+  par: Pars,            // the fewest moves that each card takes, or a range such as 8-12
   cards: Positive = 1,  // how many to deal
   open_end: Bool,       // leave the spare wagons free on the last card
   seed: u64?,           // repeat the session that printed this seed

@@ -3,6 +3,7 @@ import random
 import ./atlas { Atlas }
 import ./lottery { Lottery }
 import ./packed { Arrangement }
+import ./par_range { Pars }
 import ./referee { Answer }
 import ./search { Outgrown, OverLimit, Search }
 import ./shape_sweep { ShapeSweep }
@@ -10,26 +11,6 @@ import ./solver
 import ./strategy
 import ./sweep { Sweep }
 import ./yard { Goal, Layout, Move, Rake, Yard }
-
-// Both ends are included.
-pub data Pars { low: Int, high: Int } where 1 <= low <= high
-
-pub Pars is Shown {
-  fn text(self) -> Text {
-    if @low == @high { "{@low}" } else { "{@low}-{@high}" }
-  }
-}
-
-pub Pars is FromText {
-  misfit = "has to be a par of at least 1, or a range of them such as 8-12"
-
-  fn read(text: Str) -> Pars? {
-    (first, last) = text.cut('-')
-    low = try first.to_int()
-    high = if last is some(digits) { try digits.parse_digits(10) } else { low }
-    if 1 <= low <= high { Pars { low, high } } else { none }
-  }
-}
 
 // With an open end, the last card leaves free the tracks that the pattern does.
 pub data Order { pars: Pars, cards: Int, open_end: Bool } where cards >= 1

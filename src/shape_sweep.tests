@@ -1,9 +1,9 @@
 import random
 import ./finish
 import ./model
-import ./untuned
 import ./samples { no_limit }
 import ./sweep { Sweep }
+import ./untuned
 
 test "each frontier has a Sweep's order" (seed: u64) {
   var rng = random.new(seed)

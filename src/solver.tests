@@ -2,8 +2,8 @@ import random
 import ./description
 import ./dials { Dials }
 import ./model
-import ./untuned
 import ./samples { no_limit }
+import ./untuned
 
 // The model searches forward only, so this doesn't rely on moves being reversible.
 test "the par is the model's, and there's an answer just when the model has one" (seed: u64) {

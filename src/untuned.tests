@@ -2,11 +2,11 @@
 // give the same answers, deal the same cards from a seed, and reach the limit at the same point.
 import parallel
 import random
+import ./dealer { Order, TooFew }
 import ./dials { Dials }
 import ./finish
 import ./moves { Rules }
 import ./packed { Arrangement }
-import ./dealer { Order, TooFew }
 import ./search { OverLimit }
 import ./sweep { Sweep }
 import ./yard { Goal, Move, TrackId, Yard }
