@@ -1,16 +1,10 @@
 // Deals a chain of cards, each of which begins at the goal of the one before.
 import random
-import ./atlas { Atlas }
-import ./lottery { Lottery }
-import ./packed { Arrangement }
+import ./goal_setter { Ending, GoalSetter }
 import ./par_range { Pars }
 import ./referee { Answer }
-import ./search { Outgrown, OverLimit, Search }
-import ./shape_sweep { ShapeSweep }
 import ./solver
-import ./strategy
-import ./sweep { Sweep }
-import ./yard { Goal, Layout, Move, Rake, Yard }
+import ./yard { Goal, Layout, Rake, Yard }
 
 // With an open end, the last card leaves free the tracks that the pattern does.
 pub data Order { pars: Pars, cards: Int, open_end: Bool } where cards >= 1
@@ -38,8 +32,7 @@ pub fn deal(
     every card in result { is_good_card(plan, pattern, order.pars, card) }
   }
 
-  // A goal names every wagon, so none are merged.
-  var atlas = Atlas.of(plan), lottery = Lottery.new(pattern)
+  var setter = GoalSetter.new(plan, pattern, order.pars, limit)
   var answers = List<Answer>(), layout = start
   var trains = Set.of([train_asked_for(pattern, exactly(start))])
   while answers.size < order.cards {
@@ -59,16 +52,12 @@ pub fn deal(
     }
 
     ending: Ending = if order.is_open(answers.size + 1) { :open } else { :exact }
-    from = Arrangement.of(layout)
-    lottery.rule_out(from)
-    lottery.reissue_tickets(edit rng)
-    drawn = rng.choice(draw_goals(edit atlas, from, lottery, order.pars, ending, limit))
+    (end, way) = setter.draw(layout, ending, edit rng)
       else fail NoGoalLeft { card: answers.size + 1 }
-    end = drawn.goal.layout(plan.tracks.size)
     goal = if ending is :open { train_asked_for(pattern, exactly(end)) } else { exactly(end) }
 
     // These checks ask the card as it will be printed, and nothing that the search used.
-    card = solver.refereed(plan, layout, goal, drawn.way)
+    card = solver.refereed(plan, layout, goal, way)
     if not is_as_ordered(card, pattern, order.pars) {
       panic("the search's card isn't as it was ordered")
     }
@@ -107,54 +96,6 @@ fn is_as_ordered(card: Answer, pattern: Goal, pars: Pars) -> Bool {
   }
 
   pars.low <= card.par() <= pars.high
-}
-
-// An exact goal gives every track, and an open one only those that the pattern names.
-type Ending = exact | open
-
-// A goal, and a shortest way to it from the card's start.
-type Drawn { goal: Arrangement, way: List<Move> }
-
-// Returns a goal for each of the pars that has a new one.
-fn draw_goals(
-  edit atlas: Atlas,
-  start: Arrangement,
-  lottery: Lottery,
-  pars: Pars,
-  ending: Ending,
-  limit: Int,
-) -> List<Drawn> {
-  strategy.run(atlas.sweep_allowance(), limit, (method, most) => match method {
-    :sweep => draw_goals_with<Sweep>(edit atlas, start, lottery, pars, ending, most)
-    :shapes => draw_goals_with<ShapeSweep>(edit atlas, start, lottery, pars, ending, most)
-  })
-}
-
-fn draw_goals_with<S: Search>(
-  edit atlas: Atlas,
-  start: Arrangement,
-  lottery: Lottery,
-  pars: Pars,
-  ending: Ending,
-  limit: Int,
-) -> List<Drawn> {
-  // Any arrangement with the right train meets an open goal, so a train may only be drawn at the
-  // depth where it first appears. They're ruled out in a copy, since the search may be begun again.
-  var open_lottery: Lottery? = if ending is :open { lottery } else { none }
-  var outward = S.begin(edit atlas, [start], :unordered), drawn = List<Drawn>()
-  while outward.depth() < pars.high and outward.frontier_size() > 0 {
-    if edit open_lottery is some(open) {
-      for train in outward.new_trains(atlas, open) { open.rule_out(train) }
-    }
-
-    outward.advance(edit atlas, limit)
-    if outward.depth() >= pars.low
-        and outward.draw_goal(atlas, open_lottery else lottery) is some(goal) {
-      drawn.push(Drawn { goal, way: solver.undone(outward.way_back(atlas, goal)) })
-    }
-  }
-
-  drawn
 }
 
 // The rest of this file states what the claims above mean.

@@ -2,12 +2,13 @@ import ./description
 import ./model
 import ./par_range { Pars }
 import ./samples { no_limit }
-import ./untuned
+import ./search { OverLimit }
+import ./yard { Move }
 
-type Setting { plan: Yard, start: Layout, pattern: Goal, pars: Pars, seed: u64 }
+pub data Setting { plan: Yard, start: Layout, pattern: Goal, pars: Pars, seed: u64 }
 
 // The start needn't fit the pattern.
-fn any_setting(seed: u64) -> Setting {
+pub fn any_setting(seed: u64) -> Setting {
   var rng = random.new(seed)
   (plan, start) = model.any_yard(edit rng, 4, 3)
   other = rng.choice(model.distances(plan, [start]).keys()) else panic("it has the start")
@@ -39,7 +40,7 @@ fn Setting.goals_after(self, earlier: [Layout]) -> Map<Layout, Int> {
 }
 
 // The same for an open card. A goal's par is that of the nearest layout that meets it.
-fn Setting.open_goals_after(self, earlier: [Layout]) -> Map<Goal, Int> {
+pub fn Setting.open_goals_after(self, earlier: [Layout]) -> Map<Goal, Int> {
   reached = model.distances(@plan, earlier.last_items(1), @pars.high)
   var goals = Map<Goal, Int>()
   for layout, moves in reached {
@@ -109,49 +110,6 @@ test "an open card needs the same limit as any other" (seed: u64) {
   least = model.distances(setting.plan, [setting.start], setting.pars.high).size
   expect setting.deal(1, least, open_end: true) == answers
   expect setting.deal(1, least - 1, open_end: true) fails OverLimit {}
-}
-
-test "an open goal is drawn at just the pars where the model has one" (seed: u64) {
-  setting = any_setting(seed)
-  var rng = random.new(seed), lottery = Lottery.new(setting.pattern)
-  var atlas = Atlas.of(setting.plan, untuned.any_dials(edit rng))
-  start = Arrangement.of(setting.start)
-  lottery.rule_out(start)
-  lottery.reissue_tickets(edit rng)
-  draws = draw_goals(edit atlas, start, lottery, setting.pars, :open, no_limit)
-  goals = setting.open_goals_after([setting.start])
-  expect Set.of(draws.map(drawn => Int(drawn.way.size))) == Set.of(goals.values())
-  for drawn in draws {
-    end = drawn.goal.layout(setting.plan.tracks.size)
-    expect goals.get(model.open_goal(setting.pattern, end)) == drawn.way.size
-  }
-}
-
-fn unless_over_limit(draw: fn() -> List<Drawn> fails OverLimit | Outgrown) -> List<Drawn>? {
-  draw() catch OverLimit { .. } { return none }
-}
-
-test "both searches draw the same goals and ways, card after card" (seed: u64) {
-  var rng = random.new(seed)
-  (plan, layout) = model.any_yard(edit rng, 5, rng.between(2, 14))
-  var atlas = Atlas.of(plan, untuned.any_dials(edit rng)), start = Arrangement.of(layout)
-  var lottery = Lottery.new(model.goal_like(edit rng, layout))
-  (pars, limit) = (Pars { low: 1, high: rng.between(1, 9) }, rng.between(1, 3000))
-  ending = each(Ending.all)
-  for _ in 0..3 {
-    lottery.rule_out(start)
-    lottery.reissue_tickets(edit rng)
-    expected = unless_over_limit(
-      () => draw_goals_with<Sweep>(edit atlas, start, lottery, pars, ending, limit)
-    )
-    expect expected == unless_over_limit(
-      () => draw_goals_with<ShapeSweep>(edit atlas, start, lottery, pars, ending, limit)
-    )
-    expect expected
-      == unless_over_limit(() => draw_goals(edit atlas, start, lottery, pars, ending, limit))
-    some([.., farthest]) = expected else return
-    start = farthest.goal
-  }
 }
 
 test "pars and trains vary with the seed" {
