@@ -54,26 +54,25 @@ fn draw_goals(
   })
 }
 
+// It has its own copy of the lottery, so a search that's begun again makes the same draws.
 fn draw_goals_with<S: Search>(
   edit atlas: Atlas,
   start: Arrangement,
-  lottery: Lottery,
+  take lottery: Lottery,
   pars: Pars,
   ending: Ending,
   limit: Int,
 ) -> List<Drawn> {
-  // Any arrangement with the right train meets an open goal, so a train may only be drawn at the
-  // depth where it first appears. They're ruled out in a copy, since the search may be begun again.
-  var open_lottery: Lottery? = if ending is :open { lottery } else { none }
   var outward = S.begin(edit atlas, [start], :unordered), drawn = List<Drawn>()
   while outward.depth() < pars.high and outward.frontier_size() > 0 {
-    if edit open_lottery is some(open) {
-      for train in outward.new_trains(atlas, open) { open.rule_out(train) }
+    // Any arrangement with the right train meets an open goal, so a train may only be drawn at the
+    // depth where it first appears.
+    if ending is :open {
+      for train in outward.new_trains(atlas, lottery) { lottery.rule_out(train) }
     }
 
     outward.advance(edit atlas, limit)
-    if outward.depth() >= pars.low
-        and outward.draw_goal(atlas, open_lottery else lottery) is some(goal) {
+    if outward.depth() >= pars.low and outward.draw_goal(atlas, lottery) is some(goal) {
       drawn.push(Drawn { goal, way: solver.undone(outward.way_back(atlas, goal)) })
     }
   }

@@ -8,13 +8,18 @@ import ./finish { Wanted }
 import ./packed { Arrangement }
 import ./yard { Goal }
 
-pub type Lottery { pattern: Wanted, used_trains: Set<Arrangement> = Set(), salt: u64 = 0 }
+pub type Lottery {
+  pattern: Wanted,
+  used_trains: Frozen<Set<Arrangement>> = Frozen.of(Set()),  // so that each card's copy is cheap
+  salt: u64 = 0,
+}
 
 pub fn Lottery.new(pattern: Goal) -> Lottery { Lottery { pattern: Wanted.of(pattern).outline() } }
 
 // No later winner has this arrangement's train.
 pub fn Lottery.rule_out(edit self, arrangement: Arrangement) {
-  @used_trains.add(@pattern.named_part(arrangement))
+  train = @pattern.named_part(arrangement)
+  @used_trains.edit_value((edit used) => { _ = used.add(train) })
 }
 
 // Gives every arrangement a new ticket.

@@ -192,7 +192,12 @@ fn deal_session(puzzle: Description, request: Session, limit: Int) {
     else fail Failure { trouble: :bad_input, message: "session needs start lines" }
   seed = request.seed else fresh_seed()
   var rng = random.new(seed)
-  order = session.Order { pars: request.par, cards: request.cards, open_end: request.open_end }
+  order = session.Order {
+    pars: request.par,
+    cards: request.cards,
+    last_ending: if request.open_end { :open } else { :exact },
+  }
+
   answers = session.deal(puzzle.yard, start, puzzle.goal, limit, order, edit rng) catch e {
     fail match e {
       session.NoGoalLeft(stuck) => Failure {
@@ -217,8 +222,8 @@ fn deal_session(puzzle: Description, request: Session, limit: Int) {
 // Says what may help when a card has no goal. Card 1 has the same goals whatever the seed.
 fn advice(order: session.Order, card: Int) -> Text {
   other = if card == 1 { "change the file's goal" } else { "try another seed" }
-  ending = if order.is_open(card) { ". Leaving out --open-end may also help" } else { "" }
-  "Widen the range of --par, or {other}{ending}"
+  hint = if order.ending(card) is :open { ". Leaving out --open-end may also help" } else { "" }
+  "Widen the range of --par, or {other}{hint}"
 }
 
 fn fresh_seed() -> u64 { u64(Random.below(1_000_000_000)) }

@@ -6,11 +6,12 @@ import ./referee { Answer }
 import ./solver
 import ./yard { Goal, Layout, Rake, Yard }
 
-// With an open end, the last card leaves free the tracks that the pattern does.
-pub data Order { pars: Pars, cards: Int, open_end: Bool } where cards >= 1
+pub data Order { pars: Pars, cards: Int, last_ending: Ending } where cards >= 1
 
-// The first card is 1.
-pub fn Order.is_open(self, card: Int) -> Bool { @open_end and card == @cards }
+// The first card is 1. All but the last have to be exact, so that the next one's start is known.
+pub fn Order.ending(self, card: Int) -> Ending {
+  if card == @cards { @last_ending } else { :exact }
+}
 
 // No new goal lies at any ordered par from this card's start. The first card is 1.
 pub data NoGoalLeft { card: Int }
@@ -27,7 +28,10 @@ pub fn deal(
   claim if succeeds { result.size == order.cards }
   claim if succeeds { is_chain(start, result) }
   claim if succeeds { has_new_trains(pattern, start, result) }
-  claim if succeeds { gives_tracks(pattern, order.cards, order.open_end, result) }
+  claim if succeeds {
+    gives_tracks(pattern, order.cards, order.last_ending is :open, result)
+  }
+
   claim if succeeds {
     every card in result { is_good_card(plan, pattern, order.pars, card) }
   }
@@ -44,17 +48,17 @@ pub fn deal(
     }
 
     invariant has_new_trains(pattern, start, answers)
-    invariant gives_tracks(pattern, order.cards, order.open_end, answers)
+    invariant gives_tracks(pattern, order.cards, order.last_ending is :open, answers)
     invariant every card in answers { is_good_card(plan, pattern, order.pars, card) }
     invariant any train in trains { train == masked(pattern, exactly(start)) }
     invariant every card in answers {
       any train in trains { train == masked(pattern, card.goal) }
     }
 
-    ending: Ending = if order.is_open(answers.size + 1) { :open } else { :exact }
-    (end, way) = setter.draw(layout, ending, edit rng)
-      else fail NoGoalLeft { card: answers.size + 1 }
-    goal = if ending is :open { train_asked_for(pattern, exactly(end)) } else { exactly(end) }
+    number = answers.size + 1
+    ending = order.ending(number)
+    (end, way) = setter.draw(layout, ending, edit rng) else fail NoGoalLeft { card: number }
+    goal = goal_for(ending, pattern, end)
 
     // These checks ask the card as it will be printed, and nothing that the search used.
     card = solver.refereed(plan, layout, goal, way)
@@ -73,6 +77,16 @@ pub fn deal(
   }
 
   answers
+}
+
+// Returns the goal of a card whose answer ends in this layout.
+fn goal_for(ending: Ending, pattern: Goal, end: Layout) -> Goal {
+  claim result == if ending is :open { masked(pattern, exactly(end)) } else { exactly(end) }
+
+  match ending {
+    :exact => exactly(end)
+    :open => train_asked_for(pattern, exactly(end))
+  }
 }
 
 fn exactly(layout: Layout) -> Goal { layout.map(rake => some(rake)) }

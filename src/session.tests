@@ -17,9 +17,14 @@ pub fn any_setting(seed: u64) -> Setting {
   Setting { plan, start, pattern: model.goal_like(edit rng, other), pars, seed }
 }
 
-fn Setting.deal(self, cards: Int, limit: Int = no_limit, open_end: Bool = false) -> List<Answer> {
+fn Setting.deal(
+  self,
+  cards: Int,
+  limit: Int = no_limit,
+  last_ending: Ending = :exact,
+) -> List<Answer> {
   var rng = random.new(@seed)
-  deal(@plan, @start, @pattern, limit, Order { pars: @pars, cards, open_end }, edit rng)
+  deal(@plan, @start, @pattern, limit, Order { pars: @pars, cards, last_ending }, edit rng)
 }
 
 // Deals as many cards as it can, up to `most`.
@@ -71,7 +76,7 @@ fn check_against_model(setting: Setting, most: Int) {
 fn check_open_end(setting: Setting, before: [Answer], earlier: [Layout]) {
   goals = setting.open_goals_after(earlier)
   count = before.size + 1
-  answers = setting.deal(count, open_end: true) catch NoGoalLeft { card } {
+  answers = setting.deal(count, last_ending: :open) catch NoGoalLeft { card } {
     expect card == count and goals.is_empty()
     return
   }
@@ -106,10 +111,10 @@ test "a session needs just the limit that its largest card does" (seed: u64) {
 
 test "an open card needs the same limit as any other" (seed: u64) {
   setting = any_setting(seed)
-  answers = setting.deal(1, open_end: true) catch NoGoalLeft { .. } { return }
+  answers = setting.deal(1, last_ending: :open) catch NoGoalLeft { .. } { return }
   least = model.distances(setting.plan, [setting.start], setting.pars.high).size
-  expect setting.deal(1, least, open_end: true) == answers
-  expect setting.deal(1, least - 1, open_end: true) fails OverLimit {}
+  expect setting.deal(1, least, last_ending: :open) == answers
+  expect setting.deal(1, least - 1, last_ending: :open) fails OverLimit {}
 }
 
 test "pars and trains vary with the seed" {
