@@ -50,28 +50,14 @@ pub fn deal(
     invariant has_new_trains(pattern, start, answers)
     invariant gives_tracks(pattern, order.cards, order.last_ending is :open, answers)
     invariant every card in answers { is_good_card(plan, pattern, order.pars, card) }
-    invariant any train in trains { train == masked(pattern, exactly(start)) }
-    invariant every card in answers {
-      any train in trains { train == masked(pattern, card.goal) }
-    }
+    invariant has_train(trains, pattern, exactly(start))
+    invariant every card in answers { has_train(trains, pattern, card.goal) }
 
     number = answers.size + 1
     ending = order.ending(number)
     (end, way) = setter.draw(layout, ending, edit rng) else fail NoGoalLeft { card: number }
-    goal = goal_for(ending, pattern, end)
-
-    // These checks ask the card as it will be printed, and nothing that the search used.
-    card = solver.refereed(plan, layout, goal, way)
-    if not is_as_ordered(card, pattern, order.pars) {
-      panic("the search's card isn't as it was ordered")
-    }
-
-    if not trains.add(train_asked_for(pattern, card.goal)) { panic("the search's train isn't new") }
-    proof trains_differ(pattern, card.goal, exactly(start))
-    prove every earlier in answers { differ(pattern, card.goal, earlier.goal) } by {
-      trains_differ(pattern, card.goal, earlier.goal)
-    }
-
+    card = solver.refereed(plan, layout, goal_for(ending, pattern, end), way)
+    check_card(card, pattern, order.pars, edit trains)
     answers.push(card)
     layout = end
   }
@@ -96,6 +82,26 @@ fn train_asked_for(pattern: Goal, goal: Goal) -> Goal {
   claim result == masked(pattern, goal)
 
   List.filled_by(pattern.size, track => if pattern[track] is none { none } else { goal[track] })
+}
+
+// The last checks ask the card as it will be printed, and nothing that the search used. So `trains`
+// is their own record of the earlier trains, and gains this one.
+fn check_card(card: Answer, pattern: Goal, pars: Pars, edit trains: Set<Goal>) {
+  claim pars.low <= card.steps.size <= pars.high and fits_pattern(pattern, card.goal)
+  claim has_train(trains, pattern, card.goal)
+  claim every earlier: Goal {
+    if has_train(old trains, pattern, earlier) {
+      has_train(trains, pattern, earlier) and differ(pattern, card.goal, earlier)
+    }
+  }
+
+  if not is_as_ordered(card, pattern, pars) { panic("the search's card isn't as it was ordered") }
+  if not trains.add(train_asked_for(pattern, card.goal)) { panic("the search's train isn't new") }
+  prove every earlier: Goal {
+    if has_train(old trains, pattern, earlier) { differ(pattern, card.goal, earlier) }
+  } by {
+    trains_differ(pattern, card.goal, earlier)
+  }
 }
 
 fn is_as_ordered(card: Answer, pattern: Goal, pars: Pars) -> Bool {
@@ -145,6 +151,10 @@ spec fn masked(pattern: Goal, goal: [Rake?]) -> [Rake?] {
       none
     }
   })
+}
+
+spec fn has_train(trains: Set<Goal>, pattern: Goal, goal: [Rake?]) -> Bool {
+  any train in trains { train == masked(pattern, goal) }
 }
 
 proof fn trains_differ(pattern: Goal, a: [Rake?], b: [Rake?]) {
