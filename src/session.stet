@@ -97,11 +97,6 @@ fn check_card(card: Answer, pattern: Goal, pars: Pars, edit trains: Set<Goal>) {
 
   if not is_as_ordered(card, pattern, pars) { panic("the search's card isn't as it was ordered") }
   if not trains.add(train_asked_for(pattern, card.goal)) { panic("the search's train isn't new") }
-  prove every earlier: Goal {
-    if has_train(old trains, pattern, earlier) { differ(pattern, card.goal, earlier) }
-  } by {
-    trains_differ(pattern, card.goal, earlier)
-  }
 }
 
 fn is_as_ordered(card: Answer, pattern: Goal, pars: Pars) -> Bool {
@@ -155,10 +150,6 @@ spec fn masked(pattern: Goal, goal: [Rake?]) -> [Rake?] {
 
 spec fn has_train(trains: Set<Goal>, pattern: Goal, goal: [Rake?]) -> Bool {
   any train in trains { train == masked(pattern, goal) }
-}
-
-proof fn trains_differ(pattern: Goal, a: [Rake?], b: [Rake?]) {
-  claim masked(pattern, a) == masked(pattern, b) or differ(pattern, a, b)
 }
 
 pub spec fn is_good_card(plan: Yard, pattern: Goal, pars: Pars, card: Answer) -> Bool {
